@@ -1,0 +1,83 @@
+// The way that one person took from door to door.
+import random { Rng }
+import ./cast { Person }
+import ./yard { Building, Heading, Spot, columns, rows }
+
+// A trail is long enough to meet others, and straight enough to guess at from its ends.
+const fewest_patches = 5
+const most_turns = 2
+const chance_of_turn = 0.3
+
+// Someone arrives at a spot with this heading, and turns there by so many eighths of a circle.
+pub data Step { spot: Spot, heading: Heading, turn: Int = 0 }
+
+// Where the shoe points, in sixteenths of a circle from north. That's halfway through the turn.
+pub fn Step.bearing(self) -> Int { 2 * Int(@heading) + @turn }
+
+pub fn Step.onward(self) -> Heading { @heading.turned(@turn) }
+
+// The first and last steps are on the covered walk, and the rest are on patches.
+pub data Trail { person: Person, steps: List<Step> } where steps.size >= 2
+
+pub fn Trail.first_step(self) -> Step { @steps[0] }
+pub fn Trail.last_step(self) -> Step { @steps[@steps.size - 1] }
+pub fn Trail.origin(self) -> Building? { @first_step().spot.building() }
+pub fn Trail.destination(self) -> Building? { @last_step().spot.building() }
+
+pub fn Trail.step_at(self, spot: Spot) -> Step? { @steps.first_where(step => step.spot == spot) }
+
+// Two trails may only meet on a patch, and at a wide angle, so that the lower print sticks out on
+// both sides of the upper one.
+fn cross_clearly(a: Step, b: Step) -> Bool {
+  a.spot.is_patch() and 3 <= (a.bearing() - b.bearing()).floor_mod(8) <= 5
+}
+
+// Whether every overlap with the others can be read. Three prints in a heap couldn't be.
+pub fn Trail.is_legible_among(self, others: [Trail]) -> Bool {
+  @steps.all(step => {
+    met = others.filter_map(other => other.step_at(step.spot))
+    met.size <= 1 and met.all(other => cross_clearly(step, other))
+  }) and not others.any(other => @slips_past(other))
+}
+
+// Two diagonal trails could cross at a corner of four patches, where no sweep would show it.
+fn Trail.slips_past(self, other: Trail) -> Bool {
+  theirs = other.stride_middles()
+  @stride_middles().any(middle => theirs.has(middle))
+}
+
+// The point halfway from each step to the next, doubled to keep it whole.
+fn Trail.stride_middles(self) -> List<(Int, Int)> {
+  List.filled_by(@steps.size - 1, index => {
+    (from, to) = (@steps[index].spot, @steps[index + 1].spot)
+    (from.column + to.column, from.row + to.row)
+  })
+}
+
+// Walks at random from a building. Returns none unless that makes a fair trail to another one.
+pub fn wander(person: Person, from: Building, edit rng: Rng) -> Trail? {
+  var step = step_out(from, edit rng), steps: List<Step> = [step]
+  loop {
+    spot = step.spot.next(step.onward())
+    may_turn = spot.is_patch() and step.turn == 0 and steps.count(it => it.turn != 0) < most_turns
+    turn = if may_turn and rng.chance(chance_of_turn) { 2 * rng.below(2) - 1 } else { 0 }
+    step = Step { spot, heading: step.onward(), turn }
+    steps.push(step)
+    if not spot.is_patch() { break }
+  }
+
+  to = try step.spot.building()
+  if to == from or steps.size < fewest_patches + 2 { return none }
+  Trail { person, steps }
+}
+
+fn step_out(building: Building, edit rng: Rng) -> Step {
+  (spot, outward) = match building {
+    :greenhouse => (Spot { column: rng.below(columns), row: -1 }, Heading.south)
+    :stables => (Spot { column: columns, row: rng.below(rows) }, Heading.west)
+    :house => (Spot { column: rng.below(columns), row: rows }, Heading.north)
+    :kitchen => (Spot { column: -1, row: rng.below(rows) }, Heading.east)
+  }
+
+  Step { spot, heading: outward.turned(rng.between(-1, 1)) }
+}

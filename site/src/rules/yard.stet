@@ -1,0 +1,62 @@
+// The courtyard's plan. Its middle is a grid of leaf-covered patches. Round that runs a covered
+// walk, one spot wide, which neither the leaves nor the rain could reach.
+import json { Json }
+
+pub const columns = 8
+pub const rows = 6
+
+pub table Building | title: Str {
+  greenhouse       | "Greenhouse"
+  stables          | "Stables"
+  house            | "House"
+  kitchen          | "Kitchen"
+}
+
+// These go clockwise, and rows are counted from the north.
+pub table Heading | across: Int | down: Int {
+  north           | 0           | -1
+  northeast       | 1           | -1
+  east            | 1           | 0
+  southeast       | 1           | 1
+  south           | 0           | 1
+  southwest       | -1          | 1
+  west            | -1          | 0
+  northwest       | -1          | -1
+}
+
+pub fn Heading.turned(self, eighths: Int) -> Heading {
+  Heading.all[(Int(self) + eighths).floor_mod(8)]
+}
+
+pub data Spot { column: Int, row: Int }
+Spot is Json
+
+pub fn Spot.is_patch(self) -> Bool { 0 <= @column < columns and 0 <= @row < rows }
+
+// The building that this part of the walk lies against. It's none for a patch or a corner.
+pub fn Spot.building(self) -> Building? {
+  if 0 <= @column < columns {
+    if @row == -1 { return :greenhouse }
+    if @row == rows { return :house }
+  }
+
+  if 0 <= @row < rows {
+    if @column == -1 { return :kitchen }
+    if @column == columns { return :stables }
+  }
+
+  none
+}
+
+pub fn Spot.next(self, heading: Heading) -> Spot {
+  Spot { column: @column + heading.across, row: @row + heading.down }
+}
+
+pub fn column_letter(column: Int) -> Str { "ABCDEFGH"[column..column + 1] }
+
+// A patch's name, such as "C4".
+pub fn Spot.label(self) -> Text { "{column_letter(@column)}{@row + 1}" }
+
+pub fn all_patches() -> List<Spot> {
+  List.filled_by(columns * rows, index => Spot { column: index % columns, row: index / columns })
+}
