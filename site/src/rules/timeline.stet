@@ -15,11 +15,14 @@ pub fn all_events() -> List<Event> {
   ]
 }
 
-fn has_every_event(events: [Event]) -> Bool { all_events().all(event => events.has(event)) }
+fn has_each_event_once(events: [Event]) -> Bool {
+  events.size == event_count
+    and all_events().all(event => events.has(event))
+    and every index in 0..event_count { events.find(events[index]) == index }
+}
 
-// The earliest event comes first, and each is there exactly once.
-pub type Timeline { pub readonly events: List<Event> }
-  where events.size == event_count and has_every_event(events)
+// The earliest event comes first.
+pub type Timeline { pub readonly events: List<Event> } where has_each_event_once(events)
 
 Timeline is Json
 
@@ -30,7 +33,7 @@ pub fn Timeline.new() -> Timeline { Timeline { events: all_events() } }
 pub fn Timeline.from_events(events: [Event]) -> Timeline? {
   claim if result is some(timeline) { timeline.events == events }
 
-  if events.size != event_count or not has_every_event(events) { return none }
+  if not has_each_event_once(events) { return none }
   Timeline { events }
 }
 

@@ -1,0 +1,47 @@
+// What can be read from the mud.
+import ./night { Night, Print }
+import ./timeline { Event, Timeline }
+import ./yard { Spot }
+
+// This patch shows that one event came before another.
+pub data Clue { earlier: Event, later: Event, patch: Spot }
+
+pub fn Clue.fits(self, timeline: Timeline) -> Bool { timeline.is_before(@earlier, @later) }
+
+pub fn all_fit(clues: [Clue], timeline: Timeline) -> Bool { clues.all(clue => clue.fits(timeline)) }
+
+// What someone who cleared this spot would learn.
+pub fn clues_at(night: Night, spot: Spot) -> List<Clue> {
+  // The mud never lies.
+  claim every clue in result { clue.fits(night.order) }
+  claim every clue in result { clue.patch == spot and spot.is_patch() }
+
+  // No rain fell on the covered walk, so a smooth print there means nothing.
+  if not spot.is_patch() { return [] }
+  read_prints(night.prints_at(spot), spot)
+}
+
+pub fn clues_in(night: Night, patches: [Spot]) -> List<Clue> {
+  claim all_fit(result, night.order)
+
+  patches.flat_map(patch => clues_at(night, patch))
+}
+
+// This isn't given the true order, so a clue can only come from what's there to see.
+fn read_prints(prints: [Print], patch: Spot) -> List<Clue> {
+  var clues = List<Clue>()
+  for height, print in prints {
+    crossing = Event.crossing(print.person)
+    if height > 0 {
+      clues.push(Clue { earlier: :crossing(prints[height - 1].person), later: crossing, patch })
+    }
+
+    if print.has_raindrops {
+      clues.push(Clue { earlier: crossing, later: :shower, patch })
+    } else {
+      clues.push(Clue { earlier: :shower, later: crossing, patch })
+    }
+  }
+
+  clues
+}
