@@ -1,0 +1,48 @@
+import random
+import ./clues { clues_in }
+import ./night { at, sample_night }
+import ./timeline { all_events }
+import ./yard { all_patches }
+
+// Finds every order that the clues allow, by trying each event in each place.
+pub fn fitting_timelines(clues: [Clue], start: [Event] = []) -> List<Timeline> {
+  if Timeline.from_events(start) is some(timeline) { return [timeline] }
+  all_events()
+    .filter(next => not start.has(next))
+    .filter(next => clues.all(clue => clue.later != next or start.has(clue.earlier)))
+    .flat_map(next => fitting_timelines(clues, start: start + [next]))
+}
+
+fn colonels_rivals(labels: [Str]) -> List<Person> {
+  rivals(:colonel, [:cook, :colonel, :groom], clues_in(sample_night(), labels.map(at)))
+}
+
+expect fitting_timelines([]).size == 5040
+
+test "with no clues, nobody is ruled out" { expect colonels_rivals([]) == [:cook, :groom] }
+
+test "raindrops rule someone out only beside a smooth print of the accused" {
+  expect colonels_rivals(["F1"]) == [:cook, :groom]
+  expect colonels_rivals(["F1", "D1"]) == [:cook]
+}
+
+test "two people who never met are put in order by a third" {
+  expect colonels_rivals(["B2"]) == [:cook, :groom]
+  expect colonels_rivals(["B2", "D2"]) == [:groom]
+}
+
+test "the longest chain is followed, in whichever order it was found" {
+  events = all_events()
+  chain = List.filled_by(6, i => Clue { earlier: events[i], later: events[i + 1], patch: at("A1") })
+  expect known_before(events[6], chain).size == 6
+  expect known_before(events[6], chain.reversed()).size == 6
+}
+
+test "the rivals are just those whom some order puts later" (seed: u32, accused: Person) {
+  var rng = random.new(seed)
+  clues = clues_in(sample_night(), rng.sample(all_patches(), 12))
+  timelines = fitting_timelines(clues)
+  expect rivals(accused, Person.all, clues) == Person.all.filter(other => {
+    timelines.any(timeline => timeline.is_before(:crossing(accused), :crossing(other)))
+  })
+}
