@@ -6,6 +6,8 @@ import ./yard { Spot }
 // This patch shows that one event came before another.
 pub data Clue { earlier: Event, later: Event, patch: Spot }
 
+pub fn Clue.is_overlap(self) -> Bool { @earlier != :shower and @later != :shower }
+
 pub fn Clue.fits(self, timeline: Timeline) -> Bool { timeline.is_before(@earlier, @later) }
 
 pub fn all_fit(clues: [Clue], timeline: Timeline) -> Bool { clues.all(clue => clue.fits(timeline)) }

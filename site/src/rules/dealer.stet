@@ -1,0 +1,65 @@
+// Invents nights until one makes a good case. It's `certify` that decides whether one is fair.
+import random { Rng }
+import ./cast { Person }
+import ./clues { clues_at, clues_in }
+import ./deduction { rivals }
+import ./mystery { Mystery, certify }
+import ./night { Night }
+import ./timeline { Event, Timeline }
+import ./trail { Trail, wander }
+import ./yard { Building, all_patches }
+
+pub type CaseNumber = Int where it >= 1
+
+const tries_for_a_trail = 40
+const orders_for_a_layout = 12
+
+// A number always gives the same case. Saved games and shared links rely on that, so any change to
+// the random draws, here or in `wander`, would spoil them.
+pub fn deal(number: CaseNumber) -> Mystery {
+  var rng = random.new(number)
+  loop {
+    trails = lay_trails(edit rng) else continue
+    for _ in 0..orders_for_a_layout {
+      mystery = certify(Night { order: draw_order(edit rng), trails: copy trails }) else continue
+      if is_worth_solving(mystery) { return mystery }
+    }
+  }
+}
+
+// Three or four people leave the greenhouse. Returns none if the courtyard gets too crowded.
+fn lay_trails(edit rng: Rng) -> List<Trail>? {
+  leaver_count = rng.between(3, 4)
+  elsewhere = Building.all.filter(building => building != :greenhouse)
+  var trails = List<Trail>()
+  for index, person in rng.sample(Person.all, Person.all.size) {
+    from = if index < leaver_count { Building.greenhouse } else { try rng.choice(elsewhere) }
+    trails.push(try fit_trail(person, from, trails, edit rng))
+  }
+
+  trails
+}
+
+fn fit_trail(person: Person, from: Building, others: [Trail], edit rng: Rng) -> Trail? {
+  for _ in 0..tries_for_a_trail {
+    trail = wander(person, from, edit rng) else continue
+    if trail.is_legible_among(others) { return trail }
+  }
+
+  none
+}
+
+// At least two people cross on each side of the shower.
+fn draw_order(edit rng: Rng) -> Timeline {
+  var events = rng.sample(Person.all, Person.all.size).map(person => Event.crossing(person))
+  events.insert(rng.between(2, 4), :shower)
+  Timeline.from_events(events) else panic("each event was drawn once")
+}
+
+// A case is dull if the rain alone, or any one patch, gives its answer away.
+fn is_worth_solving(mystery: Mystery) -> Bool {
+  (night, answer, suspects) = (mystery.night, mystery.answer, mystery.night.leavers())
+  rain = clues_in(night, all_patches()).filter(clue => not clue.is_overlap())
+  not rivals(answer, suspects, rain).is_empty()
+    and all_patches().all(patch => not rivals(answer, suspects, clues_at(night, patch)).is_empty())
+}

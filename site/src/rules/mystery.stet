@@ -1,0 +1,74 @@
+// A night that's fair to hand to a detective. Only `certify` can make one.
+import ./cast { Person }
+import ./clues { Clue, all_fit, clues_at, clues_in }
+import ./night { Night }
+import ./timeline { Timeline, event_count }
+import ./yard { Spot, all_patches }
+
+// How many patches a detective may clear.
+pub const sweep_limit = 12
+
+pub type Mystery {
+  pub readonly night: Night,
+  pub readonly answer: Person,
+
+  // Each link puts one event of the night before the next.
+  pub readonly chain: List<Clue>,
+}
+  // Every link can be seen by clearing a patch, and there are sweeps enough for them all.
+  claim every link in @chain {
+    link.patch.is_patch() and clues_at(@night, link.patch).has(link)
+  }
+  claim @chain.size <= sweep_limit
+  // The true order is the only one that fits the chain.
+  claim every timeline: Timeline { all_fit(@chain, timeline) == (timeline == @night.order) }
+  // In that order, the answer is the last person to leave the greenhouse.
+  claim @night.order.last_of(@night.leavers()) == @answer
+
+// Returns none if the mud would leave any of the night's order in doubt.
+pub fn certify(night: Night) -> Mystery? {
+  claim if result is some(mystery) { mystery.night == night }
+
+  answer = try night.order.last_of(night.leavers())
+
+  // Rain marks show all along a trail, so take them from patches that the chain needs anyway.
+  clues = clues_in(night, all_patches().sorted_by(patch => not has_key_overlap(night, patch)))
+  events = night.order.events
+  var chain = List<Clue>()
+  for index in 1..event_count {
+    invariant chain.size == index - 1
+    invariant every i, link in chain { link.earlier == events[i] and link.later == events[i + 1] }
+
+    (earlier, later) = (events[index - 1], events[index])
+    chain.push(try clues.first_where(clue => clue.earlier == earlier and clue.later == later))
+  }
+
+  prove every timeline: Timeline {
+    if all_fit(chain, timeline) { timeline == night.order }
+  } by {
+    neighbors_fix_the_order(night.order, timeline)
+  }
+
+  Mystery { night, answer, chain }
+}
+
+// Whether someone here trod on the print of whoever crossed just before.
+fn has_key_overlap(night: Night, patch: Spot) -> Bool {
+  clues_at(night, patch).any(clue => {
+    clue.is_overlap() and night.order.position(clue.earlier) + 1 == night.order.position(clue.later)
+  })
+}
+
+// Seven rising positions out of seven leave no choice.
+proof fn neighbors_fix_the_order(order: Timeline, other: Timeline) {
+  spec keeps_neighbors = every i in 1..event_count {
+    other.is_before(order.events[i - 1], order.events[i])
+  }
+
+  claim if keeps_neighbors { other == order }
+
+  if keeps_neighbors {
+    prove every i in 0..event_count { other.position(order.events[i]) == i }
+    prove every i in 0..event_count { other.events[i] == order.events[i] }
+  }
+}
