@@ -24,7 +24,7 @@ fn has_each_event_once(events: [Event]) -> Bool {
 // The earliest event comes first.
 pub type Timeline { pub readonly events: List<Event> } where has_each_event_once(events)
 
-Timeline is Json
+pub Timeline is Json
 
 // The order that a detective starts from, which says nothing about any case.
 pub fn Timeline.new() -> Timeline { Timeline { events: all_events() } }
