@@ -12,7 +12,7 @@ pub fn Night.has_trodden(self, person: Person, spot: Spot) -> Bool {
   @trails.any(trail => trail.person == person and trail.step_at(spot) is not none)
 }
 
-// The prints at a spot, from the bottom up. The picture and the clues both come from this.
+// The prints at a spot, from the bottom up.
 pub fn Night.prints_at(self, spot: Spot) -> List<Print> {
   // Later prints always cover earlier ones.
   claim every upper in 0..result.size {

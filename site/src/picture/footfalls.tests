@@ -1,0 +1,55 @@
+import ../rules/dealer { CaseNumber, deal }
+import ../rules/night { sample_night }
+import ../rules/yard { all_patches }
+
+test "feet fall left and right in turn, except where they meet another trail" {
+  cook = footfalls_of(sample_night(), :cook)
+  expect cook[..6].map(it => (it.at.x.round(), it.at.y.round())) == [
+    (273.0, 110.0), (255.0, 160.0), (273.0, 210.0), (255.0, 260.0), (264.0, 310.0), (255.0, 360.0),
+  ]
+}
+
+test "at each crossing, the later print is painted right over the earlier" (number: CaseNumber) {
+  night = deal(number).night
+  footfalls = all_footfalls(night)
+  for patch in all_patches().filter(it => night.prints_at(it).size == 2) {
+    heap = footfalls.filter(it => it.at == middle_of(patch))
+    expect heap.size == 2
+    expect night.order.is_before(:crossing(heap[0].person), :crossing(heap[1].person))
+  }
+}
+
+test "in the open, just the prints from before the shower have raindrops" (number: CaseNumber) {
+  night = deal(number).night
+  for footfall in all_footfalls(night).filter(it => it.from.is_patch() or it.to.is_patch()) {
+    expect footfall.has_raindrops == night.order.is_before(:crossing(footfall.person), :shower)
+  }
+}
+
+// A shoe is about as wide as three circles of radius 10, from its heel to its toe.
+fn do_touch(a: Footfall, b: Footfall) -> Bool {
+  reaches = [-8.0, 5.0, 19.0]
+  reaches.any(along_a => reaches.any(along_b => {
+    a.at.moved(a.angle, along_a).distance_to(b.at.moved(b.angle, along_b)) < 20.0
+  }))
+}
+
+fn check_touching_prints(number: CaseNumber) {
+  night = deal(number).night
+  footfalls = all_footfalls(night)
+  for index, upper in footfalls {
+    for lower in footfalls[..index] {
+      if lower.person != upper.person and do_touch(lower, upper) {
+        expect night.order.is_before(:crossing(lower.person), :crossing(upper.person))
+      }
+    }
+  }
+}
+
+test "wherever two people's prints touch, the later is painted last" (number: CaseNumber) {
+  check_touching_prints(number)
+}
+
+test "that holds in case 256, where two prints touch beside a crossing" {
+  check_touching_prints(256)
+}
