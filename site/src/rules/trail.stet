@@ -1,7 +1,7 @@
 // The way that one person took from door to door.
 import random { Rng }
 import ./cast { Person }
-import ./yard { Building, Heading, Spot, columns, rows }
+import ./yard { Building, Heading, Spot, walk_along }
 
 // A trail is long enough to meet others, and straight enough to guess at from its ends.
 const fewest_patches = 5
@@ -72,12 +72,6 @@ pub fn wander(person: Person, from: Building, edit rng: Rng) -> Trail? {
 }
 
 fn step_out(building: Building, edit rng: Rng) -> Step {
-  (spot, outward) = match building {
-    :greenhouse => (Spot { column: rng.below(columns), row: -1 }, Heading.south)
-    :stables => (Spot { column: columns, row: rng.below(rows) }, Heading.west)
-    :house => (Spot { column: rng.below(columns), row: rows }, Heading.north)
-    :kitchen => (Spot { column: -1, row: rng.below(rows) }, Heading.east)
-  }
-
-  Step { spot, heading: outward.turned(rng.between(-1, 1)) }
+  doors = walk_along(building)
+  Step { spot: doors[rng.below(doors.size)], heading: building.outward.turned(rng.between(-1, 1)) }
 }

@@ -5,11 +5,11 @@ import json { Json }
 pub const columns = 8
 pub const rows = 6
 
-pub table Building | title: Str {
-  greenhouse       | "Greenhouse"
-  stables          | "Stables"
-  house            | "House"
-  kitchen          | "Kitchen"
+pub table Building | title: Str   | outward: Heading {
+  greenhouse       | "Greenhouse" | :south
+  stables          | "Stables"    | :west
+  house            | "House"      | :north
+  kitchen          | "Kitchen"    | :east
 }
 
 // These go clockwise, and rows are counted from the north.
@@ -59,4 +59,14 @@ pub fn Spot.label(self) -> Text { "{column_letter(@column)}{@row + 1}" }
 
 pub fn all_patches() -> List<Spot> {
   List.filled_by(columns * rows, index => Spot { column: index % columns, row: index / columns })
+}
+
+// The spots of the covered walk that lie against a building.
+pub fn walk_along(building: Building) -> List<Spot> {
+  match building {
+    :greenhouse => List.filled_by(columns, column => Spot { column, row: -1 })
+    :stables => List.filled_by(rows, row => Spot { column: columns, row })
+    :house => List.filled_by(columns, column => Spot { column, row: rows })
+    :kitchen => List.filled_by(rows, row => Spot { column: -1, row })
+  }
 }

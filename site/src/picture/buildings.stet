@@ -1,0 +1,130 @@
+// Paints the four buildings, with a labeled door at each end of each trail.
+import browser
+import math { tau }
+import random
+import ../rules/night { Night }
+import ../rules/yard { Building, Spot, walk_along }
+import ./pen {
+  Pen, between, chalk, draw_line, enter, fill_area, fill_circle, ink, paint_tag, set_line, write,
+}
+import ./plan { Area, Point, greenhouse_depth, middle_of, wall_depth }
+import ./soles { color_of }
+
+const blooms: [Str] = ["#f4a6c0", "#f6d365", "#f08a5d", "#fff4e0"]
+const white_paint = "#e3ebdd"
+
+pub fn paint_buildings(pen: Pen, night: Night) {
+  paint_roof(pen, Point { x: 0.0, y: plan.height }, -tau / 4.0, "14 36%")
+  paint_roof(pen, Point { x: plan.width, y: 0.0 }, tau / 4.0, "36 26%")
+  paint_roof(pen, Point { x: plan.width, y: plan.height }, tau / 2.0, "215 13%")
+  paint_greenhouse(pen)
+  for building in Building.all { paint_sign(pen, building, night) }
+  for trail in night.trails {
+    color = color_of(trail.person)
+    paint_door(pen, trail.first_step().spot, "{trail.person.surname} out", color)
+    paint_door(pen, trail.last_step().spot, "{trail.person.surname} in", color)
+  }
+}
+
+// The tiles run from a corner, along the side of the picture that `angle` turns to the top.
+fn paint_roof(pen: Pen, corner: Point, angle: F64, hue_and_saturation: Str) {
+  var rng = random.new(1)
+  enter(pen, corner, angle)
+  paint_shade(pen, wall_depth)
+  set_line(pen, "rgb(0 0 0 / 0.4)", 1.0)
+  for course in reverse 0..3 {
+    for tile in 0..60 {
+      pen.fill_style = "hsl({hue_and_saturation} {rng.between(25, 34)}%)"
+      pen.begin_path()
+      pen.round_rect(tile * 18 - course * 9, course * 12 - 4, 18, 16, 4)
+      pen.fill()
+      pen.stroke()
+    }
+  }
+
+  pen.restore()
+}
+
+fn paint_shade(pen: Pen, top: F64) {
+  shade = pen.create_linear_gradient(0, top, 0, top + 34.0)
+  shade.add_color_stop(0, "rgb(16 10 6 / 0.55)")
+  shade.add_color_stop(1, "rgb(16 10 6 / 0)")
+  pen.fill_style = shade
+  pen.fill_rect(0, 0, plan.width, top + 34.0)
+}
+
+fn paint_greenhouse(pen: Pen) {
+  glass = Area { left: 0.0, top: 0.0, width: plan.width, height: greenhouse_depth }
+  paint_shade(pen, greenhouse_depth)
+  fill_area(pen, glass, "#16302a")
+  var rng = random.new(2)
+  for _ in 0..130 { paint_plant(pen, edit rng) }
+
+  set_line(pen, white_paint, 2.0)
+  for left in 0..plan.width.to_int_clamped() by 34 {
+    for top in [0, 40] {
+      pen.fill_style = "rgb(200 240 235 / {between(edit rng, 0.06, 0.28)})"
+      pen.fill_rect(left, top, 34, 40)
+      pen.stroke_rect(left, top, 34, 40)
+    }
+  }
+
+  set_line(pen, white_paint, 6.0)
+  sill = greenhouse_depth - 2.0
+  draw_line(pen, Point { x: 0.0, y: sill }, Point { x: plan.width, y: sill })
+}
+
+fn paint_plant(pen: Pen, edit rng: random.Rng) {
+  at = Point { x: rng.float() * plan.width, y: between(edit rng, 4.0, 60.0) }
+  reach = between(edit rng, 5.0, 10.0)
+  pen.fill_style = "hsl({rng.between(90, 150)} 42% {rng.between(24, 42)}%)"
+  enter(pen, at, rng.float() * tau)
+  for _ in 0..7 {
+    pen.rotate(tau / 7.0)
+    pen.begin_path()
+    pen.ellipse(reach, 0, reach, reach / 3.0, 0, 0, tau)
+    pen.fill()
+  }
+
+  pen.restore()
+  if rng.chance(0.4) { fill_circle(pen, at, 3.5, blooms[rng.below(blooms.size)]) }
+}
+
+// Moves the pen onto the wall behind a spot of the walk, and turns it to write along that wall.
+fn enter_wall(pen: Pen, spot: Spot) {
+  Point { x, y } = middle_of(spot)
+  inset = wall_depth / 2.0
+  match spot.building() else panic("doors and signs are on the walk") {
+    :greenhouse => enter(pen, Point { x, y: greenhouse_depth - inset }, 0.0)
+    :stables => enter(pen, Point { x: plan.width - inset, y }, tau / 4.0)
+    :house => enter(pen, Point { x, y: plan.height - inset }, 0.0)
+    :kitchen => enter(pen, Point { x: inset, y }, -tau / 4.0)
+  }
+}
+
+fn paint_door(pen: Pen, spot: Spot, label: Str, color: Str) {
+  enter_wall(pen, spot)
+  fill_area(pen, Area { left: -32.0, top: -20.0, width: 64.0, height: 40.0 }, "#b9ad98")
+  fill_area(pen, Area { left: -27.0, top: -20.0, width: 54.0, height: 40.0 }, ink)
+  paint_tag(pen, label, Point { x: 0.0, y: 0.0 }, color)
+  pen.restore()
+}
+
+// The greenhouse has room for its sign above the doors. The others hang theirs between doors.
+fn paint_sign(pen: Pen, building: Building, night: Night) {
+  if building == :greenhouse {
+    enter(pen, Point { x: plan.width / 2.0, y: 22.0 }, 0.0)
+  } else {
+    doorless = walk_along(building).filter(spot => night.prints_at(spot).is_empty())
+    enter_wall(pen, doorless.get(doorless.size / 2) else return)
+  }
+
+  width = F64(building.title.size) * 11.0 + 14.0
+  fill_area(
+    pen,
+    Area { left: -width / 2.0, top: -14.0, width, height: 28.0 },
+    "rgb(20 14 10 / 0.82)",
+  )
+  write(pen, building.title, Point { x: 0.0, y: 0.0 }, 19, chalk)
+  pen.restore()
+}
