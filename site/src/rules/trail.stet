@@ -3,7 +3,7 @@ import random { Rng }
 import ./cast { Person }
 import ./yard { Building, Heading, Spot, walk_along }
 
-// A trail is long enough to meet others, and straight enough to guess at from its ends.
+// A trail is long enough to meet others, and bends just enough that its middle takes some guessing.
 const fewest_patches = 5
 const most_turns = 2
 const chance_of_turn = 0.3
@@ -67,7 +67,8 @@ pub fn wander(person: Person, from: Building, edit rng: Rng) -> Trail? {
   }
 
   to = try step.spot.building()
-  if to == from or steps.size < fewest_patches + 2 { return none }
+  is_straight = steps.all(it => it.turn == 0)
+  if to == from or is_straight or steps.size < fewest_patches + 2 { return none }
   Trail { person, steps }
 }
 
