@@ -1,26 +1,82 @@
-// The canvas that shows the courtyard.
+// The courtyard is a canvas. A clear button lies over each spot, for the pointer, the keys and
+// screen readers.
 import browser
-import ./picture/buildings { paint_buildings }
-import ./picture/footfalls { all_footfalls }
-import ./picture/ground { paint_ground }
-import ./picture/pen { pen_of }
-import ./picture/prints { paint_footfall }
-import ./rules/dealer { deal }
+import ./desk
+import ./picture/plan { area_of }
+import ./picture/stage { Stage }
+import ./rules/yard { Heading, Spot, columns, rows }
+import ./wording
 
-fn paint(canvas: HTMLCanvasElement) {
-  (pen, night) = (pen_of(canvas), deal(1).night)
-  paint_ground(pen)
-  paint_buildings(pen, night)
-  for footfall in all_footfalls(night) { paint_footfall(pen, footfall) }
+fn sharp_width(canvas: HTMLCanvasElement) -> Int {
+  (F64(canvas.client_width) * window.device_pixel_ratio).to_int_clamped(200, 2400)
+}
+
+fn set_stage(canvas: HTMLCanvasElement) -> Stage {
+  Stage(canvas, sharp_width(canvas), desk.mystery.night, desk.number, desk.inquiry.swept)
+}
+
+fn animate(canvas: HTMLCanvasElement) {
+  var stage = set_stage(canvas)
+  stage.advance(0.0)
+  var last_frame = await Window.next_frame()
+  loop {
+    now = await Window.next_frame()
+    if sharp_width(canvas) != stage.pixels_wide { stage = set_stage(canvas) }
+    stage.show_swept(desk.inquiry.swept, desk.allows_motion())
+    stage.advance((now - last_frame) / 1000.0)
+    last_frame = now
+  }
+}
+
+table heading_of(key: Str) -> Heading? {
+  "ArrowUp"    => :north
+  "ArrowRight" => :east
+  "ArrowDown"  => :south
+  "ArrowLeft"  => :west
+  else         => none
 }
 
 pub view Courtyard() {
-  <canvas
-    id="yard"
-    width="1028"
-    height="874"
-    role="img"
-    aria-label="The courtyard"
-    on.mount={paint(element)}
-  ></canvas>
+  // Tab stops only here, and the arrow keys do the rest.
+  var cursor = Spot { column: 0, row: 0 }
+
+  fn move_cursor(event: KeyEvent) {
+    heading = heading_of(event.key) else return
+    if event.alt or event.meta { return }
+    event.prevent_default()
+    next = @cursor.next(heading)
+    Window.focus("spot_{next.column.clamp(-1, columns)}_{next.row.clamp(-1, rows)}")
+  }
+
+  <div class="courtyard" role="group" aria-label="The courtyard" on.keydown={move_cursor(event)}>
+    <canvas id="yard" aria-hidden="true" on.mount={await animate(element)}></canvas>
+    for row in -1..=rows {
+      for column in -1..=columns {
+        spot = Spot { column, row }
+        <SpotButton spot={spot} is_cursor={spot == @cursor} on.arrive={@cursor = spot}/>
+      }
+    }
+  </div>
+}
+
+view SpotButton(spot: Spot, is_cursor: Bool, on.arrive) {
+  live area = area_of(spot)
+
+  <button
+    id="spot_{spot.column}_{spot.row}"
+    class="spot plain"
+    class.sweepable={desk.inquiry.can_sweep(spot)}
+    tabindex={if is_cursor { 0 } else { -1 }}
+    aria-label={
+      if desk.inquiry.can_sweep(spot) { "Sweep {spot.label()}" } else { wording.place(spot) }
+    }
+    style.left="{100.0 * @area.left / plan.width}%"
+    style.top="{100.0 * @area.top / plan.height}%"
+    style.width="{100.0 * @area.width / plan.width}%"
+    style.height="{100.0 * @area.height / plan.height}%"
+    on.focus={on.arrive()}
+    on.click={desk.sweep(spot)}
+  >
+    if spot.is_patch() { <span>{spot.label()}</span> }
+  </button>
 }

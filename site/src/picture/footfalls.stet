@@ -22,6 +22,10 @@ pub data Footfall {
   has_raindrops: Bool,
 }
 
+pub fn Footfall.shows(self, swept: [Spot]) -> Bool {
+  [@from, @to].any(spot => swept.has(spot) or not spot.is_patch())
+}
+
 // Every print of the night, in the order to paint them.
 pub fn all_footfalls(night: Night) -> List<Footfall> {
   claim every upper in 0..result.size {

@@ -43,10 +43,15 @@ pub fn middle_of(spot: Spot) -> Point {
   }
 }
 
-// A point on a building counts as the part of the walk that's in front of it.
-pub fn spot_at(point: Point) -> Spot {
-  Spot {
-    column: ((point.x - field.left) / patch_size).floor().to_int_clamped(-1, columns),
-    row: ((point.y - field.top) / patch_size).floor().to_int_clamped(-1, rows),
-  }
+// A spot on the walk takes in the wall behind it, where its door is.
+pub fn area_of(spot: Spot) -> Area {
+  (left, right) = (edge(spot.column, columns), edge(spot.column + 1, columns))
+  (top, bottom) = (edge(spot.row, rows), edge(spot.row + 1, rows))
+  Area { left: field.left + left, top: field.top + top, width: right - left, height: bottom - top }
+}
+
+// Where a column or a row starts, measured from the field's corner.
+fn edge(index: Int, count: Int) -> F64 {
+  inside = index.clamp(0, count)
+  F64(inside) * patch_size + F64(index - inside) * (walk_width + wall_depth)
 }

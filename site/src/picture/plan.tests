@@ -1,12 +1,11 @@
-import ../rules/yard { all_patches }
-
-expect all_patches().all(patch => spot_at(middle_of(patch)) == patch)
-
 test "the first patch begins at the field's corner" {
-  expect spot_at(Point { x: 114.0, y: 160.0 }) == Spot { column: 0, row: 0 }
-  expect spot_at(Point { x: 113.0, y: 159.0 }) == Spot { column: -1, row: -1 }
+  expect area_of(Spot { column: 0, row: 0 })
+    == Area { left: 114.0, top: 160.0, width: 100.0, height: 100.0 }
 }
 
-test "a point on the greenhouse counts as its doorstep" {
-  expect spot_at(Point { x: 250.0, y: 1.0 }) == Spot { column: 1, row: -1 }
+test "a doorstep takes in the door behind it" {
+  expect area_of(Spot { column: 1, row: -1 })
+    == Area { left: 214.0, top: 46.0, width: 100.0, height: 114.0 }
+  expect area_of(Spot { column: 8, row: 5 })
+    == Area { left: 914.0, top: 660.0, width: 114.0, height: 100.0 }
 }

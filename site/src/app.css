@@ -1,0 +1,61 @@
+main {
+  /* The courtyard is as large as the window's height allows. */
+  --yard-width: max(34rem, (100dvh - 7rem) * 1028 / 874);
+
+  display: grid;
+  grid-template-columns: minmax(0, var(--yard-width)) 25.5rem;
+  gap: 0.25rem 1.25rem;
+  align-items: start;
+  justify-content: center;
+  padding: 0.75rem 1rem 0.5rem;
+  background: none;
+}
+
+header {
+  display: flex;
+  grid-column: 1 / -1;
+  flex-wrap: wrap;
+  gap: 0.25rem;
+  align-items: center;
+}
+
+h1 {
+  margin-inline-end: auto;
+  color: #f6e7c8;
+  font-size: clamp(1.3rem, 2.4vw, 1.8rem);
+  font-style: italic;
+}
+
+.scene {
+  display: grid;
+  gap: 0.4rem;
+}
+
+.sweeps {
+  display: flex;
+  gap: 2px;
+  align-items: center;
+  font-weight: 600;
+  white-space: nowrap;
+}
+
+.sweeps [role="status"] { min-width: 6.8rem }
+
+.pip {
+  display: flex;
+  color: #e9a13b;
+  transition: opacity 0.5s, rotate 0.5s;
+}
+
+.spent {
+  opacity: 0.2;
+  rotate: 70deg;
+}
+
+@media (max-width: 56rem) {
+  main {
+    grid-template-columns: minmax(0, 44rem);
+    gap: 0.6rem;
+    padding: 0.6rem 0.4rem 1.5rem;
+  }
+}

@@ -1,0 +1,42 @@
+.courtyard {
+  position: relative;
+  overflow: hidden;
+  border-radius: 10px;
+  box-shadow: 0 0 0 1px #000, 0 14px 40px rgb(0 0 0 / 0.55);
+}
+
+canvas {
+  display: block;
+  width: 100%;
+  aspect-ratio: 1028 / 874;
+}
+
+.spot {
+  position: absolute;
+  min-width: 0;
+  min-height: 0;
+  padding: 0;
+  border-radius: 12%;
+  background: none;
+  outline-offset: -2px;
+  cursor: default;
+  touch-action: manipulation;
+}
+
+.sweepable { cursor: pointer }
+
+.spot span {
+  position: absolute;
+  top: 3px;
+  left: 5px;
+  color: rgb(255 244 220 / 0.75);
+  font: 600 clamp(8px, 1vw, 11px) / 1.2 var(--font-sans);
+  text-shadow: 0 0 3px #000, 0 1px 2px #000;
+}
+
+@media (hover: hover) {
+  .sweepable:hover {
+    background: rgb(255 226 160 / 0.16);
+    box-shadow: inset 0 0 0 2px rgb(255 236 190 / 0.85);
+  }
+}

@@ -1,0 +1,49 @@
+// Steps that the page tests share. Most of them play case 1, which is this night, earliest first:
+//
+//   Colonel Brandt  House to Greenhouse    B6 C5 D4 E3 F2 F1
+//   Tom Hay         Greenhouse to House    B1 B2 C3 D4 E5 E6
+//   Miss Lake       Greenhouse to Kitchen  G1 F1 E1 D1 C1 B1 A2
+//   Lady Vane       Greenhouse to Kitchen  E1 D2 C3 B4 A4
+//   The shower
+//   Old Moss        Stables to House       H2 G3 F4 F5 F6
+//   Mrs. Pott       House to Stables       D6 E6 F6 G6 H6
+import test_tabs { BrowserTab, TestColor, css, open_tab }
+
+with test_tabs
+
+// Painting is what makes these tests slow, so they have few frames.
+pub fn open_game(address: Str = "/") -> BrowserTab {
+  tab = open_tab(address)
+  tab.set_frame_rate(4)
+  tab
+}
+
+pub fn sweep(tab: BrowserTab, patches: [Str]) {
+  for patch in patches { tab.click("Sweep {patch}") }
+}
+
+// The color at a point of the picture, which is 1028 units wide.
+pub fn color_in_yard(tab: BrowserTab, x: F64, y: F64) -> TestColor {
+  scale = tab.bounding_box(css("#yard")).width / 1028.0
+  tab.color_at(css("#yard"), x * scale, y * scale)
+}
+
+// The same, measured from the middle of a patch.
+pub fn color_in_patch(tab: BrowserTab, patch: Str, x: F64 = 0.0, y: F64 = 0.0) -> TestColor {
+  (column, row) = (F64(patch[0] - 'A'), F64(patch[1] - '1'))
+  color_in_yard(tab, 164.0 + 100.0 * column + x, 210.0 + 100.0 * row + y)
+}
+
+const muddied_colors: [(Str, Int, Int, Int)] = [
+  ("Pott", 208, 196, 178), ("Moss", 129, 176, 87), ("Brandt", 108, 159, 200),
+  ("Vane", 216, 129, 159), ("Hay", 209, 172, 69), ("Lake", 159, 135, 208),
+]
+
+// Whose print has this color, or "nobody".
+pub fn owner(color: TestColor) -> Text {
+  for (name, r, g, b) in muddied_colors {
+    if (color.r - r).abs() + (color.g - g).abs() + (color.b - b).abs() < 40 { return name }
+  }
+
+  "nobody"
+}
