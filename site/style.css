@@ -4,7 +4,14 @@
 
 :root {
   --font-heading: "Iowan Old Style", "Palatino Linotype", Palatino, Georgia, serif;
+  --paper: #f3e9d2;
+  --ink: #2b2017;
+  --faded-ink: #64533f;
+  --rule: #d3c3a0;
+  --red-ink: #a3261a;
 }
+
+h2 { font-size: 1.15rem }
 
 body {
   min-height: 100dvh;

@@ -31,6 +31,16 @@ h1 {
   gap: 0.4rem;
 }
 
+.notebook {
+  display: grid;
+  gap: 0.6rem;
+  padding: 0.85rem 1.1rem 1rem;
+  border-radius: 10px;
+  background: var(--paper);
+  box-shadow: inset 0 0 50px rgb(150 110 50 / 0.22), 0 14px 40px rgb(0 0 0 / 0.5);
+  color: var(--ink);
+}
+
 .sweeps {
   display: flex;
   gap: 2px;

@@ -1,6 +1,7 @@
 import icons { Icon }
 import ./courtyard { Courtyard }
 import ./desk
+import ./lens { Lens }
 import ./rules/mystery { sweep_limit }
 
 view Page() {
@@ -12,6 +13,9 @@ view Page() {
       <Sweeps/>
       <Courtyard key={desk.number}/>
     </div>
+    <aside class="notebook light" aria-label="Notebook">
+      <Lens/>
+    </aside>
   </main>
 }
 

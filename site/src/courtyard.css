@@ -25,6 +25,8 @@ canvas {
 
 .sweepable { cursor: pointer }
 
+.examined { box-shadow: inset 0 0 0 2px #d3a94f }
+
 .spot span {
   position: absolute;
   top: 3px;

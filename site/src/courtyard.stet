@@ -3,6 +3,7 @@
 import browser
 import ./desk
 import ./picture/plan { area_of }
+import ./picture/sight_lines { sight_lines }
 import ./picture/stage { Stage }
 import ./rules/yard { Heading, Spot, columns, rows }
 import ./wording
@@ -23,6 +24,7 @@ fn animate(canvas: HTMLCanvasElement) {
     now = await Window.next_frame()
     if sharp_width(canvas) != stage.pixels_wide { stage = set_stage(canvas) }
     stage.show_swept(desk.inquiry.swept, desk.allows_motion())
+    stage.show_lines(sight_lines(desk.mystery.night, desk.examined))
     stage.advance((now - last_frame) / 1000.0)
     last_frame = now
   }
@@ -66,6 +68,7 @@ view SpotButton(spot: Spot, is_cursor: Bool, on.arrive) {
     id="spot_{spot.column}_{spot.row}"
     class="spot plain"
     class.sweepable={desk.inquiry.can_sweep(spot)}
+    class.examined={spot == desk.examined}
     tabindex={if is_cursor { 0 } else { -1 }}
     aria-label={
       if desk.inquiry.can_sweep(spot) { "Sweep {spot.label()}" } else { wording.place(spot) }
@@ -74,7 +77,11 @@ view SpotButton(spot: Spot, is_cursor: Bool, on.arrive) {
     style.top="{100.0 * @area.top / plan.height}%"
     style.width="{100.0 * @area.width / plan.width}%"
     style.height="{100.0 * @area.height / plan.height}%"
-    on.focus={on.arrive()}
+    on.focus={
+      on.arrive()
+      desk.examine(spot)
+    }
+    on.pointerenter={desk.examine(spot)}
     on.click={desk.sweep(spot)}
   >
     if spot.is_patch() { <span>{spot.label()}</span> }

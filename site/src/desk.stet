@@ -8,6 +8,26 @@ pub var inquiry = Inquiry()
 
 pub live mystery = deal(@number)
 
-pub fn sweep(spot: Spot) { _ = @inquiry.sweep(spot) }
+var pointed_at: Spot? = none
+
+// The spot under the magnifying glass, which starts at one of the greenhouse's doors.
+pub live examined = match @pointed_at {
+  some(spot) if is_worth_a_look(spot) => spot
+  else => @mystery.night.trails[0].first_step().spot
+}
+
+fn is_worth_a_look(spot: Spot) -> Bool {
+  prints = @inquiry.look_at(@mystery.night, spot) else return false
+  spot.is_patch() or not prints.is_empty()
+}
+
+pub fn examine(spot: Spot) {
+  if is_worth_a_look(spot) { @pointed_at = spot }
+}
+
+pub fn sweep(spot: Spot) {
+  _ = @inquiry.sweep(spot)
+  examine(spot)
+}
 
 pub fn allows_motion() -> Bool { not Window.matches_media("(prefers-reduced-motion: reduce)") }

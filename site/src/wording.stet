@@ -1,4 +1,5 @@
 // The sentences that the page builds from the rules' values.
+import ./rules/night { Night, Print }
 import ./rules/yard { Spot, column_letter }
 
 pub fn place(spot: Spot) -> Text {
@@ -8,4 +9,34 @@ pub fn place(spot: Spot) -> Text {
     :greenhouse | :house => "{building.title} doorstep {column_letter(spot.column)}"
     :kitchen | :stables => "{building.title} doorstep {spot.row + 1}"
   }
+}
+
+// The main thing that a spot shows.
+pub fn finding(prints: [Print], spot: Spot) -> Text {
+  if not spot.is_patch() { return "No rain fell on the covered walk." }
+  match prints {
+    [] => "Only mud. Nobody came this way."
+    [only] if only.has_raindrops => "{only.person.surname} passed before the shower."
+    [only] => "{only.person.surname} passed after the shower."
+    [lower, upper, ..] => "{upper.person.surname}’s print covers {lower.person.surname}’s."
+  }
+}
+
+pub fn describe(print: Print, night: Night, spot: Spot) -> Text {
+  step = night.trail_of(print.person).step_at(spot) else panic("a print is on its owner's trail")
+  surface = if not spot.is_patch() {
+    ""
+  } else if print.has_raindrops {
+    " rain-pitted,"
+  } else {
+    " smooth,"
+  }
+
+  way = if step.turn == 0 {
+    "heading {step.heading.name}"
+  } else {
+    "turning from {step.heading.name} to {step.onward().name}"
+  }
+
+  "{print.person.surname}’s {print.person.shoe},{surface} {way}."
 }

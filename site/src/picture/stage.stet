@@ -10,6 +10,7 @@ import ./leaves { Leaf, paint_cover, scatter }
 import ./pen { Pen, pen_of }
 import ./plan
 import ./prints { paint_footfall }
+import ./sight_lines { SightLine, paint_sight_lines }
 
 // One case, painted at one size.
 pub type Stage {
@@ -20,6 +21,7 @@ pub type Stage {
   footfalls: List<Footfall>,
   leaves: List<Leaf>,
   swept: List<Spot>,
+  lines: List<SightLine> = [],
   strokes: List<Stroke> = [],
   needs_paint: Bool = true,
 }
@@ -70,6 +72,12 @@ pub fn Stage.show_swept(edit self, swept: [Spot], with_broom: Bool) {
   @needs_paint = true
 }
 
+pub fn Stage.show_lines(edit self, lines: [SightLine]) {
+  if lines == @lines { return }
+  @lines = lines
+  @needs_paint = true
+}
+
 // Call this on every frame. It paints nothing while nothing changes.
 pub fn Stage.advance(edit self, seconds: F64) {
   if not @needs_paint and @strokes.is_empty() { return }
@@ -86,6 +94,7 @@ fn Stage.paint(self) {
   }
 
   @paint_layer(@cover)
+  paint_sight_lines(@pen, @lines, @swept)
   for stroke in @strokes { stroke.paint(@pen) }
 }
 
