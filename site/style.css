@@ -11,7 +11,7 @@
   --red-ink: #a3261a;
 }
 
-h2 { font-size: 1.15rem }
+h2 { font: 700 1.25rem / 1.25 var(--font-heading) }
 
 body {
   min-height: 100dvh;

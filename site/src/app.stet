@@ -3,6 +3,7 @@ import ./courtyard { Courtyard }
 import ./desk
 import ./lens { Lens }
 import ./rules/mystery { sweep_limit }
+import ./timetable { Timetable }
 
 view Page() {
   <main class="dark">
@@ -15,6 +16,7 @@ view Page() {
     </div>
     <aside class="notebook light" aria-label="Notebook">
       <Lens/>
+      <Timetable/>
     </aside>
   </main>
 }

@@ -1,12 +1,14 @@
 // The state of the game: the case that's open, and what's been done about it.
 import ./rules/dealer { CaseNumber, deal }
 import ./rules/inquiry { Inquiry }
+import ./rules/timeline { Timeline }
 import ./rules/yard { Spot }
 
 pub var number: CaseNumber = 1
 pub var inquiry = Inquiry()
 
 pub live mystery = deal(@number)
+pub live clues = @inquiry.clues(@mystery.night)
 
 var pointed_at: Spot? = none
 
@@ -29,5 +31,7 @@ pub fn sweep(spot: Spot) {
   _ = @inquiry.sweep(spot)
   examine(spot)
 }
+
+pub fn arrange(timeline: Timeline) { @inquiry.arrange(timeline) }
 
 pub fn allows_motion() -> Bool { not Window.matches_media("(prefers-reduced-motion: reduce)") }

@@ -22,6 +22,18 @@ pub fn sweep(tab: BrowserTab, patches: [Str]) {
   for patch in patches { tab.click("Sweep {patch}") }
 }
 
+// Moves a row of the timeline by the keys. A negative number of places is earlier.
+pub fn move_row(tab: BrowserTab, title: Str, places: Int) {
+  tab.press_in("Move {title}", "space")
+  for _ in 0..places.abs() {
+    tab.press(if places < 0 { "up" } else { "down" })
+  }
+
+  tab.press("space")
+}
+
+pub fn timeline(tab: BrowserTab) -> List<Text> { tab.texts(css(".timetable b")) }
+
 // The color at a point of the picture, which is 1028 units wide.
 pub fn color_in_yard(tab: BrowserTab, x: F64, y: F64) -> TestColor {
   scale = tab.bounding_box(css("#yard")).width / 1028.0

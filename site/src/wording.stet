@@ -1,5 +1,8 @@
 // The sentences that the page builds from the rules' values.
+import ./rules/clues { Clue }
 import ./rules/night { Night, Print }
+import ./rules/timeline { Event }
+import ./rules/trail { Trail }
 import ./rules/yard { Spot, column_letter }
 
 pub fn place(spot: Spot) -> Text {
@@ -39,4 +42,42 @@ pub fn describe(print: Print, night: Night, spot: Spot) -> Text {
   }
 
   "{print.person.surname}’s {print.person.shoe},{surface} {way}."
+}
+
+pub fn title(event: Event) -> Text {
+  match event {
+    :crossing(person) => person.full_name
+    :shower => "The midnight shower"
+  }
+}
+
+fn short_name(event: Event) -> Str {
+  match event {
+    :crossing(person) => person.surname
+    :shower => "the shower"
+  }
+}
+
+pub fn route(trail: Trail) -> Text {
+  (some(from), some(to)) =
+    (trail.origin(), trail.destination()) else panic("a trail joins two doors")
+  "{from.title} → {to.title}"
+}
+
+// A clue in a word or two, for the row of the person whose print it's about.
+pub fn note(clue: Clue) -> Text {
+  if clue.later == :shower { return "rain-pitted" }
+  if clue.earlier == :shower { return "smooth" }
+  "over {short_name(clue.earlier)}"
+}
+
+pub fn explain(clue: Clue) -> Text {
+  (earlier, later, patch) = (short_name(clue.earlier), short_name(clue.later), clue.patch.label())
+  if clue.later == :shower {
+    "{earlier} came before the shower: the print at {patch} has raindrops in it."
+  } else if clue.earlier == :shower {
+    "{later} came after the shower: the print at {patch} is smooth."
+  } else {
+    "{later} came after {earlier}: {later}’s print is on top at {patch}."
+  }
 }

@@ -2,6 +2,7 @@
 import ./night { Night, Print }
 import ./timeline { Event, Timeline }
 import ./yard { Spot }
+import ./cast { Person }
 
 // This patch shows that one event came before another.
 pub data Clue { earlier: Event, later: Event, patch: Spot }
@@ -46,4 +47,18 @@ fn read_prints(prints: [Print], patch: Spot) -> List<Clue> {
   }
 
   clues
+}
+
+// What's worth writing beside someone's name: their side of the shower, and then whose prints they
+// trod on. A fact that several patches show is only given once.
+pub fn notes_on(person: Person, clues: [Clue]) -> List<Clue> {
+  crossing = Event.crossing(person)
+  var notes = List<Clue>()
+  for clue in clues {
+    is_theirs = clue.later == crossing or (clue.earlier == crossing and clue.later == :shower)
+    is_known = notes.any(note => note.earlier == clue.earlier and note.later == clue.later)
+    if is_theirs and not is_known { notes.push(clue) }
+  }
+
+  notes.sorted_by(note => note.is_overlap())
 }

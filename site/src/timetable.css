@@ -1,0 +1,91 @@
+.timetable {
+  display: grid;
+  gap: 0.45rem;
+  padding-top: 0.6rem;
+  border-top: 1px solid var(--rule);
+}
+
+h2 {
+  display: flex;
+  flex-wrap: wrap;
+  align-items: baseline;
+  justify-content: space-between;
+}
+
+small {
+  color: var(--faded-ink);
+  font: 400 0.75rem / 1.2 var(--font-sans);
+  letter-spacing: 0;
+}
+
+.timetable :global(ul) { gap: 4px }
+
+.timetable :global(li) {
+  gap: 0.15rem;
+  padding: 3px 0.5rem 3px 0.15rem;
+  border: 1px solid var(--rule);
+  border-radius: 6px;
+  background: #fcf7ea;
+}
+
+.timetable :global(li:has(.shower)) {
+  border-color: #26364d;
+  background: #2f425e;
+  color: #e4eefb;
+}
+
+.timetable :global(li button) { color: inherit }
+
+.entry {
+  display: flex;
+  flex: 1;
+  gap: 0.55rem;
+  align-items: center;
+}
+
+b { font: 700 1rem / 1.2 var(--font-heading) }
+
+.who {
+  display: grid;
+  align-content: center;
+  min-height: 2.5rem;
+  white-space: nowrap;
+}
+
+.leaver {
+  color: #276428;
+  font-weight: 700;
+}
+
+.notes {
+  display: flex;
+  flex: 1;
+  flex-wrap: wrap;
+  gap: 2px;
+  justify-content: end;
+}
+
+.note {
+  padding: 0 0.35rem;
+  border-radius: 4px;
+  background: #e9dcbd;
+  font-size: 0.72rem;
+  line-height: 1.15rem;
+  white-space: nowrap;
+}
+
+.rain { background: #d5e3f2 }
+
+.clash {
+  background: var(--red-ink);
+  color: #fff;
+}
+
+.objection {
+  min-height: 2.6em;
+  color: var(--faded-ink);
+  font-size: 0.84rem;
+  line-height: 1.3;
+}
+
+.clashing { color: var(--red-ink) }

@@ -1,0 +1,76 @@
+// The timeline that the detective arranges, with what the mud has said about each person.
+import icons { Icon }
+import extra/sortable { Sortable }
+import ./desk
+import ./rules/cast { Person }
+import ./rules/clues { notes_on }
+import ./rules/timeline { Event, Timeline }
+import ./shoe { Shoe }
+import ./wording
+
+fn move_event(move: sortable.Move<Event>) {
+  var events = copy desk.inquiry.timeline.events
+  move.apply(edit events, it => it)
+  desk.arrange(Timeline.from_events(events) else panic("a move keeps every event"))
+}
+
+pub view Timetable() {
+  <section class="timetable" aria-label="Your timeline">
+    <h2>"Your timeline " <small>"Drag into order, earliest first"</small></h2>
+    <Sortable
+      items={desk.inquiry.timeline.events}
+      id={it => it}
+      name={it => wording.title(it)}
+      label="Events"
+      on.move={move_event(value)}
+    >
+      view row(entry) {
+        match entry {
+          :crossing(person) => <Crossing person={person}/>
+          :shower => <div class="entry shower">
+            <Icon name={icons.cloud_rain}/><b>{wording.title(entry)}</b>
+          </div>
+        }
+      }
+    </Sortable>
+    <Objection/>
+  </section>
+}
+
+view Crossing(person: Person) {
+  live trail = desk.mystery.night.trail_of(person)
+
+  <div class="entry">
+    <Shoe person={person}/>
+    <div class="who">
+      <b>{person.full_name}</b>
+      <small class.leaver={@trail.origin() == :greenhouse}>{wording.route(@trail)}</small>
+    </div>
+    <div class="notes">
+      for note in notes_on(person, desk.clues) key (note.earlier, note.later) {
+        <span
+          class="note"
+          class.rain={not note.is_overlap()}
+          class.clash={not note.fits(desk.inquiry.timeline)}
+        >
+          {wording.note(note)}
+        </span>
+      }
+    </div>
+  </div>
+}
+
+// This goes only by the clues that have been found, so it gives nothing away.
+view Objection() {
+  live clash = desk.clues.first_where(clue => not clue.fits(desk.inquiry.timeline))
+
+  <p class="objection" class.clashing={@clash is not none} role="status">
+    if @clash is some(clue) {
+      "This order can’t be right. {wording.explain(clue)}"
+    } else if desk.clues.is_empty() {
+      "No clues yet. Follow the shoes, and sweep where you think two trails cross."
+    } else {
+      "This order fits every clue you’ve found. Is it the only one that does?"
+    }
+  </p>
+}

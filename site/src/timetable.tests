@@ -1,0 +1,51 @@
+import test_tabs { BrowserTab, css, in_row }
+import ./helpers { move_row, open_game, sweep, timeline }
+
+with test_tabs
+
+fn objection(tab: BrowserTab) -> Text { tab.texts(css(".objection"))[0] }
+
+test "each row gives a route, and those from the greenhouse stand out" {
+  tab = open_game()
+  expect tab.texts(css(".who small")) == [
+    "House → Stables", "Stables → House", "House → Greenhouse", "Greenhouse → Kitchen",
+    "Greenhouse → House", "Greenhouse → Kitchen",
+  ]
+  expect tab.texts(css(".leaver")) == tab.texts(css(".who small"))[3..]
+  expect tab.count(css(".note")) == 0
+}
+
+test "each clue is noted once, beside the person whose print shows it" {
+  tab = open_game()
+  sweep(tab, ["D4", "E6", "E5"])
+  expect tab.texts(in_row("Tom Hay", css(".note"))) == ["rain-pitted", "over Brandt"]
+  expect tab.texts(in_row("Mrs. Pott", css(".note"))) == ["smooth", "over Hay"]
+  expect tab.texts(in_row("Colonel Brandt", css(".note"))) == ["rain-pitted"]
+  expect tab.count(css(".note")) == 5
+}
+
+test "an order is objected to until it fits the clues that were found" {
+  tab = open_game()
+  expect objection(tab).starts_with("No clues yet.")
+  sweep(tab, ["F6"])
+  expect objection(tab)
+    == "This order can’t be right. Moss came after the shower: the print at F6 is smooth."
+  move_row(tab, "The midnight shower", -3)
+  expect objection(tab)
+    == "This order can’t be right. Pott came after Moss: Pott’s print is on top at F6."
+  expect tab.texts(css(".clash")) == ["over Moss"]
+  move_row(tab, "Mrs. Pott", 1)
+  expect objection(tab).starts_with("This order fits every clue")
+  expect tab.count(css(".clash")) == 0
+}
+
+test "a row can be dragged, and Escape puts a lifted one back" {
+  tab = open_game()
+  tab.drag("Move Mrs. Pott", "Move Colonel Brandt")
+  dragged = timeline(tab)
+  expect dragged[..3] == ["Old Moss", "Colonel Brandt", "Mrs. Pott"]
+  tab.press_in("Move Old Moss", "space")
+  tab.press("down")
+  tab.press("escape")
+  expect timeline(tab) == dragged
+}
