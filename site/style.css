@@ -17,3 +17,8 @@ body {
   min-height: 100dvh;
   background: radial-gradient(ellipse at 35% 0, #25332b, #121713 75%);
 }
+
+dialog {
+  background: var(--paper);
+  color: var(--ink);
+}

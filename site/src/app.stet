@@ -1,7 +1,9 @@
 import icons { Icon }
+import ./accusation { Accusation }
 import ./courtyard { Courtyard }
 import ./desk
 import ./lens { Lens }
+import ./report { Report }
 import ./rules/mystery { sweep_limit }
 import ./timetable { Timetable }
 
@@ -15,8 +17,13 @@ view Page() {
       <Courtyard key={desk.number}/>
     </div>
     <aside class="notebook light" aria-label="Notebook">
-      <Lens/>
-      <Timetable/>
+      if desk.outcome is some(verdict) {
+        <Report verdict={verdict}/>
+      } else {
+        <Lens/>
+        <Timetable/>
+        <Accusation/>
+      }
     </aside>
   </main>
 }

@@ -1,7 +1,9 @@
 // The state of the game: the case that's open, and what's been done about it.
+import ./rules/cast { Person }
 import ./rules/dealer { CaseNumber, deal }
 import ./rules/inquiry { Inquiry }
 import ./rules/timeline { Timeline }
+import ./rules/verdict { judge }
 import ./rules/yard { Spot }
 
 pub var number: CaseNumber = 1
@@ -9,6 +11,8 @@ pub var inquiry = Inquiry()
 
 pub live mystery = deal(@number)
 pub live clues = @inquiry.clues(@mystery.night)
+pub live clash = @clues.first_where(clue => not clue.fits(@inquiry.timeline))
+pub live outcome = judge(@mystery, @inquiry)
 
 var pointed_at: Spot? = none
 
@@ -33,5 +37,10 @@ pub fn sweep(spot: Spot) {
 }
 
 pub fn arrange(timeline: Timeline) { @inquiry.arrange(timeline) }
+
+pub fn accuse(person: Person) {
+  @inquiry.accuse(person)
+  Window.focus("verdict")
+}
 
 pub fn allows_motion() -> Bool { not Window.matches_media("(prefers-reduced-motion: reduce)") }

@@ -7,7 +7,7 @@
 //   The shower
 //   Old Moss        Stables to House       H2 G3 F4 F5 F6
 //   Mrs. Pott       House to Stables       D6 E6 F6 G6 H6
-import test_tabs { BrowserTab, TestColor, css, open_tab }
+import test_tabs { BrowserTab, TestColor, css, open_tab, role }
 
 with test_tabs
 
@@ -30,6 +30,14 @@ pub fn move_row(tab: BrowserTab, title: Str, places: Int) {
   }
 
   tab.press("space")
+}
+
+pub fn open_lineup(tab: BrowserTab) { tab.click("Name the last to leave the greenhouse") }
+
+pub fn accuse(tab: BrowserTab, name: Str) {
+  open_lineup(tab)
+  tab.click(role(:radio, name))
+  tab.click("Name {name}")
 }
 
 pub fn timeline(tab: BrowserTab) -> List<Text> { tab.texts(css(".timetable b")) }

@@ -62,10 +62,8 @@ view Crossing(person: Person) {
 
 // This goes only by the clues that have been found, so it gives nothing away.
 view Objection() {
-  live clash = desk.clues.first_where(clue => not clue.fits(desk.inquiry.timeline))
-
-  <p class="objection" class.clashing={@clash is not none} role="status">
-    if @clash is some(clue) {
+  <p class="objection" class.clashing={desk.clash is not none} role="status">
+    if desk.clash is some(clue) {
       "This order can’t be right. {wording.explain(clue)}"
     } else if desk.clues.is_empty() {
       "No clues yet. Follow the shoes, and sweep where you think two trails cross."

@@ -4,6 +4,7 @@ import ./rules/night { Night, Print }
 import ./rules/timeline { Event }
 import ./rules/trail { Trail }
 import ./rules/yard { Spot, column_letter }
+import ./rules/cast
 
 pub fn place(spot: Spot) -> Text {
   if spot.is_patch() { return "Patch {spot.label()}" }
@@ -81,3 +82,13 @@ pub fn explain(clue: Clue) -> Text {
     "{later} came after {earlier}: {later}’s print is on top at {patch}."
   }
 }
+
+// Such as "Pott, Moss or Hay".
+pub fn either(people: [cast.Person]) -> Text {
+  names = people.map(person => person.surname)
+  if names.size < 2 { return names.join("") }
+  "{names[..names.size - 1].join(", ")} or {names[names.size - 1]}"
+}
+
+expect either([:cook]) == "Pott"
+expect either([:cook, :gardener, :groom]) == "Pott, Moss or Hay"

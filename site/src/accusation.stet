@@ -1,0 +1,49 @@
+// Naming the last person to leave the greenhouse.
+import widgets/dialog
+import ./desk
+import ./shoe { Shoe }
+
+pub view Accusation() {
+  var is_asking = false
+
+  <button class="primary" on.click={@is_asking = true}>
+    "Name the last to leave the greenhouse"
+  </button>
+  if @is_asking { <Lineup on.close={@is_asking = false}/> }
+}
+
+view Lineup(on.close) {
+  live suspects = desk.mystery.night.leavers()
+  live favorite = desk.inquiry.timeline.last_of(@suspects) else panic("somebody left")
+  var chosen = @favorite
+
+  <dialog.Dialog aria-label="Name the last to leave" on.close={on.close()}>
+    <form on.submit={desk.accuse(@chosen)}>
+      <h2>"Who left the greenhouse last?"</h2>
+      <div class="lineup">
+        for person in @suspects {
+          <label>
+            <input
+              type="radio"
+              name="suspect"
+              aria-label={person.full_name}
+              checked={person == @chosen}
+              on.change={@chosen = person}
+            />
+            <Shoe person={person}/>
+            <b>{person.full_name}</b>
+            if person == @favorite { <small>"latest on your timeline"</small> }
+          </label>
+        }
+      </div>
+      if desk.clash is not none {
+        <p class="doubt">"Your timeline still goes against a clue that you’ve found."</p>
+      }
+      <p>"This closes the case, and your timeline is judged as it stands."</p>
+      <footer>
+        <button type="button" on.click={on.close()}>"Keep looking"</button>
+        <button class="primary">"Name {@chosen.full_name}"</button>
+      </footer>
+    </form>
+  </dialog.Dialog>
+}

@@ -1,0 +1,78 @@
+// The verdict on a closed case, and the chain of clues that settles it.
+import icons { Icon }
+import ./desk
+import ./rules/timeline { Event }
+import ./rules/verdict { Verdict }
+import ./shoe { Shoe }
+import ./wording
+
+table headline(is_right: Bool, is_proved: Bool, has_true_timeline: Bool) -> Str {
+  false | _     | _     => "The wrong name"
+  _     | false | _     => "Right, but not proved"
+  _     | _     | false => "Case proved"
+  _     | _     | _     => "A flawless case"
+}
+
+fn proof_remark(verdict: Verdict) -> Text {
+  if verdict.is_proved() { return "The patches you swept prove it." }
+  "Your clues didn’t rule out {wording.either(verdict.rivals)}."
+}
+
+pub view Report(verdict: Verdict) {
+  <section class="verdict" aria-label="The verdict">
+    <h2 id="verdict" tabindex="-1">
+      {headline(verdict.is_right, verdict.is_proved(), verdict.has_true_timeline)}
+    </h2>
+    <p><b>{desk.mystery.answer.full_name}</b>" was the last to leave the greenhouse."</p>
+    <ul>
+      <Mark is_earned={verdict.is_right}>"You named {verdict.accused.full_name}."</Mark>
+      <Mark is_earned={verdict.is_proved()}>{proof_remark(verdict)}</Mark>
+      <Mark is_earned={verdict.has_true_timeline}>
+        if verdict.has_true_timeline {
+          "Your whole timeline was right."
+        } else {
+          "Your timeline was out of order."
+        }
+      </Mark>
+    </ul>
+  </section>
+  <section class="truth" aria-label="What really happened">
+    <h2>"What really happened"</h2>
+    <ol>
+      for position, entry in desk.mystery.night.order.events key position {
+        <Happening position={position} entry={entry}/>
+      }
+    </ol>
+  </section>
+}
+
+view Mark(is_earned: Bool, children: view()) {
+  <li class.earned={is_earned}>
+    <span class="star" role="img" aria-label={if is_earned { "A star" } else { "No star" }}>
+      <Icon name={icons.star}/>
+    </span>
+    children()
+  </li>
+}
+
+view Happening(position: Int, entry: Event) {
+  live guessed = desk.inquiry.timeline.position(entry)
+
+  <li class.answer={entry == :crossing(desk.mystery.answer)}>
+    match entry {
+      :crossing(person) => <Shoe person={person}/>
+      :shower => <Icon name={icons.cloud_rain}/>
+    }
+    <div>
+      <b>{wording.title(entry)}</b>
+      if @guessed != position { <em>" you had no. {@guessed + 1}"</em> }
+      <small>
+        if position == 0 {
+          "First across the courtyard."
+        } else {
+          {wording.explain(desk.mystery.chain[position - 1])}
+        }
+      </small>
+    </div>
+  </li>
+}

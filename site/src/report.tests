@@ -1,0 +1,88 @@
+import test_tabs { BrowserTab, css, role }
+import ./helpers { accuse, move_row, open_game, open_lineup, sweep }
+
+with test_tabs
+
+fn verdict(tab: BrowserTab) -> List<Text> { tab.texts(css(".verdict h2, .verdict li")) }
+
+test "four sweeps and the true order make a flawless case" {
+  tab = open_game()
+  sweep(tab, ["D4", "B1", "E1", "F6"])
+  move_row(tab, "Mrs. Pott", 6)
+  move_row(tab, "Old Moss", 5)
+  move_row(tab, "The midnight shower", 3)
+  move_row(tab, "Lady Vane", 2)
+  open_lineup(tab)
+  tab.click("Name Lady Vane")
+  expect verdict(tab) == [
+    "A flawless case",
+    "You named Lady Vane.",
+    "The patches you swept prove it.",
+    "Your whole timeline was right.",
+  ]
+  expect tab.count(css(".earned")) == 3 and tab.count(css(".truth em")) == 0
+  expect tab.is_focused(css("#verdict"))
+}
+
+test "a proved name with a wrong timeline earns two stars, and the true order is explained" {
+  tab = open_game()
+  sweep(tab, ["B1", "E1"])
+  accuse(tab, "Lady Vane")
+  expect verdict(tab)[0] == "Case proved"
+  expect tab.texts(css(".earned")) == ["You named Lady Vane.", "The patches you swept prove it."]
+  expect tab.texts(css(".truth b")) == [
+    "Colonel Brandt",
+    "Tom Hay",
+    "Miss Lake",
+    "Lady Vane",
+    "The midnight shower",
+    "Old Moss",
+    "Mrs. Pott",
+  ]
+  expect tab.texts(css(".truth em")) == [3, 6, 7, 5, 4, 2, 1].map(place => "you had no. {place}")
+  expect tab.texts(css(".truth small")) == [
+    "First across the courtyard.",
+    "Hay came after Brandt: Hay’s print is on top at D4.",
+    "Lake came after Hay: Lake’s print is on top at B1.",
+    "Vane came after Lake: Vane’s print is on top at E1.",
+    "Vane came before the shower: the print at E1 has raindrops in it.",
+    "Moss came after the shower: the print at F6 is smooth.",
+    "Pott came after Moss: Pott’s print is on top at F6.",
+  ]
+}
+
+test "a lucky guess is told whom it left out" {
+  tab = open_game()
+  sweep(tab, ["E1"])
+  accuse(tab, "Lady Vane")
+  expect verdict(tab)[..3]
+    == ["Right, but not proved", "You named Lady Vane.", "Your clues didn’t rule out Hay."]
+  expect tab.count(css(".earned")) == 1
+}
+
+test "a wrong name is told the answer, and can sweep no more" {
+  tab = open_game()
+  accuse(tab, "Tom Hay")
+  expect verdict(tab) == [
+    "The wrong name",
+    "You named Tom Hay.",
+    "Your clues didn’t rule out Vane or Lake.",
+    "Your timeline was out of order.",
+  ]
+  expect tab.is_visible("Lady Vane was the last to leave the greenhouse.")
+  expect tab.count(css(".earned")) == 0 and tab.count(css(".sweepable")) == 0
+}
+
+test "the lineup has those who left, warns of a clash, and can be backed out of" {
+  tab = open_game()
+  open_lineup(tab)
+  expect tab.texts(css(".lineup b")) == ["Lady Vane", "Tom Hay", "Miss Lake"]
+  expect tab.count(css(".doubt")) == 0
+  tab.click(role(:radio, "Tom Hay"))
+  tab.click("Keep looking")
+  sweep(tab, ["F6"])
+  open_lineup(tab)
+  expect tab.count(css(".doubt")) == 1 and tab.is_visible("Name Miss Lake")
+  tab.press("escape")
+  expect tab.is_visible("11 sweeps left") and tab.count(css(".verdict")) == 0
+}
