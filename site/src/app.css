@@ -41,6 +41,13 @@ h1 {
   color: var(--ink);
 }
 
+footer {
+  display: grid;
+  grid-auto-columns: 1fr;
+  grid-auto-flow: column;
+  gap: 0.5rem;
+}
+
 .sweeps {
   display: flex;
   gap: 2px;

@@ -3,6 +3,7 @@ import ./accusation { Accusation }
 import ./courtyard { Courtyard }
 import ./desk
 import ./lens { Lens }
+import ./picture/replay { from_nightfall }
 import ./report { Report }
 import ./rules/mystery { sweep_limit }
 import ./timetable { Timetable }
@@ -13,12 +14,13 @@ view Page() {
       <h1>"Who Crossed the Courtyard Last"</h1>
     </header>
     <div class="scene">
-      <Sweeps/>
+      if desk.inquiry.is_open() { <Sweeps/> } else { <Rings/> }
       <Courtyard key={desk.number}/>
     </div>
     <aside class="notebook light" aria-label="Notebook">
       if desk.outcome is some(verdict) {
         <Report verdict={verdict}/>
+        <Afterword/>
       } else {
         <Lens/>
         <Timetable/>
@@ -31,10 +33,35 @@ view Page() {
 view Sweeps() {
   live left = desk.inquiry.sweeps_left()
 
-  <p class="sweeps">
+  <p class="caption sweeps">
     <span role="status">"{@left.with_noun("sweep", "sweeps")} left"</span>
     for index in 0..sweep_limit {
       <span class="pip" class.spent={index >= @left}><Icon name={icons.leaf}/></span>
     }
   </p>
+}
+
+view Rings() {
+  live patches = desk.mystery.key_patches()
+  live found = @patches.count(patch => desk.inquiry.swept.has(patch))
+
+  <p class="caption">
+    if desk.playing is none {
+      "The {@patches.size} ringed patches settle the night. You swept {@found} of them."
+    } else {
+      "Last night, in the courtyard…"
+    }
+  </p>
+}
+
+view Afterword() {
+  <footer>
+    <button
+      on.click={
+        if desk.playing is none { desk.start_replay(from_nightfall) } else { desk.stop_replay() }
+      }
+    >
+      if desk.playing is none { "Replay the night" } else { "Skip to morning" }
+    </button>
+  </footer>
 }

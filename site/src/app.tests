@@ -1,5 +1,5 @@
 import test_tabs { css, wait }
-import ./helpers { color_in_patch, open_game, owner, sweep }
+import ./helpers { accuse, color_in_patch, open_game, owner, sweep }
 
 with test_tabs
 
@@ -54,4 +54,36 @@ test "the arrow keys move as far as the wall, and Enter sweeps" {
   expect tab.is_focused("Greenhouse doorstep B")
   for key in ["down", "down", "enter"] { tab.press(key) }
   expect tab.is_focused("Patch B2") and tab.is_visible("11 sweeps left")
+}
+
+test "the night is replayed in order, and can be skipped and watched again" {
+  set_time_limit(120s)
+  tab = open_game()
+  sweep(tab, ["D4", "C3"])
+  accuse(tab, "Tom Hay")
+
+  // Brandt crosses from 2.1 to 4.4 seconds in, and then Hay, who reaches D4 a second later.
+  wait(5s)
+  expect tab.texts(css("[aria-current] b")) == ["Tom Hay"]
+  expect owner(color_in_patch(tab, "F6")) == "nobody"
+
+  tab.click("Skip to morning")
+  wait(1s)
+  expect ["D4", "B1", "F6"].map(it => owner(color_in_patch(tab, it))) == ["Hay", "Lake", "Pott"]
+  expect tab.is_visible("The 4 ringed patches settle the night. You swept 1 of them.")
+  expect color_in_patch(tab, "D4", x: 42.0).b > 170
+  expect color_in_patch(tab, "C3", x: 42.0).b < 100
+
+  tab.click("Replay the night")
+  wait(2s)
+  expect tab.texts(css("[aria-current] b")) == ["Colonel Brandt"]
+  wait(17s)
+  expect tab.is_visible("Replay the night")
+}
+
+test "the replay waits to be asked for by someone who wants less motion" {
+  tab = open_game()
+  tab.set_reduced_motion(true)
+  accuse(tab, "Tom Hay")
+  expect tab.is_visible("Replay the night")
 }

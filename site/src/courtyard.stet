@@ -4,7 +4,7 @@ import browser
 import ./desk
 import ./picture/plan { area_of }
 import ./picture/sight_lines { sight_lines }
-import ./picture/stage { Stage }
+import ./picture/stage { Scene, Stage }
 import ./rules/yard { Heading, Spot, columns, rows }
 import ./wording
 
@@ -13,18 +13,27 @@ fn sharp_width(canvas: HTMLCanvasElement) -> Int {
 }
 
 fn set_stage(canvas: HTMLCanvasElement) -> Stage {
-  Stage(canvas, sharp_width(canvas), desk.mystery.night, desk.number, desk.inquiry.swept)
+  Stage(canvas, sharp_width(canvas), desk.mystery, desk.number, desk.inquiry.swept)
+}
+
+fn current_scene() -> Scene {
+  if desk.inquiry.is_open() {
+    return :searching(sight_lines(desk.mystery.night, desk.examined))
+  }
+
+  if desk.playing is some(replay) { :replaying(replay) } else { :revealed }
 }
 
 fn animate(canvas: HTMLCanvasElement) {
   var stage = set_stage(canvas)
+  stage.show_scene(current_scene())
   stage.advance(0.0)
   var last_frame = await Window.next_frame()
   loop {
     now = await Window.next_frame()
     if sharp_width(canvas) != stage.pixels_wide { stage = set_stage(canvas) }
     stage.show_swept(desk.inquiry.swept, desk.allows_motion())
-    stage.show_lines(sight_lines(desk.mystery.night, desk.examined))
+    stage.show_scene(current_scene())
     stage.advance((now - last_frame) / 1000.0)
     last_frame = now
   }
@@ -68,7 +77,7 @@ view SpotButton(spot: Spot, is_cursor: Bool, on.arrive) {
     id="spot_{spot.column}_{spot.row}"
     class="spot plain"
     class.sweepable={desk.inquiry.can_sweep(spot)}
-    class.examined={spot == desk.examined}
+    class.examined={desk.inquiry.is_open() and spot == desk.examined}
     tabindex={if is_cursor { 0 } else { -1 }}
     aria-label={
       if desk.inquiry.can_sweep(spot) { "Sweep {spot.label()}" } else { wording.place(spot) }
@@ -84,6 +93,6 @@ view SpotButton(spot: Spot, is_cursor: Bool, on.arrive) {
     on.pointerenter={desk.examine(spot)}
     on.click={desk.sweep(spot)}
   >
-    if spot.is_patch() { <span>{spot.label()}</span> }
+    if spot.is_patch() and desk.playing is none { <span>{spot.label()}</span> }
   </button>
 }

@@ -1,4 +1,5 @@
 // The state of the game: the case that's open, and what's been done about it.
+import ./picture/replay { Replay, from_the_gale }
 import ./rules/cast { Person }
 import ./rules/dealer { CaseNumber, deal }
 import ./rules/inquiry { Inquiry }
@@ -41,6 +42,33 @@ pub fn arrange(timeline: Timeline) { @inquiry.arrange(timeline) }
 pub fn accuse(person: Person) {
   @inquiry.accuse(person)
   Window.focus("verdict")
+  if allows_motion() { start_replay(from_the_gale) }
+}
+
+pub var playing: Replay? = none
+
+pub fn start_replay(from: Replay) {
+  @playing = from
+
+  // On a phone, the courtyard is above the notebook.
+  Window.scroll("html", 0, 0)
+}
+
+pub fn stop_replay() { @playing = none }
+
+task run_replay {
+  run while @playing is not none
+
+  var last_frame = await Window.next_frame()
+  loop {
+    now = await Window.next_frame()
+    Replay { seconds } = @playing else return
+
+    // A hidden tab gets no frames, and the replay waits for it.
+    next = Replay { seconds: seconds + min(now - last_frame, 250.0) / 1000.0 }
+    @playing = if next.is_over() { none } else { next }
+    last_frame = now
+  }
 }
 
 pub fn allows_motion() -> Bool { not Window.matches_media("(prefers-reduced-motion: reduce)") }

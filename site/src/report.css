@@ -78,3 +78,5 @@ em {
   background: #fcf7ea;
   box-shadow: inset 0 0 0 1px #c79a3a;
 }
+
+.truth [aria-current] { background: #f8d98a }

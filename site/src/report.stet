@@ -58,7 +58,10 @@ view Mark(is_earned: Bool, children: view()) {
 view Happening(position: Int, entry: Event) {
   live guessed = desk.inquiry.timeline.position(entry)
 
-  <li class.answer={entry == :crossing(desk.mystery.answer)}>
+  <li
+    aria-current={if desk.playing?.current() == position { "step" } else { none }}
+    class.answer={entry == :crossing(desk.mystery.answer)}
+  >
     match entry {
       :crossing(person) => <Shoe person={person}/>
       :shower => <Icon name={icons.cloud_rain}/>

@@ -4,7 +4,7 @@ import ./rules/night { Night, Print }
 import ./rules/timeline { Event }
 import ./rules/trail { Trail }
 import ./rules/yard { Spot, column_letter }
-import ./rules/cast
+import ./rules/cast { Person }
 
 pub fn place(spot: Spot) -> Text {
   if spot.is_patch() { return "Patch {spot.label()}" }
@@ -84,7 +84,7 @@ pub fn explain(clue: Clue) -> Text {
 }
 
 // Such as "Pott, Moss or Hay".
-pub fn either(people: [cast.Person]) -> Text {
+pub fn either(people: [Person]) -> Text {
   names = people.map(person => person.surname)
   if names.size < 2 { return names.join("") }
   "{names[..names.size - 1].join(", ")} or {names[names.size - 1]}"

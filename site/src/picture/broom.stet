@@ -19,7 +19,7 @@ pub fn Stroke.paint(self, pen: Pen) {
   start = middle_of(@patch).moved(-tau / 4.0, stroke_length / 2.0)
   paint_leaves(pen, @leaves.map(leaf => {
     reached = (leaf.at.x - start.x) / stroke_length * stroke_seconds
-    flown(leaf, ((@age - reached) / flight_seconds).clamp(0.0, 1.0))
+    flown(leaf, ((@age - reached) / flight_seconds).clamp(0.0, 1.0), 95.0)
   }))
 
   progress = @age / stroke_seconds
@@ -31,11 +31,11 @@ pub fn Stroke.paint(self, pen: Pen) {
 }
 
 // A leaf that's this far through its flight, from 0 to 1. It spins east and dwindles to nothing.
-pub fn flown(leaf: Leaf, progress: F64) -> Leaf {
+pub fn flown(leaf: Leaf, progress: F64, distance: F64) -> Leaf {
   eased = 1.0 - (1.0 - progress).powi(2)
   Leaf {
     ..leaf,
-    at: leaf.at.moved(tau / 4.0 + leaf.angle.sin() * 0.8, eased * 95.0 * leaf.size.powi(2)),
+    at: leaf.at.moved(tau / 4.0 + leaf.angle.sin() * 0.8, eased * distance * leaf.size.powi(2)),
     angle: leaf.angle + eased * 5.0 * leaf.angle.cos(),
     size: leaf.size * (1.0 + progress) * (1.0 - progress.powi(3)),
   }

@@ -35,6 +35,12 @@ pub fn fill_circle(pen: Pen, at: Point, radius: F64, color: Str) {
   pen.fill()
 }
 
+pub fn stroke_circle(pen: Pen, at: Point, radius: F64) {
+  pen.begin_path()
+  pen.arc(at.x, at.y, radius, 0, tau)
+  pen.stroke()
+}
+
 pub fn set_line(pen: Pen, color: Str, width: F64) {
   pen.stroke_style = color
   pen.line_width = width

@@ -1,16 +1,20 @@
 // Puts the picture together. The parts that are slow to paint are kept on canvases of their own.
 import browser
-import ../rules/night { Night }
+import ../rules/mystery { Mystery }
 import ../rules/yard { Spot }
-import ./broom { Stroke }
+import ./after_dark { paint_after_dark }
+import ./broom { Stroke, flown }
 import ./buildings { paint_buildings }
 import ./footfalls { Footfall, all_footfalls }
 import ./ground { paint_ground }
-import ./leaves { Leaf, paint_cover, scatter }
-import ./pen { Pen, pen_of }
+import ./leaves { Leaf, paint_cover, paint_leaves, scatter }
+import ./pen { Pen, chalk, pen_of, set_line, stroke_circle }
 import ./plan
 import ./prints { paint_footfall }
+import ./replay { Replay }
 import ./sight_lines { SightLine, paint_sight_lines }
+
+pub type Scene = searching(List<SightLine>) | replaying(Replay) | revealed
 
 // One case, painted at one size.
 pub type Stage {
@@ -18,10 +22,11 @@ pub type Stage {
   pen: Pen,
   backdrop: Pen,
   cover: Pen,
+  mystery: Mystery,
   footfalls: List<Footfall>,
   leaves: List<Leaf>,
   swept: List<Spot>,
-  lines: List<SightLine> = [],
+  scene: Scene = :searching([]),
   strokes: List<Stroke> = [],
   needs_paint: Bool = true,
 }
@@ -29,7 +34,7 @@ pub type Stage {
 pub fn Stage.new(
   canvas: HTMLCanvasElement,
   pixels_wide: Int,
-  night: Night,
+  take mystery: Mystery,
   seed: Int,
   swept: [Spot],
 ) -> Stage {
@@ -38,13 +43,14 @@ pub fn Stage.new(
     pen: sized_pen(canvas, pixels_wide),
     backdrop: sized_pen(document.create_element("canvas"), pixels_wide),
     cover: sized_pen(document.create_element("canvas"), pixels_wide),
-    footfalls: all_footfalls(night),
+    footfalls: all_footfalls(mystery.night),
+    mystery,
     leaves: scatter(seed),
     swept,
   }
 
   paint_ground(stage.backdrop)
-  paint_buildings(stage.backdrop, night)
+  paint_buildings(stage.backdrop, stage.mystery.night)
   paint_cover(stage.cover, stage.leaves, swept)
   stage
 }
@@ -72,9 +78,9 @@ pub fn Stage.show_swept(edit self, swept: [Spot], with_broom: Bool) {
   @needs_paint = true
 }
 
-pub fn Stage.show_lines(edit self, lines: [SightLine]) {
-  if lines == @lines { return }
-  @lines = lines
+pub fn Stage.show_scene(edit self, take scene: Scene) {
+  if scene == @scene { return }
+  @scene = scene
   @needs_paint = true
 }
 
@@ -89,13 +95,48 @@ pub fn Stage.advance(edit self, seconds: F64) {
 
 fn Stage.paint(self) {
   @paint_layer(@backdrop)
+  match @scene {
+    :searching(lines) => {
+      @paint_swept_yard()
+      paint_sight_lines(@pen, lines, @swept)
+      for stroke in @strokes { stroke.paint(@pen) }
+    }
+    :replaying(replay) if replay.gale() < 1.0 => @paint_gale(replay.gale())
+    :replaying(replay) => {
+      for footfall in replay.footfalls(@mystery.night) { paint_footfall(@pen, footfall) }
+      paint_after_dark(@pen, @mystery.night, replay)
+    }
+    :revealed => {
+      for footfall in @footfalls { paint_footfall(@pen, footfall) }
+      @ring_key_patches()
+    }
+  }
+}
+
+fn Stage.paint_swept_yard(self) {
   for footfall in @footfalls {
     if footfall.shows(@swept) { paint_footfall(@pen, footfall) }
   }
 
   @paint_layer(@cover)
-  paint_sight_lines(@pen, @lines, @swept)
-  for stroke in @strokes { stroke.paint(@pen) }
+}
+
+// Only the top leaves fly, since there are too many to paint on every frame. The rest fade.
+fn Stage.paint_gale(self, progress: F64) {
+  @pen.global_alpha = max(0.0, 1.0 - 2.0 * progress)
+  @paint_swept_yard()
+  @pen.global_alpha = 1
+  paint_leaves(@pen, @leaves[@leaves.size * 4 / 5..].map(leaf => flown(leaf, progress, 420.0)))
+}
+
+fn Stage.ring_key_patches(self) {
+  set_line(@pen, chalk, 3.0)
+  for patch in @mystery.key_patches() {
+    @pen.save()
+    if not @swept.has(patch) { @pen.set_line_dash([4, 9]) }
+    stroke_circle(@pen, plan.middle_of(patch), 42.0)
+    @pen.restore()
+  }
 }
 
 fn Stage.paint_layer(self, layer: Pen) {

@@ -25,6 +25,11 @@ pub type Mystery {
   // In that order, the answer is the last person to leave the greenhouse.
   claim @night.order.last_of(@night.leavers()) == @answer
 
+// The patches where the chain's overlaps are.
+pub fn Mystery.key_patches(self) -> List<Spot> {
+  @chain.filter(link => link.is_overlap()).map(link => link.patch)
+}
+
 // Returns none if the mud would leave any of the night's order in doubt.
 pub fn certify(night: Night) -> Mystery? {
   claim if result is some(mystery) { mystery.night == night }
