@@ -63,5 +63,6 @@ view Afterword() {
     >
       if desk.playing is none { "Replay the night" } else { "Skip to morning" }
     </button>
+    <button class="primary" on.click={desk.open_next_case()}>"Next case"</button>
   </footer>
 }

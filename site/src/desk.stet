@@ -1,5 +1,8 @@
 // The state of the game: the case that's open, and what's been done about it.
+import router
+import storage
 import ./picture/replay { Replay, from_the_gale }
+import ./rules/casebook { Casebook }
 import ./rules/cast { Person }
 import ./rules/dealer { CaseNumber, deal }
 import ./rules/inquiry { Inquiry }
@@ -7,9 +10,12 @@ import ./rules/timeline { Timeline }
 import ./rules/verdict { judge }
 import ./rules/yard { Spot }
 
-pub var number: CaseNumber = 1
-pub var inquiry = Inquiry()
+live saved = storage.slot("casebook", Casebook {})
+live linked = CaseNumber.of(router.query("case")?.to_int() else 0)
 
+pub live book = @saved.value
+pub live number = @linked else @book.latest
+pub live inquiry = @book.inquiry_into(@number)
 pub live mystery = deal(@number)
 pub live clues = @inquiry.clues(@mystery.night)
 pub live clash = @clues.first_where(clue => not clue.fits(@inquiry.timeline))
@@ -23,6 +29,22 @@ pub live examined = match @pointed_at {
   else => @mystery.night.trails[0].first_step().spot
 }
 
+pub fn open_next_case() {
+  router.push("?case={@book.next_after(@number)}")
+  Window.scroll("html", 0, 0)
+}
+
+// The address always names the case, so that it can be shared, and so that each tab keeps its own.
+task take_up_case {
+  restart on @linked
+
+  current = @number
+  @pointed_at = none
+  stop_replay()
+  if @linked is none { router.replace("?case={current}") }
+  if @book.latest != current { @saved.change(it => it.latest = current) }
+}
+
 fn is_worth_a_look(spot: Spot) -> Bool {
   prints = @inquiry.look_at(@mystery.night, spot) else return false
   spot.is_patch() or not prints.is_empty()
@@ -32,15 +54,24 @@ pub fn examine(spot: Spot) {
   if is_worth_a_look(spot) { @pointed_at = spot }
 }
 
+// This changes the newest saved inquiry, which another tab may have added to.
+fn record(change: pure fn(edit Inquiry)) {
+  current = @number
+  @saved.change(it => change(edit it.inquiries.get_or_insert(current, Inquiry())))
+}
+
 pub fn sweep(spot: Spot) {
-  _ = @inquiry.sweep(spot)
+  if @inquiry.can_sweep(spot) {
+    record(it => { _ = it.sweep(spot) })
+  }
+
   examine(spot)
 }
 
-pub fn arrange(timeline: Timeline) { @inquiry.arrange(timeline) }
+pub fn arrange(timeline: Timeline) { record(it => it.arrange(timeline)) }
 
 pub fn accuse(person: Person) {
-  @inquiry.accuse(person)
+  record(it => it.accuse(person))
   Window.focus("verdict")
   if allows_motion() { start_replay(from_the_gale) }
 }

@@ -9,7 +9,9 @@ import ./timeline { Event, Timeline }
 import ./trail { Trail, wander }
 import ./yard { Building, all_patches }
 
-pub type CaseNumber = Int where it >= 1
+// A case's number stays short enough to read out to a friend.
+pub const last_case = 999_999
+pub type CaseNumber = Int where 1 <= it <= last_case
 
 const tries_for_a_trail = 40
 const orders_for_a_layout = 12

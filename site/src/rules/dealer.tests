@@ -18,3 +18,9 @@ test "the last two to leave the greenhouse are on the same side of the shower" {
   times = night.leavers().map(person => night.order.position(:crossing(person))).sorted().reversed()
   expect not (times[1] < night.order.position(:shower) < times[0])
 }
+
+test "case 1 is the night that it has always been" {
+  mystery = deal(1)
+  expect mystery.answer == :heiress
+  expect mystery.key_patches().map(patch => patch.label()) == ["D4", "B1", "E1", "F6"]
+}

@@ -1,0 +1,55 @@
+import test_tabs { css, open_blank_tab, wait }
+import ./helpers { color_in_patch, move_row, open_game, open_lineup, owner }
+
+with test_tabs
+
+test "sweeps, the timeline and the verdict all outlast a reload" {
+  tab = open_game()
+  helpers.sweep(tab, ["D4"])
+  move_row(tab, "Old Moss", -1)
+  tab.reload()
+  expect tab.is_visible("11 sweeps left") and helpers.timeline(tab)[0] == "Old Moss"
+  expect owner(color_in_patch(tab, "D4")) == "Hay"
+  helpers.accuse(tab, "Tom Hay")
+  tab.reload()
+  expect tab.is_visible("The wrong name")
+}
+
+test "the next case starts afresh, even during a replay, and Back returns to the last" {
+  tab = open_game()
+  helpers.sweep(tab, ["D4"])
+  helpers.accuse(tab, "Tom Hay")
+  tab.click("Next case")
+  expect tab.address() == "/?case=2"
+  expect tab.is_visible("12 sweeps left") and tab.is_visible("Sweep D4")
+  expect tab.has_text(css(".lens h2"), "Greenhouse doorstep")
+  tab.back()
+  expect tab.is_visible("The wrong name") and tab.is_visible("Replay the night")
+}
+
+test "a link opens its case, and any other address opens the latest" {
+  tab = open_game(address: "/?case=77")
+  for address in ["/", "/?case=0", "/?case=mud", "/?case=1000000"] {
+    tab.visit(address)
+    expect tab.address() == "/?case=77"
+  }
+}
+
+test "two tabs on one case share its sweeps and its verdict" {
+  (first, second) = (open_game(), open_game())
+  helpers.sweep(first, ["A1"])
+  helpers.sweep(second, ["A2"])
+  expect first.is_visible("10 sweeps left") and second.is_visible("10 sweeps left")
+  open_lineup(second)
+  helpers.accuse(first, "Tom Hay")
+  expect second.is_visible("The wrong name") and second.count(css("dialog")) == 0
+}
+
+test "a case can be played when the save is damaged and there's no room for another" {
+  tab = open_blank_tab()
+  tab.store(:local, "casebook", "\{ mud")
+  tab.set_storage_full(true)
+  tab.visit("/")
+  helpers.sweep(tab, ["A1", "A2"])
+  expect tab.is_visible("10 sweeps left")
+}
