@@ -23,6 +23,17 @@ pub fn enter(pen: Pen, at: Point, angle: F64) {
   pen.rotate(angle)
 }
 
+// The edges fall on whole pixels, so that what's painted inside joins the rest without a seam.
+pub fn clip_to_square(pen: Pen, middle: Point, reach: F64) {
+  scale = pen.get_transform()
+  (left, top) = (snap(middle.x - reach, scale.a), snap(middle.y - reach, scale.d))
+  pen.begin_path()
+  pen.rect(left, top, snap(2.0 * reach, scale.a), snap(2.0 * reach, scale.d))
+  pen.clip()
+}
+
+fn snap(length: F64, scale: F64) -> F64 { (length * scale).round() / scale }
+
 pub fn fill_area(pen: Pen, area: Area, color: Str) {
   pen.fill_style = color
   pen.fill_rect(area.left, area.top, area.width, area.height)

@@ -1,14 +1,14 @@
 // Puts the picture together. The parts that are slow to paint are kept on canvases of their own.
 import browser
 import ../rules/mystery { Mystery }
-import ../rules/yard { Spot }
+import ../rules/yard { Spot, all_patches }
 import ./after_dark { paint_after_dark }
 import ./broom { Stroke, flown }
 import ./buildings { paint_buildings }
 import ./footfalls { Footfall, all_footfalls }
 import ./ground { paint_ground }
 import ./leaves { Leaf, paint_cover, paint_leaves, scatter }
-import ./pen { Pen, chalk, pen_of, set_line, stroke_circle }
+import ./pen { Pen, chalk, clip_to_square, pen_of, set_line, stroke_circle }
 import ./plan
 import ./prints { paint_footfall }
 import ./replay { Replay }
@@ -66,16 +66,26 @@ fn sized_pen(canvas: HTMLCanvasElement, pixels_wide: Int) -> Pen {
 
 pub fn Stage.show_swept(edit self, swept: [Spot], with_broom: Bool) {
   if swept == @swept { return }
-  for patch in swept {
-    if with_broom and not @swept.has(patch) {
+  changed = all_patches().filter(patch => swept.has(patch) != @swept.has(patch))
+  @swept = swept
+  @needs_paint = true
+  for patch in changed {
+    @repaint_cover_near(patch)
+    if with_broom and swept.has(patch) {
       @strokes.push(Stroke { patch, leaves: @leaves.filter(leaf => leaf.lies_on(patch)) })
     }
   }
+}
 
-  @swept = swept
+// Painting every leaf again would make the broom stutter.
+fn Stage.repaint_cover_near(self, patch: Spot) {
+  middle = plan.middle_of(patch)
+  @cover.save()
+  clip_to_square(@cover, middle, 0.85 * plan.patch_size)
   @cover.clear_rect(0, 0, plan.width, plan.height)
-  paint_cover(@cover, @leaves, swept)
-  @needs_paint = true
+  near = @leaves.filter(leaf => leaf.at.distance_to(middle) < 1.5 * plan.patch_size)
+  paint_cover(@cover, near, @swept)
+  @cover.restore()
 }
 
 pub fn Stage.show_scene(edit self, take scene: Scene) {
