@@ -6,13 +6,12 @@ import ./lens { Lens }
 import ./picture/replay { from_nightfall }
 import ./report { Report }
 import ./rules/mystery { sweep_limit }
+import ./shelf { Shelf }
 import ./timetable { Timetable }
 
 view Page() {
   <main class="dark">
-    <header>
-      <h1>"Who Crossed the Courtyard Last"</h1>
-    </header>
+    <Masthead/>
     <div class="scene">
       if desk.inquiry.is_open() { <Sweeps/> } else { <Rings/> }
       <Courtyard key={desk.number}/>
@@ -28,6 +27,16 @@ view Page() {
       }
     </aside>
   </main>
+}
+
+view Masthead() {
+  var shows_shelf = false
+
+  <header>
+    <h1>"Who Crossed the Courtyard Last"</h1>
+    <button class="ghost" on.click={@shows_shelf = true}><Icon name={icons.book_open}/>"Case no. {desk.number}"</button>
+  </header>
+  if @shows_shelf { <Shelf on.close={@shows_shelf = false}/> }
 }
 
 view Sweeps() {
