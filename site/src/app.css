@@ -52,11 +52,20 @@ footer {
   display: flex;
   gap: 2px;
   align-items: center;
-  font-weight: 600;
-  white-space: nowrap;
+  flex-wrap: wrap;
 }
 
-.sweeps [role="status"] { min-width: 6.8rem }
+.pip:nth-last-child(2) { margin-inline-end: auto }
+
+.caption {
+  color: #e6d8bb;
+  font: 1.02rem / 1.35 var(--font-heading);
+}
+
+.sweeps [role="status"] {
+  min-width: 6.8rem;
+  font-weight: 700;
+}
 
 .pip {
   display: flex;

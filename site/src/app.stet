@@ -2,6 +2,7 @@ import icons { Icon }
 import ./accusation { Accusation }
 import ./courtyard { Courtyard }
 import ./desk
+import ./help { Help }
 import ./lens { Lens }
 import ./picture/replay { from_nightfall }
 import ./report { Report }
@@ -31,11 +32,18 @@ view Page() {
 
 view Masthead() {
   var shows_shelf = false
+  var shows_help = false
 
   <header>
     <h1>"Who Crossed the Courtyard Last"</h1>
-    <button class="ghost" on.click={@shows_shelf = true}><Icon name={icons.book_open}/>"Case no. {desk.number}"</button>
+    <button class="ghost" on.click={@shows_shelf = true}>
+      <Icon name={icons.book_open}/>"Case no. {desk.number}"
+    </button>
+    <button class="ghost" on.click={@shows_help = true}>
+      <Icon name={icons.footprints}/>"How to play"
+    </button>
   </header>
+  if @shows_help { <Help on.close={@shows_help = false}/> }
   if @shows_shelf { <Shelf on.close={@shows_shelf = false}/> }
 }
 
@@ -47,6 +55,13 @@ view Sweeps() {
     for index in 0..sweep_limit {
       <span class="pip" class.spent={index >= @left}><Icon name={icons.leaf}/></span>
     }
+    <span class="question">
+      if @left == 0 {
+        "The broom is worn out. It’s time to give a name."
+      } else {
+        "Six trails lie under the leaves. Who left the greenhouse last?"
+      }
+    </span>
   </p>
 }
 

@@ -87,3 +87,11 @@ test "the replay waits to be asked for by someone who wants less motion" {
   accuse(tab, "Tom Hay")
   expect tab.is_visible("Replay the night")
 }
+
+test "the help opens and closes without spending a sweep" {
+  tab = open_game()
+  tab.click("How to play")
+  expect tab.has_text(css("dialog"), "You may sweep 12 patches.")
+  tab.click("To the courtyard")
+  expect tab.count(css("dialog")) == 0 and tab.is_visible("12 sweeps left")
+}

@@ -41,9 +41,12 @@ test "the glass follows the pointer over bare ground, but can't see through leav
   tab.hover("Kitchen doorstep 1")
   expect caption(tab) == [
     "Stables doorstep 1",
-    "No rain fell on the covered walk.",
-    "Moss’s grassy wellington, heading southwest.",
+    "Moss left the stables here.",
+    "Moss’s grassy wellington, sheltered from the rain, heading southwest.",
   ]
+
+  tab.hover("Greenhouse doorstep F")
+  expect caption(tab)[1] == "Brandt entered the greenhouse here."
 }
 
 test "raindrops are painted in the earlier print, and not in the later" {

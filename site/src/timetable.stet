@@ -66,7 +66,7 @@ view Objection() {
     if desk.clash is some(clue) {
       "This order can’t be right. {wording.explain(clue)}"
     } else if desk.clues.is_empty() {
-      "No clues yet. Follow the shoes, and sweep where you think two trails cross."
+      "No clues yet. Follow the shoes, and pick a patch of leaves where you think two trails cross."
     } else {
       "This order fits every clue you’ve found. Is it the only one that does?"
     }

@@ -16,8 +16,12 @@ pub fn place(spot: Spot) -> Text {
 }
 
 // The main thing that a spot shows.
-pub fn finding(prints: [Print], spot: Spot) -> Text {
-  if not spot.is_patch() { return "No rain fell on the covered walk." }
+pub fn finding(prints: [Print], night: Night, spot: Spot) -> Text {
+  if spot.building() is some(building) and prints.first() is some(print) {
+    verb = if night.trail_of(print.person).origin() == building { "left" } else { "entered" }
+    return "{print.person.surname} {verb} the {building.name} here."
+  }
+
   match prints {
     [] => "Only mud. Nobody came this way."
     [only] if only.has_raindrops => "{only.person.surname} passed before the shower."
@@ -29,11 +33,11 @@ pub fn finding(prints: [Print], spot: Spot) -> Text {
 pub fn describe(print: Print, night: Night, spot: Spot) -> Text {
   step = night.trail_of(print.person).step_at(spot) else panic("a print is on its owner's trail")
   surface = if not spot.is_patch() {
-    ""
+    "sheltered from the rain"
   } else if print.has_raindrops {
-    " rain-pitted,"
+    "rain-pitted"
   } else {
-    " smooth,"
+    "smooth"
   }
 
   way = if step.turn == 0 {
@@ -42,7 +46,7 @@ pub fn describe(print: Print, night: Night, spot: Spot) -> Text {
     "turning from {step.heading.name} to {step.onward().name}"
   }
 
-  "{print.person.surname}’s {print.person.shoe},{surface} {way}."
+  "{print.person.surname}’s {print.person.shoe}, {surface}, {way}."
 }
 
 pub fn title(event: Event) -> Text {

@@ -1,0 +1,14 @@
+.lesson {
+  display: grid;
+  grid-template-columns: 5rem 1fr;
+  gap: 0.9rem;
+  align-items: center;
+  margin-block: 0.8rem;
+}
+
+canvas {
+  width: 100%;
+  height: auto;
+  border-radius: 50%;
+  box-shadow: 0 0 0 2px #d3a94f;
+}

@@ -1,0 +1,54 @@
+// How to play, with a specimen of each kind of clue.
+import browser
+import widgets/dialog
+import ./picture/footfalls { Footfall }
+import ./picture/magnify { magnify }
+import ./picture/plan { middle_of }
+import ./rules/cast { Person }
+import ./rules/mystery { sweep_limit }
+import ./rules/yard { Spot }
+
+const patch = Spot { column: 1, row: 1 }
+
+fn specimen(person: Person, angle: F64, has_raindrops: Bool = false) -> Footfall {
+  Footfall { person, at: middle_of(patch), angle, from: patch, to: patch, has_raindrops }
+}
+
+pub view Help(on.close) {
+  <dialog.Dialog class="light" aria-label="How to play" on.close={on.close()}>
+    <h2>"How to play"</h2>
+    <p>
+      "Six people each crossed the courtyard once last night. It rained at midnight, and at dawn the "
+      "leaves fell. You may sweep {sweep_limit} patches."
+    </p>
+    <Lesson prints={[specimen(:colonel, 0.8)]}>
+      <b>"Follow the shoes. "</b>
+      "Each trail bends once or twice between its doors. Point at a print to see where it leads."
+    </Lesson>
+    <Lesson prints={[specimen(:gardener, 1.2), specimen(:painter, -0.35)]}>
+      <b>"The print on top came later. "</b>
+      "Two people who never met may both have crossed a third trail."
+    </Lesson>
+    <Lesson prints={[specimen(:groom, 0.3, has_raindrops: true)]}>
+      <b>"Raindrops mean before midnight. "</b>
+      "A smooth print came after, unless it’s on the covered walk round the edge."
+    </Lesson>
+    <p>
+      "There’s a star for naming the last to leave the greenhouse, one if your patches prove it, and "
+      "one for the whole timeline. Four well-chosen patches can always settle it all."
+    </p>
+    <footer><button class="primary" on.click={on.close()}>"To the courtyard"</button></footer>
+  </dialog.Dialog>
+}
+
+view Lesson(prints: List<Footfall>, children: view()) {
+  <div class="lesson">
+    <canvas
+      width="240"
+      height="240"
+      aria-hidden="true"
+      on.mount={magnify(element, patch, prints)}
+    ></canvas>
+    <p>children()</p>
+  </div>
+}
