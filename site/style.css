@@ -11,6 +11,13 @@
   --red-ink: #a3261a;
 }
 
+.light {
+  --secondary: #e4d5b2;
+  --border: var(--rule);
+}
+
+h2, p { margin: 0 }
+
 h2 { font: 700 1.25rem / 1.25 var(--font-heading) }
 
 body {
@@ -22,3 +29,5 @@ dialog {
   background: var(--paper);
   color: var(--ink);
 }
+
+dialog > h2 { margin-bottom: 0.5rem }

@@ -20,7 +20,7 @@ header {
 }
 
 h1 {
-  margin-inline-end: auto;
+  margin: 0 auto 0 0;
   color: #f6e7c8;
   font-size: clamp(1.3rem, 2.4vw, 1.8rem);
   font-style: italic;
@@ -32,6 +32,7 @@ h1 {
 }
 
 .notebook {
+  position: relative;
   display: grid;
   gap: 0.6rem;
   padding: 0.85rem 1.1rem 1rem;

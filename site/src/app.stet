@@ -59,7 +59,7 @@ view Sweeps() {
       if @left == 0 {
         "The broom is worn out. It’s time to give a name."
       } else {
-        "Six trails lie under the leaves. Who left the greenhouse last?"
+        "Who was the last to leave the greenhouse?"
       }
     </span>
   </p>

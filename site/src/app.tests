@@ -95,3 +95,15 @@ test "the help opens and closes without spending a sweep" {
   tab.click("To the courtyard")
   expect tab.count(css("dialog")) == 0 and tab.is_visible("12 sweeps left")
 }
+
+test "on a phone the page fits, a tap sweeps, and an interrupted touch doesn't" {
+  tab = open_game()
+  tab.resize(360, 740)
+  tab.finger_down("Sweep C3", 10.0, 10.0)
+  tab.cancel_touch()
+  tab.tap("Sweep D4")
+  wait(2s)
+  expect tab.is_visible("11 sweeps left")
+  expect owner(color_in_patch(tab, "D4")) == "Hay"
+  expect not tab.overflows_horizontally(css("html"))
+}

@@ -42,3 +42,8 @@ canvas {
     box-shadow: inset 0 0 0 2px rgb(255 236 190 / 0.85);
   }
 }
+
+/* At this size, a label would hide the prints. */
+@media (max-width: 40rem) {
+  .swept span { display: none }
+}

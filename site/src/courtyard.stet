@@ -70,6 +70,12 @@ pub view Courtyard() {
   </div>
 }
 
+// Once the case is closed, only the patches that the report names need one.
+fn has_label(spot: Spot) -> Bool {
+  if desk.inquiry.is_open() { return spot.is_patch() }
+  desk.mystery.key_patches().has(spot) and desk.playing is none
+}
+
 view SpotButton(spot: Spot, is_cursor: Bool, on.arrive) {
   live area = area_of(spot)
 
@@ -78,6 +84,7 @@ view SpotButton(spot: Spot, is_cursor: Bool, on.arrive) {
     class="spot plain"
     class.sweepable={desk.inquiry.can_sweep(spot)}
     class.examined={desk.inquiry.is_open() and spot == desk.examined}
+    class.swept={desk.inquiry.swept.has(spot)}
     tabindex={if is_cursor { 0 } else { -1 }}
     aria-label={
       if desk.inquiry.can_sweep(spot) { "Sweep {spot.label()}" } else { wording.place(spot) }
@@ -93,6 +100,6 @@ view SpotButton(spot: Spot, is_cursor: Bool, on.arrive) {
     on.pointerenter={desk.examine(spot)}
     on.click={desk.sweep(spot)}
   >
-    if spot.is_patch() and desk.playing is none { <span>{spot.label()}</span> }
+    if has_label(spot) { <span>{spot.label()}</span> }
   </button>
 }

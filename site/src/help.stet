@@ -23,7 +23,7 @@ pub view Help(on.close) {
     </p>
     <Lesson prints={[specimen(:colonel, 0.8)]}>
       <b>"Follow the shoes. "</b>
-      "Each trail bends once or twice between its doors. Point at a print to see where it leads."
+      "Each trail bends once or twice between its doors. Point at a print for a line the way it was going."
     </Lesson>
     <Lesson prints={[specimen(:gardener, 1.2), specimen(:painter, -0.35)]}>
       <b>"The print on top came later. "</b>

@@ -3,7 +3,9 @@
   grid-template-columns: 8.75rem 1fr;
   gap: 1rem;
   align-items: center;
-  min-height: 9.25rem;
+  
+  /* This fits the longest caption, so that the timeline below doesn't jump. */
+  min-height: 10.25rem;
 }
 
 .glass {
@@ -43,14 +45,16 @@ canvas {
   box-shadow: inset 0 0 16px rgb(0 0 0 / 0.6);
 }
 
+h2 { font-size: 1.15rem }
+
 p {
+  margin-top: 0.25rem;
   color: var(--faded-ink);
   font-size: 0.8125rem;
   line-height: 1.3;
 }
 
 .finding {
-  margin-block: 0.15rem 0.25rem;
   color: inherit;
   font-size: 0.875rem;
   font-weight: 600;

@@ -6,6 +6,8 @@ import ./rules/verdict { Verdict }
 import ./shoe { Shoe }
 import ./wording
 
+const ordinals: [Str] = ["first", "second", "third", "fourth", "fifth", "sixth", "last"]
+
 table headline(is_right: Bool, is_proved: Bool, has_true_timeline: Bool) -> Str {
   false | _     | _     => "The wrong name"
   _     | false | _     => "Right, but not proved"
@@ -68,7 +70,7 @@ view Happening(position: Int, entry: Event) {
     }
     <div>
       <b>{wording.title(entry)}</b>
-      if @guessed != position { <em>" you had no. {@guessed + 1}"</em> }
+      if @guessed != position { <em>" you said {ordinals[@guessed]}"</em> }
       <small>
         if position == 0 {
           "First across the courtyard."

@@ -39,7 +39,8 @@ test "a proved name with a wrong timeline earns two stars, and the true order is
     "Old Moss",
     "Mrs. Pott",
   ]
-  expect tab.texts(css(".truth em")) == [3, 6, 7, 5, 4, 2, 1].map(place => "you had no. {place}")
+  expect tab.texts(css(".truth em"))
+    == ["third", "sixth", "last", "fifth", "fourth", "second", "first"].map(it => "you said {it}")
   expect tab.texts(css(".truth small")) == [
     "First across the courtyard.",
     "Hay came after Brandt: Hay’s print is on top at D4.",

@@ -50,7 +50,7 @@ view Crossing(person: Person) {
       for note in notes_on(person, desk.clues) key (note.earlier, note.later) {
         <span
           class="note"
-          class.rain={not note.is_overlap()}
+          class.rain={note.later == :shower}
           class.clash={not note.fits(desk.inquiry.timeline)}
         >
           {wording.note(note)}
