@@ -41,7 +41,8 @@ view Lineup(on.close) {
       }
       <p>"This closes the case, and your timeline is judged as it stands."</p>
       <footer>
-        <button type="button" on.click={on.close()}>"Keep looking"</button>
+        // The focus starts here, so that a second press of Enter can't close the case.
+        <button type="button" autofocus on.click={on.close()}>"Keep looking"</button>
         <button class="primary">"Name {@chosen.full_name}"</button>
       </footer>
     </form>

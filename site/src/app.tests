@@ -4,6 +4,7 @@ import ./helpers { accuse, color_in_patch, open_game, owner, sweep }
 with test_tabs
 
 test "sweeping a crossing shows the later print on top" {
+  set_time_limit(120s)
   tab = open_game()
   crossings = ["D4", "B1", "E1", "F6", "C3", "E6", "F1"]
   expect crossings.all(patch => owner(color_in_patch(tab, patch)) == "nobody")
@@ -15,6 +16,7 @@ test "sweeping a crossing shows the later print on top" {
 }
 
 test "sweeping all round a patch leaves it just as it was" {
+  set_time_limit(120s)
   tab = open_game()
   offsets = [-24.0, -16.0, -8.0, 0.0, 8.0, 16.0, 24.0]
   sweep(tab, ["D4"])
@@ -26,6 +28,7 @@ test "sweeping all round a patch leaves it just as it was" {
 }
 
 test "a double click, a doorstep and a press that slides away waste no sweeps" {
+  set_time_limit(120s)
   tab = open_game()
   tab.double_click("Sweep A1")
   tab.click("Greenhouse doorstep B")
@@ -37,6 +40,7 @@ test "a double click, a doorstep and a press that slides away waste no sweeps" {
 }
 
 test "a thirteenth patch stays covered" {
+  set_time_limit(120s)
   tab = open_game()
   sweep(tab, ["A1", "A2", "A3", "A4", "A5", "A6", "H1", "H2", "H3", "H4", "H5"])
   expect tab.is_visible("1 sweep left")
@@ -48,6 +52,7 @@ test "a thirteenth patch stays covered" {
 }
 
 test "the arrow keys move as far as the wall, and Enter sweeps" {
+  set_time_limit(120s)
   tab = open_game()
   tab.focus("Sweep A1")
   for key in ["right", "up", "up"] { tab.press(key) }
@@ -82,6 +87,7 @@ test "the night is replayed in order, and can be skipped and watched again" {
 }
 
 test "the replay waits to be asked for by someone who wants less motion" {
+  set_time_limit(120s)
   tab = open_game()
   tab.set_reduced_motion(true)
   accuse(tab, "Tom Hay")
@@ -89,6 +95,7 @@ test "the replay waits to be asked for by someone who wants less motion" {
 }
 
 test "the help opens and closes without spending a sweep" {
+  set_time_limit(120s)
   tab = open_game()
   tab.click("How to play")
   expect tab.has_text(css("dialog"), "You may sweep 12 patches.")
@@ -97,6 +104,7 @@ test "the help opens and closes without spending a sweep" {
 }
 
 test "on a phone the page fits, a tap sweeps, and an interrupted touch doesn't" {
+  set_time_limit(120s)
   tab = open_game()
   tab.resize(360, 740)
   tab.finger_down("Sweep C3", 10.0, 10.0)
@@ -106,4 +114,26 @@ test "on a phone the page fits, a tap sweeps, and an interrupted touch doesn't" 
   expect tab.is_visible("11 sweeps left")
   expect owner(color_in_patch(tab, "D4")) == "Hay"
   expect not tab.overflows_horizontally(css("html"))
+}
+
+test "a double click that closes a dialog doesn't sweep the patch behind it" {
+  set_time_limit(120s)
+  tab = open_game()
+  tab.click("How to play")
+  tab.point_at("To the courtyard", 6.0, 6.0)
+  tab.double_click("To the courtyard")
+  expect tab.is_visible("12 sweeps left")
+}
+
+test "pressing Enter twice doesn't name anyone" {
+  set_time_limit(120s)
+  tab = open_game()
+  tab.press_in("Name the last to leave the greenhouse", "enter")
+  tab.press("enter")
+  expect tab.is_visible("12 sweeps left")
+}
+
+test "nothing panics when the page is used at random" {
+  set_time_limit(240s)
+  open_game().run_random_steps(40)
 }

@@ -4,6 +4,7 @@ import ./helpers { color_in_patch, move_row, open_game, open_lineup, owner }
 with test_tabs
 
 test "sweeps, the timeline and the verdict all outlast a reload" {
+  set_time_limit(120s)
   tab = open_game()
   helpers.sweep(tab, ["D4"])
   move_row(tab, "Old Moss", -1)
@@ -16,6 +17,7 @@ test "sweeps, the timeline and the verdict all outlast a reload" {
 }
 
 test "the next case starts afresh, even during a replay, and Back returns to the last" {
+  set_time_limit(120s)
   tab = open_game()
   helpers.sweep(tab, ["D4"])
   helpers.accuse(tab, "Tom Hay")
@@ -28,6 +30,7 @@ test "the next case starts afresh, even during a replay, and Back returns to the
 }
 
 test "a link opens its case, and any other address opens the latest" {
+  set_time_limit(120s)
   tab = open_game(address: "/?case=77")
   for address in ["/", "/?case=0", "/?case=mud", "/?case=1000000"] {
     tab.visit(address)
@@ -36,6 +39,7 @@ test "a link opens its case, and any other address opens the latest" {
 }
 
 test "two tabs on one case share its sweeps and its verdict" {
+  set_time_limit(120s)
   (first, second) = (open_game(), open_game())
   helpers.sweep(first, ["A1"])
   helpers.sweep(second, ["A2"])
@@ -46,6 +50,7 @@ test "two tabs on one case share its sweeps and its verdict" {
 }
 
 test "a case can be played when the save is damaged and there's no room for another" {
+  set_time_limit(120s)
   tab = open_blank_tab()
   tab.store(:local, "casebook", "\{ mud")
   tab.set_storage_full(true)

@@ -12,6 +12,7 @@ fn color_in_glass(tab: BrowserTab, x: F64, y: F64) -> test_tabs.TestColor {
 }
 
 test "the glass shows the patch that was just swept, and says what's there" {
+  set_time_limit(120s)
   tab = open_game()
   sweep(tab, ["B1"])
   expect owner(color_in_glass(tab, 0.0, 0.0)) == "Lake"
@@ -35,6 +36,7 @@ test "the glass shows the patch that was just swept, and says what's there" {
 }
 
 test "the glass follows the pointer over bare ground, but can't see through leaves" {
+  set_time_limit(120s)
   tab = open_game()
   tab.hover("Stables doorstep 1")
   tab.hover("Sweep D4")
@@ -50,6 +52,7 @@ test "the glass follows the pointer over bare ground, but can't see through leav
 }
 
 test "raindrops are painted in the earlier print, and not in the later" {
+  set_time_limit(120s)
   tab = open_game()
   sweep(tab, ["E6"])
 
@@ -60,6 +63,7 @@ test "raindrops are painted in the earlier print, and not in the later" {
 }
 
 test "a dotted line goes straight on from the shoe, even where the trail doesn't" {
+  set_time_limit(120s)
   tab = open_game()
   tab.hover("Greenhouse doorstep B")
   wait(1s)

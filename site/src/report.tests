@@ -6,6 +6,7 @@ with test_tabs
 fn verdict(tab: BrowserTab) -> List<Text> { tab.texts(css(".verdict h2, .verdict li")) }
 
 test "four sweeps and the true order make a flawless case" {
+  set_time_limit(120s)
   tab = open_game()
   sweep(tab, ["D4", "B1", "E1", "F6"])
   move_row(tab, "Mrs. Pott", 6)
@@ -25,6 +26,7 @@ test "four sweeps and the true order make a flawless case" {
 }
 
 test "a proved name with a wrong timeline earns two stars, and the true order is explained" {
+  set_time_limit(120s)
   tab = open_game()
   sweep(tab, ["B1", "E1"])
   accuse(tab, "Lady Vane")
@@ -53,6 +55,7 @@ test "a proved name with a wrong timeline earns two stars, and the true order is
 }
 
 test "a lucky guess is told whom it left out" {
+  set_time_limit(120s)
   tab = open_game()
   sweep(tab, ["E1"])
   accuse(tab, "Lady Vane")
@@ -62,6 +65,7 @@ test "a lucky guess is told whom it left out" {
 }
 
 test "a wrong name is told the answer, and can sweep no more" {
+  set_time_limit(120s)
   tab = open_game()
   accuse(tab, "Tom Hay")
   expect verdict(tab) == [
@@ -75,6 +79,7 @@ test "a wrong name is told the answer, and can sweep no more" {
 }
 
 test "the lineup has those who left, warns of a clash, and can be backed out of" {
+  set_time_limit(120s)
   tab = open_game()
   open_lineup(tab)
   expect tab.texts(css(".lineup b")) == ["Lady Vane", "Tom Hay", "Miss Lake"]

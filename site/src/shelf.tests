@@ -19,6 +19,7 @@ test "the casebook shows how each case went, and opens any of them" {
 }
 
 test "the casebook ends at the last case" {
+  set_time_limit(120s)
   tab = open_game(address: "/?case=999999")
   tab.click("Case no. 999999")
   expect tab.texts(css("dialog b")) == ["No. 999997", "No. 999998", "No. 999999"]

@@ -6,6 +6,7 @@ with test_tabs
 fn objection(tab: BrowserTab) -> Text { tab.texts(css(".objection"))[0] }
 
 test "each row gives a route, and those from the greenhouse stand out" {
+  set_time_limit(120s)
   tab = open_game()
   expect tab.texts(css(".who small")) == [
     "House → Stables", "Stables → House", "House → Greenhouse", "Greenhouse → Kitchen",
@@ -16,6 +17,7 @@ test "each row gives a route, and those from the greenhouse stand out" {
 }
 
 test "each clue is noted once, beside the person whose print shows it" {
+  set_time_limit(120s)
   tab = open_game()
   sweep(tab, ["D4", "E6", "E5"])
   expect tab.texts(in_row("Tom Hay", css(".note"))) == ["rain-pitted", "over Brandt"]
@@ -25,6 +27,7 @@ test "each clue is noted once, beside the person whose print shows it" {
 }
 
 test "an order is objected to until it fits the clues that were found" {
+  set_time_limit(120s)
   tab = open_game()
   expect objection(tab).starts_with("No clues yet.")
   sweep(tab, ["F6"])
@@ -40,6 +43,7 @@ test "an order is objected to until it fits the clues that were found" {
 }
 
 test "a row can be dragged, and Escape puts a lifted one back" {
+  set_time_limit(120s)
   tab = open_game()
   tab.drag("Move Mrs. Pott", "Move Colonel Brandt")
   dragged = timeline(tab)
