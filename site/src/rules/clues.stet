@@ -17,11 +17,23 @@ pub fn all_fit(clues: [Clue], timeline: Timeline) -> Bool { clues.all(clue => cl
 pub fn clues_at(night: Night, spot: Spot) -> List<Clue> {
   // The mud never lies.
   claim every clue in result { clue.fits(night.order) }
+
+  // It only speaks of people whose prints are in this very patch.
   claim every clue in result { clue.patch == spot and spot.is_patch() }
+  claim every clue in result {
+    has_marked(night, clue.earlier, spot) and has_marked(night, clue.later, spot)
+  }
 
   // No rain fell on the covered walk, so a smooth print there means nothing.
   if not spot.is_patch() { return [] }
   read_prints(night.prints_at(spot), spot)
+}
+
+spec fn has_marked(night: Night, event: Event, patch: Spot) -> Bool {
+  match event {
+    :crossing(person) => night.has_trodden(person, patch)
+    :shower => true
+  }
 }
 
 pub fn clues_in(night: Night, patches: [Spot]) -> List<Clue> {

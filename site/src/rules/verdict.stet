@@ -1,8 +1,10 @@
 // How well a closed case was solved.
 import ./cast { Person }
+import ./clues { all_fit }
 import ./deduction { rivals }
 import ./inquiry { Inquiry }
 import ./mystery { Mystery }
+import ./timeline { Timeline }
 
 pub data Verdict {
   accused: Person,
@@ -29,6 +31,17 @@ pub fn judge(mystery: Mystery, inquiry: Inquiry) -> Verdict? {
   // A detective who has ruled out every other leaver is never told that they're wrong.
   claim if result is some(verdict) and mystery.night.leavers().has(verdict.accused) {
     verdict.is_right or not verdict.rivals.is_empty()
+  }
+
+  // A case counts as proved only if no order that fits the swept patches has a later leaver.
+  claim if result is some(verdict) and verdict.is_proved() {
+    every timeline: Timeline {
+      if all_fit(inquiry.clues(mystery.night), timeline) {
+        every other in mystery.night.leavers() {
+          not timeline.is_before(:crossing(verdict.accused), :crossing(other))
+        }
+      }
+    }
   }
 
   accused = try inquiry.accused
