@@ -1,7 +1,19 @@
-import test_tabs { css, wait }
-import ./helpers { accuse, color_in_patch, open_game, owner, sweep }
+import test_tabs { BrowserTab, css, wait }
+import ./helpers { accuse, color_in_patch, color_in_yard, open_game, owner, sweep }
 
 with test_tabs
+
+test "the prints on the covered walk show from the start, and change with the case" {
+  set_time_limit(120s)
+  tab = open_game()
+  expect owner(color_in_yard(tab, 273.0, 110.0)) == "Hay"
+
+  // In case 4, Hay leaves by the next door along.
+  tab.click("Case no. 1")
+  tab.click("No. 4 unswept")
+  wait(1s)
+  expect [273.0, 373.0].map(x => owner(color_in_yard(tab, x, 110.0))) == ["nobody", "Hay"]
+}
 
 test "sweeping a crossing shows the later print on top" {
   set_time_limit(120s)
@@ -61,6 +73,16 @@ test "the arrow keys move as far as the wall, and Enter sweeps" {
   expect tab.is_focused("Patch B2") and tab.is_visible("11 sweeps left")
 }
 
+fn ring_round(tab: BrowserTab, patch: Str) -> Text {
+  angles = List.filled_by(9, index => F64(index) * 0.04)
+  colors = angles.map(it => color_in_patch(tab, patch, x: 42.0 * it.sin(), y: -42.0 * it.cos()))
+  match colors.count(color => color.b > 150) {
+    0 => "none"
+    9 => "solid"
+    else => "dashed"
+  }
+}
+
 test "the night is replayed in order, and can be skipped and watched again" {
   set_time_limit(120s)
   tab = open_game()
@@ -76,8 +98,7 @@ test "the night is replayed in order, and can be skipped and watched again" {
   wait(1s)
   expect ["D4", "B1", "F6"].map(it => owner(color_in_patch(tab, it))) == ["Hay", "Lake", "Pott"]
   expect tab.is_visible("The 4 ringed patches settle the night. You swept 1 of them.")
-  expect color_in_patch(tab, "D4", x: 42.0).b > 170
-  expect color_in_patch(tab, "C3", x: 42.0).b < 100
+  expect ["D4", "F6", "C3"].map(patch => ring_round(tab, patch)) == ["solid", "dashed", "none"]
 
   tab.click("Replay the night")
   wait(2s)

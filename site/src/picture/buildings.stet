@@ -3,6 +3,7 @@ import browser
 import math { tau }
 import random
 import ../rules/night { Night }
+import ../rules/trail { Trail }
 import ../rules/yard { Building, Spot, walk_along }
 import ./pen {
   Pen, between, chalk, draw_line, enter, fill_area, fill_circle, ink, paint_tag, set_line, write,
@@ -20,10 +21,13 @@ pub fn paint_buildings(pen: Pen, night: Night) {
   paint_greenhouse(pen)
   for building in Building.all { paint_sign(pen, building, night) }
   for trail in night.trails {
-    color = color_of(trail.person)
-    paint_door(pen, trail.first_step().spot, "{trail.person.surname} out", color)
-    paint_door(pen, trail.last_step().spot, "{trail.person.surname} in", color)
+    for (spot, label) in doors_of(trail) { paint_door(pen, spot, label, color_of(trail.person)) }
   }
+}
+
+fn doors_of(trail: Trail) -> List<(Spot, Text)> {
+  name = trail.person.surname
+  [(trail.first_step().spot, "{name} out"), (trail.last_step().spot, "{name} in")]
 }
 
 // The tiles run from a corner, along the side of the picture that `angle` turns to the top.
