@@ -31,3 +31,8 @@ dialog {
 }
 
 dialog > h2 { margin-bottom: 0.5rem }
+
+/* On a short laptop screen, this keeps the whole notebook in view. */
+@media (min-width: 56rem) and (max-height: 46rem) {
+  html { font-size: 87.5% }
+}

@@ -1,4 +1,4 @@
-import test_tabs { css, open_blank_tab, wait }
+import test_tabs { css, open_blank_tab }
 import ./helpers { color_in_patch, move_row, open_game, open_lineup, owner }
 
 with test_tabs
