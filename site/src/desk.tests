@@ -1,5 +1,6 @@
 import test_tabs { css, open_blank_tab }
 import ./helpers { color_in_patch, move_row, open_game, open_lineup, owner }
+import ./wording
 
 with test_tabs
 
@@ -57,4 +58,27 @@ test "a case can be played when the save is damaged and there's no room for anot
   tab.visit("/")
   helpers.sweep(tab, ["A1", "A2"])
   expect tab.is_visible("10 sweeps left")
+}
+
+// The rules' own tests run as native code, and the page runs as JavaScript.
+test "the page deals the nights that the dealer's tests pin" {
+  set_time_limit(120s)
+  case_number = each(2, 300, 999_999)
+  dealt = deal(case_number)
+  tab = open_game(address: "/?case={case_number}")
+  helpers.accuse(tab, dealt.answer.full_name)
+  expect tab.texts(css(".truth small"))[1..] == dealt.chain.map(wording.explain)
+}
+
+const first_versions_save = `{"latest":77,"inquiries":[[77,{"swept":[{"column":1,"row":5},`
+  + `{"column":6,"row":1}],"timeline":{"events":[{"crossing":"colonel"},{"crossing":"painter"},`
+  + `{"crossing":"gardener"},{"crossing":"groom"},"shower",{"crossing":"heiress"},`
+  + `{"crossing":"cook"}]},"accused":"cook"}]]}`
+
+test "a game that the first version saved keeps its three stars" {
+  set_time_limit(120s)
+  tab = open_blank_tab()
+  tab.store(:local, "casebook", first_versions_save)
+  tab.visit("/")
+  expect tab.address() == "/?case=77" and tab.is_visible("A flawless case")
 }
