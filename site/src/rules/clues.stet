@@ -24,6 +24,22 @@ pub fn clues_at(night: Night, spot: Spot) -> List<Clue> {
     has_marked(night, clue.earlier, spot) and has_marked(night, clue.later, spot)
   }
 
+  // Each print in the open says which side of the shower it was made on.
+  claim every person: Person {
+    if spot.is_patch() and night.has_trodden(person, spot) {
+      result.has(rain_mark(person, night.order.is_before(:crossing(person), :shower), spot))
+    }
+  }
+
+  // Each print that lies right on another says so.
+  claim every lower: Person {
+    every upper: Person {
+      if spot.is_patch() and lies_right_on(night, upper, lower, spot) {
+        result.has(overlap(lower, upper, spot))
+      }
+    }
+  }
+
   // No rain fell on the covered walk, so a smooth print there means nothing.
   if not spot.is_patch() { return [] }
   read_prints(night.prints_at(spot), spot)
@@ -36,14 +52,56 @@ spec fn has_marked(night: Night, event: Event, patch: Spot) -> Bool {
   }
 }
 
+spec fn rain_mark(person: Person, was_rained_on: Bool, patch: Spot) -> Clue {
+  if was_rained_on {
+    Clue { earlier: :crossing(person), later: :shower, patch }
+  } else {
+    Clue { earlier: :shower, later: :crossing(person), patch }
+  }
+}
+
+spec fn overlap(lower: Person, upper: Person, patch: Spot) -> Clue {
+  Clue { earlier: :crossing(lower), later: :crossing(upper), patch }
+}
+
+// Both trod here, and nobody else did in between.
+spec fn lies_right_on(night: Night, upper: Person, lower: Person, patch: Spot) -> Bool {
+  (from, to) = (night.order.position(:crossing(lower)), night.order.position(:crossing(upper)))
+  night.has_trodden(lower, patch)
+    and night.has_trodden(upper, patch)
+    and from < to
+    and every other: Person {
+      not (night.has_trodden(other, patch) and from < night.order.position(:crossing(other)) < to)
+    }
+}
+
 pub fn clues_in(night: Night, patches: [Spot]) -> List<Clue> {
   claim all_fit(result, night.order)
+  claim every patch in patches {
+    every clue in clues_at(night, patch) { result.has(clue) }
+  }
 
   patches.flat_map(patch => clues_at(night, patch))
 }
 
 // This isn't given the true order, so a clue can only come from what's there to see.
 fn read_prints(prints: [Print], patch: Spot) -> List<Clue> {
+  claim every print in prints {
+    result.has(rain_mark(print.person, print.has_raindrops, patch))
+  }
+
+  claim every height in 1..prints.size {
+    result.has(overlap(prints[height - 1].person, prints[height].person, patch))
+  }
+
+  // There are no other clues.
+  claim every clue in result {
+    any height, print in prints {
+      clue == rain_mark(print.person, print.has_raindrops, patch)
+        or (height > 0 and clue == overlap(prints[height - 1].person, print.person, patch))
+    }
+  }
+
   var clues = List<Clue>()
   for height, print in prints {
     crossing = Event.crossing(print.person)
@@ -64,6 +122,15 @@ fn read_prints(prints: [Print], patch: Spot) -> List<Clue> {
 // What's worth writing beside someone's name: their side of the shower, and then whose prints they
 // trod on. A fact that several patches show is only given once.
 pub fn notes_on(person: Person, clues: [Clue]) -> List<Clue> {
+  claim every note in result { clues.has(note) and subject(note) == :crossing(person) }
+
+  // No clue is left out of the notebook.
+  claim every clue in clues {
+    if subject(clue) == :crossing(person) {
+      any note in result { note.earlier == clue.earlier and note.later == clue.later }
+    }
+  }
+
   crossing = Event.crossing(person)
   var notes = List<Clue>()
   for clue in clues {
@@ -73,4 +140,9 @@ pub fn notes_on(person: Person, clues: [Clue]) -> List<Clue> {
   }
 
   notes.sorted_by(note => note.is_overlap())
+}
+
+// The crossing whose print shows a clue. For an overlap, that's the print on top.
+spec fn subject(clue: Clue) -> Event {
+  if clue.later == :shower { clue.earlier } else { clue.later }
 }
