@@ -1,7 +1,7 @@
 // What follows from a set of clues. Nothing here can see the true order.
 import ./cast { Person }
 import ./clues { Clue, all_fit }
-import ./timeline { Event, Timeline, event_count }
+import ./timeline { Event, Timeline, can_bring_forward, event_count }
 
 // The events that a chain of clues puts before this one.
 pub fn known_before(event: Event, clues: [Clue]) -> List<Event> {
@@ -11,17 +11,49 @@ pub fn known_before(event: Event, clues: [Clue]) -> List<Event> {
     }
   }
 
+  // Every chain is followed to its end, unless the clues contradict each other.
+  claim every timeline: Timeline {
+    if all_fit(clues, timeline) { is_closed(result, event, clues) }
+  }
+
   var known = List<Event>()
 
   // Each pass reaches at least one link further back, and no chain is longer than the night.
-  for _ in 1..event_count {
-    for clue in clues {
+  for pass in 1..event_count {
+    invariant every timeline: Timeline {
+      if all_fit(clues, timeline) {
+        every clue in clues {
+          if timeline.position(clue.later) > event_count - pass { is_followed(clue, known, event) }
+        }
+      }
+    }
+
+    for at, clue in clues {
+      invariant every timeline: Timeline {
+        if all_fit(clues, timeline) {
+          every index, other in clues {
+            if timeline.position(other.later) > event_count - pass
+                or (index < at and timeline.position(other.later) == event_count - pass) {
+              is_followed(other, known, event)
+            }
+          }
+        }
+      }
+
       is_linked = clue.later == event or known.has(clue.later)
       if is_linked and not known.has(clue.earlier) { known.push(clue.earlier) }
     }
   }
 
   known
+}
+
+spec fn is_followed(clue: Clue, known: [Event], event: Event) -> Bool {
+  if clue.later == event or known.has(clue.later) { known.has(clue.earlier) }
+}
+
+spec fn is_closed(known: [Event], event: Event, clues: [Clue]) -> Bool {
+  every clue in clues { is_followed(clue, known, event) }
 }
 
 // The suspects who could have left after the accused, for all that these clues show.
@@ -35,6 +67,47 @@ pub fn rivals(accused: Person, suspects: [Person], clues: [Clue]) -> List<Person
     }
   }
 
+  // Nobody stays a rival unless some order would, if any order fits at all.
+  claim every rival in result { suspects.has(rival) }
+  claim every fitting: Timeline {
+    if all_fit(clues, fitting) {
+      every rival in result { could_follow(rival, accused, clues) }
+    }
+  }
+
   earlier = known_before(:crossing(accused), clues)
+
+  // With the accused as early as the clues allow, everyone who isn't ruled out comes later.
+  prove every fitting: Timeline {
+    every rival: Person {
+      if all_fit(clues, fitting) and rival != accused and not earlier.has(:crossing(rival)) {
+        could_follow(rival, accused, clues)
+      }
+    }
+  } by {
+    can_be_put_later(rival, accused, earlier, clues, fitting)
+  }
+
   suspects.filter(suspect => suspect != accused and not earlier.has(:crossing(suspect)))
+}
+
+// Some order of events fits the clues, and has the suspect crossing after the accused.
+pub spec fn could_follow(suspect: Person, accused: Person, clues: [Clue]) -> Bool {
+  any timeline: Timeline {
+    all_fit(clues, timeline) and timeline.is_before(:crossing(accused), :crossing(suspect))
+  }
+}
+
+proof fn can_be_put_later(
+  rival: Person,
+  accused: Person,
+  earlier: [Event],
+  clues: [Clue],
+  fitting: Timeline,
+) {
+  require all_fit(clues, fitting) and is_closed(earlier, :crossing(accused), clues)
+  require rival != accused and not earlier.has(:crossing(rival))
+  claim could_follow(rival, accused, clues)
+
+  can_bring_forward(fitting, earlier + [Event.crossing(accused)])
 }

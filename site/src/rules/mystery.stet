@@ -2,7 +2,7 @@
 import ./cast { Person }
 import ./clues { Clue, all_fit, clues_at, clues_in }
 import ./night { Night }
-import ./timeline { Timeline, event_count }
+import ./timeline { Timeline, event_count, neighbors_fix_the_order }
 import ./yard { Spot, all_patches }
 
 // How many patches a detective may clear.
@@ -59,13 +59,4 @@ fn has_key_overlap(night: Night, patch: Spot) -> Bool {
   clues_at(night, patch).any(clue => {
     clue.is_overlap() and night.order.position(clue.earlier) + 1 == night.order.position(clue.later)
   })
-}
-
-// Seven rising positions out of seven leave no choice.
-proof fn neighbors_fix_the_order(order: Timeline, other: Timeline) {
-  spec keeps_neighbors = every i in 1..event_count {
-    other.is_before(order.events[i - 1], order.events[i])
-  }
-
-  claim if keeps_neighbors { other == order }
 }

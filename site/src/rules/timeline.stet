@@ -3,6 +3,8 @@
 import json { Json }
 import ./cast { Person }
 
+part timeline_lemmas
+
 pub const event_count = 7
 
 pub type Event = crossing(Person) | shower

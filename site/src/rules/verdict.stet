@@ -1,10 +1,10 @@
 // How well a closed case was solved.
 import ./cast { Person }
-import ./clues { all_fit }
-import ./deduction { rivals }
+import ./clues { Clue, all_fit }
+import ./deduction { could_follow, rivals }
 import ./inquiry { Inquiry }
 import ./mystery { Mystery }
-import ./timeline { Timeline }
+import ./timeline { Timeline, agrees_with, same_order_is_same_timeline }
 
 pub data Verdict {
   accused: Person,
@@ -18,6 +18,8 @@ pub data Verdict {
 pub fn Verdict.is_proved(self) -> Bool { @is_right and @rivals.is_empty() }
 
 pub fn Verdict.stars(self) -> Int {
+  claim result == Int(@is_right) + Int(@is_proved()) + Int(@has_true_timeline)
+
   [@is_right, @is_proved(), @has_true_timeline].count(is_earned => is_earned)
 }
 
@@ -44,12 +46,35 @@ pub fn judge(mystery: Mystery, inquiry: Inquiry) -> Verdict? {
     }
   }
 
+  // It does count as proved whenever every order that fits them has the accused leaving last.
+  claim if result is some(verdict)
+      and is_settled(verdict.accused, mystery.night.leavers(), inquiry.clues(mystery.night)) {
+    verdict.is_proved()
+  }
+
+  // The report only says that someone wasn't ruled out if an order that fits has them later.
+  claim if result is some(verdict) {
+    every rival in verdict.rivals {
+      mystery.night.leavers().has(rival)
+        and could_follow(rival, verdict.accused, inquiry.clues(mystery.night))
+    }
+  }
+
+  // The timeline is true just when no two of its events are the wrong way round.
+  claim if result is some(verdict) {
+    verdict.has_true_timeline == agrees_with(inquiry.timeline, mystery.night.order)
+  }
+
+  proof same_order_is_same_timeline(inquiry.timeline, mystery.night.order)
   accused = try inquiry.accused
   night = mystery.night
+  (suspects, clues) = (night.leavers(), inquiry.clues(night))
+  prove if is_settled(accused, suspects, clues) { accused == mystery.answer }
+  proof last_has_no_follower(accused, suspects, clues)
   Verdict {
     accused,
     is_right: accused == mystery.answer,
-    rivals: rivals(accused, night.leavers(), inquiry.clues(night)),
+    rivals: rivals(accused, suspects, clues),
     has_true_timeline: inquiry.timeline == night.order,
   }
 }
@@ -58,5 +83,17 @@ spec fn is_last_leaver(mystery: Mystery, person: Person) -> Bool {
   night = mystery.night
   night.leavers().has(person) and every other in night.leavers() {
     other == person or night.order.is_before(:crossing(other), :crossing(person))
+  }
+}
+
+spec fn is_settled(accused: Person, suspects: [Person], clues: [Clue]) -> Bool {
+  every timeline: Timeline {
+    if all_fit(clues, timeline) { timeline.last_of(suspects) == accused }
+  }
+}
+
+proof fn last_has_no_follower(accused: Person, suspects: [Person], clues: [Clue]) {
+  claim if is_settled(accused, suspects, clues) {
+    every suspect in suspects { not could_follow(suspect, accused, clues) }
   }
 }

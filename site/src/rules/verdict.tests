@@ -1,6 +1,10 @@
+import random
 import ./dealer { CaseNumber, deal }
+import ./deduction { fitting_timelines }
 import ./mystery { sample_mystery }
-import ./night { at }
+import ./night { Night, at }
+import ./timeline { Event }
+import ./yard { Spot, all_patches }
 
 fn verdict_after(labels: [Str], accused: Person) -> Verdict {
   var inquiry = Inquiry()
@@ -27,4 +31,46 @@ test "four sweeps can earn all three stars in any case" (number: CaseNumber) {
   inquiry.accuse(mystery.answer)
   expect inquiry.swept.size == 4
   expect judge(mystery, inquiry)?.stars() == 3
+}
+
+// Every pair of events that these patches put in order, found without the game's own clues.
+fn pairs_shown(night: Night, patches: [Spot]) -> List<Clue> {
+  var pairs = List<Clue>()
+  for patch in patches {
+    through = night.trails.filter(trail => trail.steps.any(step => step.spot == patch))
+    marks = through.map(trail => Event.crossing(trail.person)) + [Event.shower]
+    events = night.order.events.filter(event => marks.has(event))
+    for index, later in events {
+      for earlier in events[..index] { pairs.push(Clue { earlier, later, patch }) }
+    }
+  }
+
+  pairs
+}
+
+test "a dealt case's stars agree with a search of every order" (number: CaseNumber, seed: u32) {
+  mystery = deal(number)
+  (night, leavers) = (mystery.night, mystery.night.leavers())
+  var rng = random.new(seed), open = Inquiry()
+  trodden = all_patches().filter(patch => not night.prints_at(patch).is_empty())
+  for patch in rng.sample(trodden, rng.between(0, 12)) { expect open.sweep(patch) }
+  possible = fitting_timelines(pairs_shown(night, open.swept)).map(it => it.last_of(leavers))
+  for accused in Person.all {
+    var closed = copy open
+    closed.accuse(accused)
+    expect judge(mystery, closed)?.stars()
+      == Int(night.order.last_of(leavers) == accused) + Int(possible.all(last => last == accused))
+  }
+}
+
+test "of all 5040 timelines only the true one earns a star, even beside a wrong name" {
+  mystery = sample_mystery()
+  starred = fitting_timelines([]).filter(timeline => {
+    var inquiry = Inquiry()
+    inquiry.arrange(timeline)
+    inquiry.accuse(:cook)
+    judge(mystery, inquiry)?.stars() != 0
+  })
+
+  expect starred == [mystery.night.order]
 }
