@@ -2,6 +2,7 @@
 import ./cast { Person }
 import ./clues { Clue, all_fit, clues_at, clues_in }
 import ./night { Night }
+import ./promises { bends_once_or_twice, has_one_trail_each, is_unbroken, joins_two_buildings }
 import ./timeline { Timeline, event_count, neighbors_fix_the_order }
 import ./yard { Spot, all_patches }
 
@@ -15,6 +16,13 @@ pub type Mystery {
   // Each link puts one event of the night before the next.
   pub readonly chain: List<Clue>,
 }
+  // Each of the six left one trail, of the kind that the help describes.
+  claim has_one_trail_each(@night.trails)
+  claim every trail in @night.trails {
+    joins_two_buildings(trail.steps)
+      and is_unbroken(trail.steps)
+      and bends_once_or_twice(trail.steps)
+  }
   // Every link can be seen by clearing a patch, and there are sweeps enough for them all.
   claim every link in @chain {
     link.patch.is_patch() and clues_at(@night, link.patch).has(link)
@@ -30,7 +38,7 @@ pub fn Mystery.key_patches(self) -> List<Spot> {
   @chain.filter(link => link.is_overlap()).map(link => link.patch)
 }
 
-// Returns none if the mud would leave any of the night's order in doubt.
+// Returns none if the mud would leave any of the night's order in doubt, or a trail would mislead.
 pub fn certify(night: Night) -> Mystery? {
   claim if result is some(mystery) { mystery.night == night }
 
@@ -45,6 +53,8 @@ pub fn certify(night: Night) -> Mystery? {
     chain.push(try clues.first_where(clue => clue.earlier == earlier and clue.later == later))
   }
 
+  // This comes last, since few nights get so far.
+  if not has_fair_trails(night) { return none }
   prove every timeline: Timeline {
     if all_fit(chain, timeline) { timeline == night.order }
   } by {
@@ -52,6 +62,11 @@ pub fn certify(night: Night) -> Mystery? {
   }
 
   Mystery { night, answer, chain }
+}
+
+fn has_fair_trails(night: Night) -> Bool {
+  Person.all.all(person => night.trails.count(trail => trail.person == person) == 1)
+    and night.trails.all(trail => trail.is_fair())
 }
 
 // Whether someone here trod on the print of whoever crossed just before.

@@ -1,4 +1,11 @@
 import ./night { sample_night }
+import ./trail { Step, Trail, straight, winding }
+
+// A case's trails have to bend. This takes a straight one over the same patches to the next door.
+fn bent_at_the_end(trail: Trail) -> Trail {
+  Step { spot, heading, .. } = trail.first_step()
+  winding(trail.person, spot.column, spot.row, heading, List.filled(trail.steps.size - 3, 0) + [-1])
+}
 
 // The sample night's trails, in an order that they can prove: the groom, the heiress and the
 // painter before the shower, and then the cook, the gardener and the colonel.
@@ -8,7 +15,8 @@ pub fn sample_mystery() -> Mystery {
     :crossing(:gardener), :crossing(:colonel),
   ]) else panic("that has every event")
 
-  certify(Night { ..sample_night(), order }) else panic("each trail crosses the next")
+  trails = sample_night().trails.map(bent_at_the_end)
+  certify(Night { order, trails }) else panic("each trail crosses the next")
 }
 
 test "a fair night has its answer, and a chain that needs only four patches" {
@@ -19,5 +27,40 @@ test "a fair night has its answer, and a chain that needs only four patches" {
 
 test "a night is refused if two who crossed one after the other left nothing to say so" {
   // The colonel and the painter both came after the shower, and their trails never meet.
-  expect certify(sample_night()) is none
+  expect certify(Night { ..sample_mystery().night, order: sample_night().order }) is none
+}
+
+// The chain needs only the colonel's print at D2, so the rest of his trail is free to go wrong.
+fn is_dealt_with(colonels: Trail) -> Bool {
+  var night = sample_mystery().night
+  night.trails[1] = colonels
+  certify(night) is not none
+}
+
+fn is_dealt_with_turns(turns: [Int]) -> Bool {
+  is_dealt_with(winding(:colonel, 3, -1, :south, turns))
+}
+
+test "a night is refused unless each trail bends once or twice, and gently" {
+  expect is_dealt_with_turns([0, 0, 0, 0, 0, -1])
+  expect is_dealt_with_turns([0, 0, -1, 1])
+  expect not is_dealt_with_turns([])
+  expect not is_dealt_with_turns([0, 0, -1, 1, 0, 1])
+  expect not is_dealt_with_turns([0, 0, -2, 2])
+}
+
+test "a night is refused if a trail has a gap, stops short, or has a shoe that points astray" {
+  whole = sample_mystery().night.trail_of(:colonel)
+  expect is_dealt_with(whole)
+  expect not is_dealt_with(Trail { ..whole, steps: whole.steps[..3] + whole.steps[4..] })
+  expect not is_dealt_with(Trail { ..whole, steps: whole.steps[..7] })
+  var astray = copy whole.steps
+  astray[3].heading = :north
+  expect not is_dealt_with(Trail { ..whole, steps: astray })
+}
+
+test "a night is refused if someone crosses twice" {
+  var night = sample_mystery().night
+  night.trails.push(bent_at_the_end(straight(:colonel, 4, -1, :south)))
+  expect certify(night) is none
 }

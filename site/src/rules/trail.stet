@@ -1,6 +1,7 @@
 // The way that one person took from door to door.
 import random { Rng }
 import ./cast { Person }
+import ./promises { bends_once_or_twice, follows, is_unbroken, joins_two_buildings }
 import ./yard { Building, Heading, Spot, walk_along }
 
 // A trail is long enough to meet others, and bends just enough that its middle takes some guessing.
@@ -25,6 +26,28 @@ pub fn Trail.origin(self) -> Building? { @first_step().spot.building() }
 pub fn Trail.destination(self) -> Building? { @last_step().spot.building() }
 
 pub fn Trail.step_at(self, spot: Spot) -> Step? { @steps.first_where(step => step.spot == spot) }
+
+// Whether this runs unbroken from one building to another, and bends as the help says it does.
+pub fn Trail.is_fair(self) -> Bool {
+  claim result
+    == (joins_two_buildings(@steps) and is_unbroken(@steps) and bends_once_or_twice(@steps))
+
+  last = @steps.size - 1
+  @origin() is some(from)
+    and @destination() is some(to)
+    and from != to
+    and last >= 2
+    and (every index in 1..last { @steps[index].spot.is_patch() })
+    and @steps.all(step => step.turn == 0 or (step.turn is -1 | 1 and step.spot.is_patch()))
+    and 1 <= @steps.count(step => step.turn != 0) <= most_turns
+    and every index in 1..=last { @steps[index - 1].leads_to(@steps[index]) }
+}
+
+fn Step.leads_to(self, next: Step) -> Bool {
+  claim result == follows(next, self)
+
+  next.heading == @onward() and next.spot == @spot.next(next.heading)
+}
 
 // Two trails may only meet on a patch, and at a wide angle, so that the lower print sticks out on
 // both sides of the upper one.
@@ -56,8 +79,16 @@ fn Trail.stride_middles(self) -> List<(Int, Int)> {
 
 // Walks at random from a building. Returns none unless that makes a fair trail to another one.
 pub fn wander(person: Person, from: Building, edit rng: Rng) -> Trail? {
+  claim if result is some(trail) { trail.person == person and trail.origin() == from }
+  claim if result is some(trail) { joins_two_buildings(trail.steps) }
+  claim if result is some(trail) { is_unbroken(trail.steps) }
+  claim if result is some(trail) { bends_once_or_twice(trail.steps) }
+
   var step = step_out(from, edit rng), steps: List<Step> = [step]
   loop {
+    invariant steps.count(it => it.turn != 0) <= 2
+    invariant every it in steps { it.turn == 0 or (-1 <= it.turn <= 1 and it.spot.is_patch()) }
+
     spot = step.spot.next(step.onward())
     may_turn = spot.is_patch() and step.turn == 0 and steps.count(it => it.turn != 0) < most_turns
     turn = if may_turn and rng.chance(chance_of_turn) { 2 * rng.below(2) - 1 } else { 0 }

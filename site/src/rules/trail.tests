@@ -8,6 +8,17 @@ pub fn straight(person: Person, column: Int, row: Int, heading: Heading) -> Trai
   }
 }
 
+// The same, but turning by these amounts on its first few patches.
+pub fn winding(person: Person, column: Int, row: Int, heading: Heading, turns: [Int]) -> Trail {
+  var step = Step { spot: Spot { column, row }, heading }, steps: List<Step> = [step]
+  loop {
+    turn = turns.get(steps.size - 1) else 0
+    step = Step { spot: step.spot.next(step.onward()), heading: step.onward(), turn }
+    steps.push(step)
+    if not step.spot.is_patch() { return Trail { person, steps } }
+  }
+}
+
 test "trails may cross squarely, but not at a slant, along each other or three at once" {
   down = straight(:cook, 3, -1, :south)
   across = straight(:groom, -1, 2, :east)
@@ -40,4 +51,9 @@ test "a trail joins two buildings, and each shoe points to the next" (seed: u32,
       expect trail.steps[index].spot == previous.spot.next(previous.onward())
     }
   }
+}
+
+test "a trail back to the same building isn't fair" {
+  expect not winding(:cook, 1, -1, :southeast, [-1, -1]).is_fair()
+  expect winding(:cook, 1, -1, :southeast, [-1]).is_fair()
 }

@@ -1,0 +1,35 @@
+// What a player may take for granted about a case's trails. These are for claims alone, and are
+// kept apart from the checks in trail.stet, so that one slip can't change both.
+import ./cast { Person }
+import ./trail { Step, Trail }
+
+pub spec fn has_one_trail_each(trails: [Trail]) -> Bool {
+  every person: Person { trails.count(trail => trail.person == person) == 1 }
+}
+
+// It starts at one building, ends at another, and is out in the open all the way between.
+pub spec fn joins_two_buildings(steps: [Step]) -> Bool {
+  steps.size >= 3
+    and steps[0].spot.building() is some(from)
+    and steps[steps.size - 1].spot.building() is some(to)
+    and from != to
+    and every index in 1..steps.size - 1 { steps[index].spot.is_patch() }
+}
+
+// Each print is on the spot that the one before it was making for.
+pub spec fn is_unbroken(steps: [Step]) -> Bool {
+  every index in 1..steps.size { follows(steps[index], steps[index - 1]) }
+}
+
+pub spec fn follows(step: Step, previous: Step) -> Bool {
+  Int(step.heading) == (Int(previous.heading) + previous.turn).floor_mod(8)
+    and step.spot.column == previous.spot.column + step.heading.across
+    and step.spot.row == previous.spot.row + step.heading.down
+}
+
+// A bend is an eighth of a circle, and is never on a doorstep.
+pub spec fn bends_once_or_twice(steps: [Step]) -> Bool {
+  1 <= steps.count(step => step.turn != 0) <= 2 and every step in steps {
+    step.turn == 0 or (-1 <= step.turn <= 1 and step.spot.is_patch())
+  }
+}
