@@ -52,7 +52,7 @@ spec fn has_marked(night: Night, event: Event, patch: Spot) -> Bool {
   }
 }
 
-spec fn rain_mark(person: Person, was_rained_on: Bool, patch: Spot) -> Clue {
+pub spec fn rain_mark(person: Person, was_rained_on: Bool, patch: Spot) -> Clue {
   if was_rained_on {
     Clue { earlier: :crossing(person), later: :shower, patch }
   } else {
@@ -60,12 +60,12 @@ spec fn rain_mark(person: Person, was_rained_on: Bool, patch: Spot) -> Clue {
   }
 }
 
-spec fn overlap(lower: Person, upper: Person, patch: Spot) -> Clue {
+pub spec fn overlap(lower: Person, upper: Person, patch: Spot) -> Clue {
   Clue { earlier: :crossing(lower), later: :crossing(upper), patch }
 }
 
 // Both trod here, and nobody else did in between.
-spec fn lies_right_on(night: Night, upper: Person, lower: Person, patch: Spot) -> Bool {
+pub spec fn lies_right_on(night: Night, upper: Person, lower: Person, patch: Spot) -> Bool {
   (from, to) = (night.order.position(:crossing(lower)), night.order.position(:crossing(upper)))
   night.has_trodden(lower, patch)
     and night.has_trodden(upper, patch)

@@ -1,8 +1,8 @@
 // The detective's work on one case. It holds no evidence, so nothing done here can disturb any.
 import json { Json }
 import ./cast { Person }
-import ./clues { Clue, all_fit, clues_at, clues_in }
-import ./mystery { sweep_limit }
+import ./clues { Clue, all_fit, clues_at, clues_in, lies_right_on, overlap, rain_mark }
+import ./mystery { Mystery, has_no_heap, sweep_limit }
 import ./night { Night, Print }
 import ./timeline { Timeline }
 import ./yard { Spot }
@@ -80,4 +80,16 @@ pub proof fn sweeping_disturbs_nothing(before: Inquiry, night: Night, patch: Spo
   claim if before.can_sweep(patch) { after.look_at(night, patch) == night.prints_at(patch) }
   claim other == patch or after.look_at(night, other) == before.look_at(night, other)
   claim every clue in before.clues(night) { after.clues(night).has(clue) }
+}
+
+pub proof fn each_swept_print_gives_its_clues(mystery: Mystery, inquiry: Inquiry, patch: Spot, person: Person, other: Person) {
+  require inquiry.swept.has(patch) and mystery.night.has_trodden(person, patch)
+  spec night = mystery.night
+
+  claim inquiry.clues(night).has(rain_mark(person, night.order.is_before(:crossing(person), :shower), patch))
+  claim if night.has_trodden(other, patch) and night.order.is_before(:crossing(other), :crossing(person)) {
+    inquiry.clues(night).has(overlap(other, person, patch))
+  }
+
+  if other != person and night.has_trodden(other, patch) { has_no_heap(mystery, patch, person, other) }
 }

@@ -2,8 +2,12 @@
 import ./cast { Person }
 import ./clues { Clue, all_fit, clues_at, clues_in }
 import ./night { Night }
-import ./promises { bends_once_or_twice, has_one_trail_each, is_unbroken, joins_two_buildings }
+import ./promises {
+  bends_once_or_twice, has_one_trail_each, is_unbroken, joins_two_buildings, meet_only_squarely,
+  meets_one_at_a_time,
+}
 import ./timeline { Timeline, event_count, neighbors_fix_the_order }
+import ./trail { Trail }
 import ./yard { Spot, all_patches }
 
 // How many patches a detective may clear.
@@ -23,6 +27,9 @@ pub type Mystery {
       and is_unbroken(trail.steps)
       and bends_once_or_twice(trail.steps)
   }
+  // Every overlap can be read, since trails meet two at a time and at a wide angle.
+  claim meet_only_squarely(@night.trails)
+  claim every trail in @night.trails { meets_one_at_a_time(trail, @night.trails) }
   // Every link can be seen by clearing a patch, and there are sweeps enough for them all.
   claim every link in @chain {
     link.patch.is_patch() and clues_at(@night, link.patch).has(link)
@@ -54,7 +61,7 @@ pub fn certify(night: Night) -> Mystery? {
   }
 
   // This comes last, since few nights get so far.
-  if not has_fair_trails(night) { return none }
+  if not has_fair_trails(night) or not is_legible(night.trails) { return none }
   prove every timeline: Timeline {
     if all_fit(chain, timeline) { timeline == night.order }
   } by {
@@ -69,9 +76,27 @@ fn has_fair_trails(night: Night) -> Bool {
     and night.trails.all(trail => trail.is_fair())
 }
 
+fn is_legible(trails: [Trail]) -> Bool {
+  claim if result { meet_only_squarely(trails) }
+  claim if result {
+    every trail in trails { meets_one_at_a_time(trail, trails) }
+  }
+
+  trails.all(trail => trail.is_legible_among(trails.filter(other => other.person != trail.person)))
+}
+
 // Whether someone here trod on the print of whoever crossed just before.
 fn has_key_overlap(night: Night, patch: Spot) -> Bool {
   clues_at(night, patch).any(clue => {
     clue.is_overlap() and night.order.position(clue.earlier) + 1 == night.order.position(clue.later)
   })
+}
+
+pub proof fn has_no_heap(mystery: Mystery, spot: Spot, one: Person, other: Person) {
+  require one != other
+    and mystery.night.has_trodden(one, spot)
+    and mystery.night.has_trodden(other, spot)
+  claim every third: Person {
+    if mystery.night.has_trodden(third, spot) { third == one or third == other }
+  }
 }

@@ -64,3 +64,9 @@ test "a night is refused if someone crosses twice" {
   night.trails.push(bent_at_the_end(straight(:colonel, 4, -1, :south)))
   expect certify(night) is none
 }
+
+test "a night is refused if two trails cross at a slant" {
+  // This goes southeast over the heiress's trail at E5.
+  slanting = winding(:colonel, 3, -1, :south, [0, 0, 0, -1])
+  expect slanting.is_fair() and not is_dealt_with(slanting)
+}

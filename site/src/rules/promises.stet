@@ -33,3 +33,28 @@ pub spec fn bends_once_or_twice(steps: [Step]) -> Bool {
     step.turn == 0 or (-1 <= step.turn <= 1 and step.spot.is_patch())
   }
 }
+
+// Wherever two people both trod, their prints lie across each other on a patch.
+pub spec fn meet_only_squarely(trails: [Trail]) -> Bool {
+  every one in trails {
+    every other in trails { one.person == other.person or crosses_squarely(one, other) }
+  }
+}
+
+pub spec fn crosses_squarely(one: Trail, other: Trail) -> Bool {
+  every step in one.steps {
+    if other.step_at(step.spot) is some(met) { step.spot.is_patch() and lie_across(step, met) }
+  }
+}
+
+// This counts in sixteenths of a circle, so the prints are at least 67 degrees from parallel.
+spec fn lie_across(a: Step, b: Step) -> Bool {
+  3 <= ((2 * Int(a.heading) + a.turn) - (2 * Int(b.heading) + b.turn)).floor_mod(8) <= 5
+}
+
+// No spot on this trail was trodden by two others.
+pub spec fn meets_one_at_a_time(trail: Trail, trails: [Trail]) -> Bool {
+  every step in trail.steps {
+    trails.count(other => other.person != trail.person and other.step_at(step.spot) is not none) <= 1
+  }
+}

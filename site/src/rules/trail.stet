@@ -1,7 +1,10 @@
 // The way that one person took from door to door.
 import random { Rng }
 import ./cast { Person }
-import ./promises { bends_once_or_twice, follows, is_unbroken, joins_two_buildings }
+import ./promises {
+  bends_once_or_twice, crosses_squarely, follows, is_unbroken, joins_two_buildings,
+  meets_one_at_a_time,
+}
 import ./yard { Building, Heading, Spot, walk_along }
 
 // A trail is long enough to meet others, and bends just enough that its middle takes some guessing.
@@ -57,6 +60,12 @@ fn cross_clearly(a: Step, b: Step) -> Bool {
 
 // Whether every overlap with the others can be read. Three prints in a heap couldn't be.
 pub fn Trail.is_legible_among(self, others: [Trail]) -> Bool {
+  claim if result {
+    every other in others { crosses_squarely(self, other) }
+  }
+
+  claim if result { meets_one_at_a_time(self, others) }
+
   @steps.all(step => {
     met = others.filter_map(other => other.step_at(step.spot))
     met.size <= 1 and met.all(other => cross_clearly(step, other))
