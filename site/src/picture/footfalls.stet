@@ -2,11 +2,9 @@
 import math { tau }
 import ../rules/cast { Person }
 import ../rules/night { Night, Print }
-import ../rules/trail { Step }
 import ../rules/yard { Spot }
 import ./plan { Point, angle_of, middle_of }
 
-const pace = 50.0
 const half_stance = 9.0
 
 pub data Footfall {
@@ -43,47 +41,62 @@ fn time_of(night: Night, footfall: Footfall) -> Int {
 
 // One person's prints, from door to door.
 pub fn footfalls_of(night: Night, person: Person) -> List<Footfall> {
-  steps = night.trail_of(person).steps
+  seen = night.trail_of(person).steps.flat_map(step => night.prints_at(step.spot))
+  seen.filter(print => print.person == person).flat_map(print => footfalls_near(print, seen))
+}
+
+// The footfall on a print's own spot, and those on the way there and on. From here down, nothing is
+// given the night, so a footfall can only depend on the prints that are `seen`.
+fn footfalls_near(print: Print, seen: [Print]) -> List<Footfall> {
+  Print { person, step, .. } = print
+  (behind, ahead) = (step.spot.next(step.heading.turned(4)), step.spot.next(step.onward()))
   var footfalls = List<Footfall>()
-  for index, step in steps {
-    footfalls.push(footfall_on(night, person, step))
-    if steps.get(index + 1) is some(next) {
-      footfalls.append(footfalls_between(night, person, step, next))
-    }
+
+  // If the print behind is seen, the way here comes with that one.
+  if behind.is_patch() and not seen.any(it => it.person == person and it.step.spot == behind) {
+    footfalls.append(footfalls_between(person, behind, step.spot, seen))
   }
 
-  for index in 0..footfalls.size {
-    edit footfall = footfalls[index]
-
-    // Where trails cross, both feet stay in the very middle, so that one has to cover the other.
-    if footfall.from == footfall.to and night.prints_at(footfall.from).size > 1 { continue }
-    side = if index % 2 == 0 { -1.0 } else { 1.0 }
-    footfall.at = footfall.at.moved(footfall.angle + tau / 4.0, side * half_stance)
+  footfalls.push(footfall_on(print, seen))
+  if step.spot.is_patch() or ahead.is_patch() {
+    footfalls.append(footfalls_between(person, step.spot, ahead, seen))
   }
 
   footfalls
 }
 
-fn footfall_on(night: Night, person: Person, step: Step) -> Footfall {
-  Footfall {
-    person,
-    at: middle_of(step.spot),
-    angle: angle_of(step.bearing()),
-    from: step.spot,
-    to: step.spot,
-    has_raindrops: night.prints_at(step.spot).has(Print { person, has_raindrops: true }),
-  }
+fn footfall_on(print: Print, seen: [Print]) -> Footfall {
+  Print { person, step, has_raindrops } = print
+  (spot, angle) = (step.spot, angle_of(step.bearing()))
+
+  // Where trails cross, both feet stay in the very middle, so that one has to cover the other. So
+  // does a foot at a bend, since either foot may come next.
+  is_central = step.turn != 0 or seen.count(it => it.step.spot == spot) > 1
+  sway = if is_central { 0.0 } else { sway_of(spot, spot.next(step.heading), 0) }
+  at = middle_of(spot).moved(angle + tau / 4.0, sway)
+  Footfall { person, at, angle, from: spot, to: spot, has_raindrops }
 }
 
-fn footfalls_between(night: Night, person: Person, step: Step, next: Step) -> List<Footfall> {
-  (start, end) = (footfall_on(night, person, step), footfall_on(night, person, next))
-  paces = (start.at.distance_to(end.at) / pace).round().to_int_clamped(1, 3)
-  List.filled_by(paces - 1, index => Footfall {
-    person,
-    at: start.at.toward(end.at, F64(index + 1) / F64(paces)),
-    angle: start.at.angle_to(end.at),
-    from: step.spot,
-    to: next.spot,
-    has_raindrops: start.has_raindrops or end.has_raindrops,
+fn footfalls_between(person: Person, from: Spot, to: Spot, seen: [Print]) -> List<Footfall> {
+  (start, end, paces) = (middle_of(from), middle_of(to), paces_between(from, to))
+  angle = start.angle_to(end)
+  has_raindrops = seen.any(it => {
+    it.person == person and it.has_raindrops and (it.step.spot == from or it.step.spot == to)
   })
+
+  List.filled_by(paces - 1, index => {
+    on_line = start.toward(end, F64(index + 1) / F64(paces))
+    at = on_line.moved(angle + tau / 4.0, sway_of(from, to, index + 1))
+    Footfall { person, at, angle, from, to, has_raindrops }
+  })
+}
+
+fn paces_between(from: Spot, to: Spot) -> Int {
+  if from.column == to.column or from.row == to.row { 2 } else { 3 }
+}
+
+// How far to the right a foot lands, so many paces into a stride. The count goes by the column, and
+// not from the door, or the foot would tell how many paces lie under the leaves.
+fn sway_of(from: Spot, to: Spot, pace: Int) -> F64 {
+  if (from.column * paces_between(from, to) + pace) % 2 == 0 { -half_stance } else { half_stance }
 }

@@ -1,6 +1,7 @@
 import ../rules/dealer { CaseNumber, deal }
 import ../rules/night { sample_night }
-import ../rules/yard { all_patches }
+import ../rules/trail { winding }
+import ../rules/yard { Heading, all_patches }
 
 test "feet fall left and right in turn, except where they meet another trail" {
   cook = footfalls_of(sample_night(), :cook)
@@ -52,4 +53,25 @@ test "wherever two people's prints touch, the later is painted last" (number: Ca
 
 test "that holds in case 256, where two prints touch beside a crossing" {
   check_touching_prints(256)
+}
+
+fn cooks_footfalls(turns: [Int]) -> List<Footfall> {
+  footfalls_of(Night { ..sample_night(), trails: [winding(:cook, 1, -1, :south, turns)] }, :cook)
+}
+
+test "the foot that lands on the last doorstep doesn't tell where the trail bent" {
+  // Both go from the same door to the same door, by four slanting strides and by three.
+  (early, late) = (cooks_footfalls([-1, 0, 0, 0, -1]), cooks_footfalls([0, -1, 0, 0, -1]))
+  expect early.last() == late.last()
+}
+
+test "on a straight stretch, feet fall left and right in turn whichever way it goes" {
+  heading = each(Heading.all)
+  trail = winding(:cook, 3, 3, heading, [])
+  start = middle_of(trail.first_step().spot)
+  sways = footfalls_of(Night { ..sample_night(), trails: [trail] }, :cook).map(it => {
+    ((it.at.x - start.x) * it.angle.cos() + (it.at.y - start.y) * it.angle.sin()).round()
+  })
+
+  for index in 1..sways.size { expect sways[index] * sways[index - 1] == -81.0 }
 }

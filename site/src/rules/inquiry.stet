@@ -82,14 +82,25 @@ pub proof fn sweeping_disturbs_nothing(before: Inquiry, night: Night, patch: Spo
   claim every clue in before.clues(night) { after.clues(night).has(clue) }
 }
 
-pub proof fn each_swept_print_gives_its_clues(mystery: Mystery, inquiry: Inquiry, patch: Spot, person: Person, other: Person) {
+pub proof fn each_swept_print_gives_its_clues(
+  mystery: Mystery,
+  inquiry: Inquiry,
+  patch: Spot,
+  person: Person,
+  other: Person,
+) {
   require inquiry.swept.has(patch) and mystery.night.has_trodden(person, patch)
+
   spec night = mystery.night
 
-  claim inquiry.clues(night).has(rain_mark(person, night.order.is_before(:crossing(person), :shower), patch))
-  claim if night.has_trodden(other, patch) and night.order.is_before(:crossing(other), :crossing(person)) {
+  claim inquiry.clues(night)
+    .has(rain_mark(person, night.order.is_before(:crossing(person), :shower), patch))
+  claim if night.has_trodden(other, patch)
+      and night.order.is_before(:crossing(other), :crossing(person)) {
     inquiry.clues(night).has(overlap(other, person, patch))
   }
 
-  if other != person and night.has_trodden(other, patch) { has_no_heap(mystery, patch, person, other) }
+  if other != person and night.has_trodden(other, patch) {
+    has_no_heap(mystery, patch, person, other)
+  }
 }

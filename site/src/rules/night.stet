@@ -1,15 +1,29 @@
 // What really happened, and the prints that it left.
 import ./cast { Person }
 import ./timeline { Timeline }
-import ./trail { Trail }
+import ./trail { Step, Trail }
 import ./yard { Spot }
 
 pub data Night { order: Timeline, trails: List<Trail> }
 
-pub data Print { person: Person, has_raindrops: Bool }
+// All that one person left to be seen at one spot.
+pub data Print { person: Person, step: Step, has_raindrops: Bool }
 
 pub fn Night.has_trodden(self, person: Person, spot: Spot) -> Bool {
   @trails.any(trail => trail.person == person and trail.step_at(spot) is not none)
+}
+
+pub fn Night.step_of(self, person: Person, spot: Spot) -> Step? {
+  claim (result is not none) == @has_trodden(person, spot)
+  claim if result is some(step) {
+    step.spot == spot and @trails.any(trail => trail.person == person and trail.steps.has(step))
+  }
+
+  for trail in @trails {
+    if trail.person == person and trail.step_at(spot) is some(step) { return step }
+  }
+
+  none
 }
 
 // The prints at a spot, from the bottom up.
@@ -31,6 +45,10 @@ pub fn Night.prints_at(self, spot: Spot) -> List<Print> {
     @has_trodden(person, spot) == result.any(print => print.person == person)
   }
 
+  claim every print in result {
+    @step_of(print.person, spot) == print.step and print.step.spot == spot
+  }
+
   var prints = List<Print>()
   for now, event in @order.events {
     invariant every print in prints { @order.position(:crossing(print.person)) < now }
@@ -39,9 +57,9 @@ pub fn Night.prints_at(self, spot: Spot) -> List<Print> {
         == prints.any(print => print.person == person)
     }
 
-    if event is :crossing(person) and @has_trodden(person, spot) {
+    if event is :crossing(person) and @step_of(person, spot) is some(step) {
       has_raindrops = spot.is_patch() and now < @order.position(:shower)
-      prints.push(Print { person, has_raindrops })
+      prints.push(Print { person, step, has_raindrops })
     }
   }
 

@@ -55,6 +55,7 @@ spec fn lie_across(a: Step, b: Step) -> Bool {
 // No spot on this trail was trodden by two others.
 pub spec fn meets_one_at_a_time(trail: Trail, trails: [Trail]) -> Bool {
   every step in trail.steps {
-    trails.count(other => other.person != trail.person and other.step_at(step.spot) is not none) <= 1
+    trails.count(other => other.person != trail.person and other.step_at(step.spot) is not none)
+      <= 1
   }
 }
