@@ -13,7 +13,7 @@ fn sharp_width(canvas: HTMLCanvasElement) -> Int {
 }
 
 fn set_stage(canvas: HTMLCanvasElement) -> Stage {
-  Stage(canvas, sharp_width(canvas), desk.mystery, desk.number, desk.inquiry.swept)
+  Stage(canvas, sharp_width(canvas), desk.mystery, desk.number, desk.inquiry.swept, desk.footfalls)
 }
 
 fn current_scene() -> Scene {
@@ -32,7 +32,7 @@ fn animate(canvas: HTMLCanvasElement) {
   loop {
     now = await Window.next_frame()
     if sharp_width(canvas) != stage.pixels_wide { stage = set_stage(canvas) }
-    stage.show_swept(desk.inquiry.swept, desk.allows_motion())
+    stage.show_swept(desk.inquiry.swept, desk.footfalls, desk.allows_motion())
     stage.show_scene(current_scene())
     stage.advance((now - last_frame) / 1000.0)
     last_frame = now

@@ -1,6 +1,7 @@
 // The state of the game: the case that's open, and what's been done about it.
 import router
 import storage
+import ./picture/footfalls { bare_footfalls }
 import ./picture/replay { Replay, from_the_gale }
 import ./rules/casebook { Casebook }
 import ./rules/cast { Person }
@@ -18,6 +19,7 @@ pub live number = @linked else @book.latest
 pub live inquiry = @book.inquiry_into(@number)
 pub live mystery = deal(@number)
 pub live clues = @inquiry.clues(@mystery.night)
+pub live footfalls = bare_footfalls(@mystery.night, @inquiry)
 pub live clash = @clues.first_where(clue => not clue.fits(@inquiry.timeline))
 pub live outcome = judge(@mystery, @inquiry)
 

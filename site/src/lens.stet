@@ -1,7 +1,6 @@
 // The magnifying glass, which shows one bare spot and puts it into words.
 import browser
 import ./desk
-import ./picture/footfalls { all_footfalls }
 import ./picture/magnify { magnify }
 import ./wording
 
@@ -18,7 +17,7 @@ pub view Lens() {
         width="400"
         height="400"
         aria-hidden="true"
-        on.mount={magnify(element, @spot, all_footfalls(desk.mystery.night))}
+        on.mount={magnify(element, @spot, desk.footfalls)}
       ></canvas>
     </div>
     <div aria-live="polite">

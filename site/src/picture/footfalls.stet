@@ -1,6 +1,7 @@
 // Turns a trail, which goes from spot to spot, into a line of left and right feet.
 import math { tau }
 import ../rules/cast { Person }
+import ../rules/inquiry { Inquiry }
 import ../rules/night { Night, Print }
 import ../rules/yard { Spot }
 import ./plan { Point, angle_of, middle_of }
@@ -20,8 +21,54 @@ pub data Footfall {
   has_raindrops: Bool,
 }
 
-pub fn Footfall.shows(self, swept: [Spot]) -> Bool {
-  [@from, @to].any(spot => swept.has(spot) or not spot.is_patch())
+// All that's painted while a case is open, in the order to paint it.
+pub fn bare_footfalls(night: Night, inquiry: Inquiry) -> List<Footfall> {
+  claim every upper in 0..result.size {
+    every lower in 0..upper {
+      time_of(night, result[lower]) <= time_of(night, result[upper])
+    }
+  }
+
+  // Nothing is painted between two covered patches, and no raindrop until its patch is swept.
+  claim every it in result { inquiry.is_bare(it.from) or inquiry.is_bare(it.to) }
+  claim every it in result {
+    if it.has_raindrops {
+      (inquiry.swept.has(it.from) or inquiry.swept.has(it.to))
+        and night.order.is_before(:crossing(it.person), :shower)
+    }
+  }
+
+  // No print on bare ground is left out, and nor are its raindrops.
+  claim every print in inquiry.bare_prints(night) {
+    any it in result { depicts(it, print) }
+  }
+
+  footfalls_from(inquiry.bare_prints(night)).sorted_by(it => time_of(night, it))
+}
+
+fn footfalls_from(seen: [Print]) -> List<Footfall> {
+  claim every it in result { is_borne_out(it, seen) }
+  claim every print in seen {
+    any it in result { depicts(it, print) }
+  }
+
+  seen.flat_map(print => footfalls_near(print, seen))
+}
+
+spec fn depicts(footfall: Footfall, print: Print) -> Bool {
+  footfall.person == print.person
+    and footfall.has_raindrops == print.has_raindrops
+    and footfall.from == print.step.spot
+    and footfall.to == print.step.spot
+}
+
+// The same person's print is seen at one end of it, with raindrops if the footfall has any.
+spec fn is_borne_out(footfall: Footfall, seen: [Print]) -> Bool {
+  any print in seen {
+    print.person == footfall.person
+      and (print.step.spot == footfall.from or print.step.spot == footfall.to)
+      and (print.has_raindrops or not footfall.has_raindrops)
+  }
 }
 
 // Every print of the night, in the order to paint them.
@@ -48,6 +95,12 @@ pub fn footfalls_of(night: Night, person: Person) -> List<Footfall> {
 // The footfall on a print's own spot, and those on the way there and on. From here down, nothing is
 // given the night, so a footfall can only depend on the prints that are `seen`.
 fn footfalls_near(print: Print, seen: [Print]) -> List<Footfall> {
+  claim if seen.has(print) {
+    every it in result { is_borne_out(it, seen) }
+  }
+
+  claim any it in result { depicts(it, print) }
+
   Print { person, step, .. } = print
   (behind, ahead) = (step.spot.next(step.heading.turned(4)), step.spot.next(step.onward()))
   var footfalls = List<Footfall>()

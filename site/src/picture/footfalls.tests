@@ -1,5 +1,6 @@
+import random
 import ../rules/dealer { CaseNumber, deal }
-import ../rules/night { sample_night }
+import ../rules/night { at, sample_night }
 import ../rules/trail { winding }
 import ../rules/yard { Heading, all_patches }
 
@@ -74,4 +75,35 @@ test "on a straight stretch, feet fall left and right in turn whichever way it g
   })
 
   for index in 1..sways.size { expect sways[index] * sways[index - 1] == -81.0 }
+}
+
+fn after_sweeping(patches: [Spot]) -> Inquiry {
+  var inquiry = Inquiry()
+  for patch in patches { expect inquiry.sweep(patch) }
+  inquiry
+}
+
+fn is_pitted_at_the_edge(swept: [Spot]) -> Bool? {
+  footfalls = bare_footfalls(sample_night(), after_sweeping(swept))
+  footfalls.first_where(it => it.from.row == -1 and it.to == at("F1"))?.has_raindrops
+}
+
+test "a print at the field's edge has no raindrops until its own patch is swept" {
+  expect is_pitted_at_the_edge([]) == false
+  expect is_pitted_at_the_edge([at("E1"), at("F2"), at("G1")]) == false
+  expect is_pitted_at_the_edge([at("F1")]) == true
+}
+
+test "a swept patch has the night's own footfalls, whatever else is swept" (
+  number: CaseNumber,
+  seed: u32,
+) {
+  var rng = random.new(seed)
+  (night, swept) = (deal(number).night, rng.sample(all_patches(), rng.between(1, 12)))
+  (bare, all) = (bare_footfalls(night, after_sweeping(swept)), all_footfalls(night))
+  for patch in swept {
+    expected = all.filter(it => it.from == patch or it.to == patch)
+    expect expected.all(it => bare.has(it))
+    expect bare.count(it => it.from == patch or it.to == patch) == expected.size
+  }
 }

@@ -23,9 +23,9 @@ pub type Stage {
   backdrop: Pen,
   cover: Pen,
   mystery: Mystery,
-  footfalls: List<Footfall>,
   leaves: List<Leaf>,
   swept: List<Spot>,
+  bare_footfalls: List<Footfall>,
   scene: Scene = :searching([]),
   strokes: List<Stroke> = [],
   needs_paint: Bool = true,
@@ -37,16 +37,17 @@ pub fn Stage.new(
   take mystery: Mystery,
   seed: Int,
   swept: [Spot],
+  bare_footfalls: [Footfall],
 ) -> Stage {
   stage = Stage {
     pixels_wide,
     pen: sized_pen(canvas, pixels_wide),
     backdrop: sized_pen(document.create_element("canvas"), pixels_wide),
     cover: sized_pen(document.create_element("canvas"), pixels_wide),
-    footfalls: all_footfalls(mystery.night),
     mystery,
     leaves: scatter(seed),
     swept,
+    bare_footfalls,
   }
 
   paint_ground(stage.backdrop)
@@ -64,10 +65,11 @@ fn sized_pen(canvas: HTMLCanvasElement, pixels_wide: Int) -> Pen {
   pen
 }
 
-pub fn Stage.show_swept(edit self, swept: [Spot], with_broom: Bool) {
+pub fn Stage.show_swept(edit self, swept: [Spot], bare_footfalls: [Footfall], with_broom: Bool) {
   if swept == @swept { return }
   changed = all_patches().filter(patch => swept.has(patch) != @swept.has(patch))
   @swept = swept
+  @bare_footfalls = bare_footfalls
   @needs_paint = true
   for patch in changed {
     @repaint_cover_near(patch)
@@ -117,17 +119,14 @@ fn Stage.paint(self) {
       paint_after_dark(@pen, @mystery.night, replay)
     }
     :revealed => {
-      for footfall in @footfalls { paint_footfall(@pen, footfall) }
+      for footfall in all_footfalls(@mystery.night) { paint_footfall(@pen, footfall) }
       @ring_key_patches()
     }
   }
 }
 
 fn Stage.paint_swept_yard(self) {
-  for footfall in @footfalls {
-    if footfall.shows(@swept) { paint_footfall(@pen, footfall) }
-  }
-
+  for footfall in @bare_footfalls { paint_footfall(@pen, footfall) }
   @paint_layer(@cover)
 }
 

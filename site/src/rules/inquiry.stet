@@ -5,7 +5,7 @@ import ./clues { Clue, all_fit, clues_at, clues_in, lies_right_on, overlap, rain
 import ./mystery { Mystery, has_no_heap, sweep_limit }
 import ./night { Night, Print }
 import ./timeline { Timeline }
-import ./yard { Spot }
+import ./yard { Spot, all_spots }
 
 pub type Inquiry {
   pub readonly swept: List<Spot>,
@@ -55,6 +55,22 @@ pub fn Inquiry.accuse(edit self, person: Person) {
 // The prints at a spot, or none if it's still under leaves.
 pub fn Inquiry.look_at(self, night: Night, spot: Spot) -> List<Print>? {
   if spot.is_patch() and not @swept.has(spot) { none } else { night.prints_at(spot) }
+}
+
+pub spec fn Inquiry.is_bare(self, spot: Spot) -> Bool { not spot.is_patch() or @swept.has(spot) }
+
+// Every print that isn't under leaves.
+pub fn Inquiry.bare_prints(self, night: Night) -> List<Print> {
+  claim every print in result { @is_bare(print.step.spot) and night.has_left(print) }
+  claim every spot in all_spots() {
+    every person: Person {
+      if @is_bare(spot) and night.has_trodden(person, spot) {
+        any print in result { print.person == person and print.step.spot == spot }
+      }
+    }
+  }
+
+  all_spots().flat_map(spot => @look_at(night, spot) else [])
 }
 
 pub fn Inquiry.clues(self, night: Night) -> List<Clue> {

@@ -66,6 +66,13 @@ pub fn Night.prints_at(self, spot: Spot) -> List<Print> {
   prints
 }
 
+// This print is really there, and has raindrops just if the shower fell on it.
+pub spec fn Night.has_left(self, print: Print) -> Bool {
+  @has_trodden(print.person, print.step.spot)
+    and print.has_raindrops
+      == (print.step.spot.is_patch() and @order.is_before(:crossing(print.person), :shower))
+}
+
 // The people whose trails start at the greenhouse.
 pub fn Night.leavers(self) -> List<Person> {
   claim every person: Person {

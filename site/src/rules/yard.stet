@@ -61,6 +61,32 @@ pub fn all_patches() -> List<Spot> {
   List.filled_by(columns * rows, index => Spot { column: index % columns, row: index / columns })
 }
 
+// The patches and the covered walk.
+pub fn all_spots() -> List<Spot> {
+  claim every spot: Spot {
+    result.has(spot) == (-1 <= spot.column <= columns and -1 <= spot.row <= rows)
+  }
+
+  var spots = List<Spot>()
+  for row in -1..rows + 1 {
+    invariant every spot: Spot {
+      spots.has(spot) == (-1 <= spot.column <= columns and -1 <= spot.row < row)
+    }
+
+    for column in -1..columns + 1 {
+      invariant every spot: Spot {
+        spots.has(spot)
+          == ((-1 <= spot.column <= columns and -1 <= spot.row < row)
+            or (spot.row == row and -1 <= spot.column < column))
+      }
+
+      spots.push(Spot { column, row })
+    }
+  }
+
+  spots
+}
+
 // The spots of the covered walk that lie against a building.
 pub fn walk_along(building: Building) -> List<Spot> {
   match building {
