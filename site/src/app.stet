@@ -6,7 +6,7 @@ import ./help { Help }
 import ./lens { Lens }
 import ./picture/replay { from_nightfall }
 import ./report { Report }
-import ./rules/mystery { sweep_limit }
+import ./rules/mystery { Mystery, sweep_limit }
 import ./shelf { Shelf }
 import ./timetable { Timetable }
 
@@ -14,12 +14,12 @@ view Page() {
   <main class="dark">
     <Masthead/>
     <div class="scene">
-      if desk.inquiry.is_open() { <Sweeps/> } else { <Rings/> }
+      if desk.solution is some(mystery) { <Rings mystery={mystery}/> } else { <Sweeps/> }
       <Courtyard key={desk.number}/>
     </div>
     <aside class="notebook light" aria-label="Notebook">
-      if desk.outcome is some(verdict) {
-        <Report verdict={verdict}/>
+      if desk.outcome is some(verdict) and desk.solution is some(mystery) {
+        <Report verdict={verdict} mystery={mystery}/>
         <Afterword/>
       } else {
         <Lens/>
@@ -65,8 +65,8 @@ view Sweeps() {
   </p>
 }
 
-view Rings() {
-  live patches = desk.mystery.key_patches()
+view Rings(mystery: Mystery) {
+  live patches = mystery.key_patches()
   live found = @patches.count(patch => desk.inquiry.swept.has(patch))
 
   <p class="caption">

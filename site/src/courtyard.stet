@@ -13,15 +13,12 @@ fn sharp_width(canvas: HTMLCanvasElement) -> Int {
 }
 
 fn set_stage(canvas: HTMLCanvasElement) -> Stage {
-  Stage(canvas, sharp_width(canvas), desk.mystery, desk.number, desk.inquiry.swept, desk.footfalls)
+  Stage(canvas, sharp_width(canvas), desk.routes, desk.number, desk.inquiry.swept, desk.footfalls)
 }
 
 fn current_scene() -> Scene {
-  if desk.inquiry.is_open() {
-    return :searching(sight_lines(desk.mystery.night, desk.examined))
-  }
-
-  if desk.playing is some(replay) { :replaying(replay) } else { :revealed }
+  mystery = desk.solution else return :searching(sight_lines(desk.look_at(desk.examined) else []))
+  if desk.playing is some(replay) { :replaying(mystery.night, replay) } else { :revealed(mystery) }
 }
 
 fn animate(canvas: HTMLCanvasElement) {
@@ -72,8 +69,8 @@ pub view Courtyard() {
 
 // Once the case is closed, only the patches that the report names need one.
 fn has_label(spot: Spot) -> Bool {
-  if desk.inquiry.is_open() { return spot.is_patch() }
-  desk.mystery.key_patches().has(spot) and desk.playing is none
+  mystery = desk.solution else return spot.is_patch()
+  mystery.key_patches().has(spot) and desk.playing is none
 }
 
 view SpotButton(spot: Spot, is_cursor: Bool, on.arrive) {

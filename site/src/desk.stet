@@ -7,7 +7,9 @@ import ./rules/casebook { Casebook }
 import ./rules/cast { Person }
 import ./rules/dealer { CaseNumber, deal }
 import ./rules/inquiry { Inquiry }
+import ./rules/night { Print }
 import ./rules/timeline { Timeline }
+import ./rules/trail { Route }
 import ./rules/verdict { judge }
 import ./rules/yard { Spot }
 
@@ -17,18 +19,28 @@ live linked = CaseNumber.of(router.query("case")?.to_int() else 0)
 pub live book = @saved.value
 pub live number = @linked else @book.latest
 pub live inquiry = @book.inquiry_into(@number)
-pub live mystery = deal(@number)
+
+// This is private, so that a view can't show what's under the leaves. Views get only what follows.
+live mystery = deal(@number)
+
+pub live routes = @mystery.night.routes()
+pub live suspects = @mystery.night.leavers()
 pub live clues = @inquiry.clues(@mystery.night)
 pub live footfalls = bare_footfalls(@mystery.night, @inquiry)
 pub live clash = @clues.first_where(clue => not clue.fits(@inquiry.timeline))
 pub live outcome = judge(@mystery, @inquiry)
+pub live solution = @inquiry.solution(@mystery)
+
+pub fn look_at(spot: Spot) -> List<Print>? { @inquiry.look_at(@mystery.night, spot) }
+
+pub fn route_of(person: Person) -> Route { @routes[Int(person)] }
 
 var pointed_at: Spot? = none
 
 // The spot under the magnifying glass, which starts at one of the greenhouse's doors.
 pub live examined = match @pointed_at {
   some(spot) if is_worth_a_look(spot) => spot
-  else => @mystery.night.trails[0].first_step().spot
+  else => route_of(@suspects[0]).start
 }
 
 pub fn open_next_case() {
@@ -48,7 +60,7 @@ task take_up_case {
 }
 
 fn is_worth_a_look(spot: Spot) -> Bool {
-  prints = @inquiry.look_at(@mystery.night, spot) else return false
+  prints = look_at(spot) else return false
   spot.is_patch() or not prints.is_empty()
 }
 

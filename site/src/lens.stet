@@ -7,7 +7,7 @@ import ./wording
 pub view Lens() {
   live spot = desk.examined
 
-  prints = desk.inquiry.look_at(desk.mystery.night, @spot) else return
+  prints = desk.look_at(@spot) else return
 
   <section class="lens" aria-label="Magnifying glass">
     <div class="glass">
@@ -22,9 +22,9 @@ pub view Lens() {
     </div>
     <div aria-live="polite">
       <h2>{wording.place(@spot)}</h2>
-      <p class="finding">{wording.finding(prints, desk.mystery.night, @spot)}</p>
+      <p class="finding">{wording.finding(prints, @spot)}</p>
       for print in prints.reversed() key print.person {
-        <p>{wording.describe(print, desk.mystery.night, @spot)}</p>
+        <p>{wording.describe(print)}</p>
       }
     </div>
   </section>

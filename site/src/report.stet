@@ -1,6 +1,7 @@
 // The verdict on a closed case, and the chain of clues that settles it.
 import icons { Icon }
 import ./desk
+import ./rules/mystery { Mystery }
 import ./rules/timeline { Event }
 import ./rules/verdict { Verdict }
 import ./shoe { Shoe }
@@ -20,12 +21,12 @@ fn proof_remark(verdict: Verdict) -> Text {
   "Your clues didn’t rule out {wording.either(verdict.rivals)}."
 }
 
-pub view Report(verdict: Verdict) {
+pub view Report(verdict: Verdict, mystery: Mystery) {
   <section class="verdict" aria-label="The verdict">
     <h2 id="verdict" tabindex="-1">
       {headline(verdict.is_right, verdict.is_proved(), verdict.has_true_timeline)}
     </h2>
-    <p><b>{desk.mystery.answer.full_name}</b>" was the last to leave the greenhouse."</p>
+    <p><b>{mystery.answer.full_name}</b>" was the last to leave the greenhouse."</p>
     <ul>
       <Mark is_earned={verdict.is_right}>"You named {verdict.accused.full_name}."</Mark>
       <Mark is_earned={verdict.is_proved()}>{proof_remark(verdict)}</Mark>
@@ -41,8 +42,8 @@ pub view Report(verdict: Verdict) {
   <section class="truth" aria-label="What really happened">
     <h2>"What really happened"</h2>
     <ol>
-      for position, entry in desk.mystery.night.order.events key position {
-        <Happening position={position} entry={entry}/>
+      for position, entry in mystery.night.order.events key position {
+        <Happening mystery={mystery} position={position} entry={entry}/>
       }
     </ol>
   </section>
@@ -57,12 +58,12 @@ view Mark(is_earned: Bool, children: view()) {
   </li>
 }
 
-view Happening(position: Int, entry: Event) {
+view Happening(mystery: Mystery, position: Int, entry: Event) {
   live guessed = desk.inquiry.timeline.position(entry)
 
   <li
     aria-current={if desk.playing?.current() == position { "step" } else { none }}
-    class.answer={entry == :crossing(desk.mystery.answer)}
+    class.answer={entry == :crossing(mystery.answer)}
   >
     match entry {
       :crossing(person) => <Shoe person={person}/>
@@ -75,7 +76,7 @@ view Happening(position: Int, entry: Event) {
         if position == 0 {
           "First across the courtyard."
         } else {
-          {wording.explain(desk.mystery.chain[position - 1])}
+          {wording.explain(mystery.chain[position - 1])}
         }
       </small>
     </div>

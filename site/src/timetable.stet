@@ -38,13 +38,13 @@ pub view Timetable() {
 }
 
 view Crossing(person: Person) {
-  live trail = desk.mystery.night.trail_of(person)
+  live route = desk.route_of(person)
 
   <div class="entry">
     <Shoe person={person}/>
     <div class="who">
       <b>{person.full_name}</b>
-      <small class.leaver={@trail.origin() == :greenhouse}>{wording.route(@trail)}</small>
+      <small class.leaver={@route.start.building() == :greenhouse}>{wording.route(@route)}</small>
     </div>
     <div class="notes">
       for note in notes_on(person, desk.clues) key (note.earlier, note.later) {

@@ -1,8 +1,8 @@
 // The sentences that the page builds from the rules' values.
 import ./rules/clues { Clue }
-import ./rules/night { Night, Print }
+import ./rules/night { Print }
 import ./rules/timeline { Event }
-import ./rules/trail { Trail }
+import ./rules/trail { Route }
 import ./rules/yard { Spot, column_letter }
 import ./rules/cast { Person }
 
@@ -16,9 +16,9 @@ pub fn place(spot: Spot) -> Text {
 }
 
 // The main thing that a spot shows.
-pub fn finding(prints: [Print], night: Night, spot: Spot) -> Text {
+pub fn finding(prints: [Print], spot: Spot) -> Text {
   if spot.building() is some(building) and prints.first() is some(print) {
-    verb = if night.trail_of(print.person).origin() == building { "left" } else { "entered" }
+    verb = if spot.next(print.step.heading).is_patch() { "left" } else { "entered" }
     return "{print.person.surname} {verb} the {building.name} here."
   }
 
@@ -30,9 +30,9 @@ pub fn finding(prints: [Print], night: Night, spot: Spot) -> Text {
   }
 }
 
-pub fn describe(print: Print, night: Night, spot: Spot) -> Text {
-  step = night.trail_of(print.person).step_at(spot) else panic("a print is on its owner's trail")
-  surface = if not spot.is_patch() {
+pub fn describe(print: Print) -> Text {
+  step = print.step
+  surface = if not step.spot.is_patch() {
     "sheltered from the rain"
   } else if print.has_raindrops {
     "rain-pitted"
@@ -63,9 +63,9 @@ fn short_name(event: Event) -> Str {
   }
 }
 
-pub fn route(trail: Trail) -> Text {
+pub fn route(doors: Route) -> Text {
   (some(from), some(to)) =
-    (trail.origin(), trail.destination()) else panic("a trail joins two doors")
+    (doors.start.building(), doors.end.building()) else panic("a trail joins two doors")
   "{from.title} → {to.title}"
 }
 

@@ -2,8 +2,7 @@
 import browser
 import math { tau }
 import random
-import ../rules/night { Night }
-import ../rules/trail { Trail }
+import ../rules/trail { Route }
 import ../rules/yard { Building, Spot, walk_along }
 import ./pen {
   Pen, between, chalk, draw_line, enter, fill_area, fill_circle, ink, paint_tag, set_line, write,
@@ -14,20 +13,20 @@ import ./soles { color_of }
 const blooms: [Str] = ["#f4a6c0", "#f6d365", "#f08a5d", "#fff4e0"]
 const white_paint = "#e3ebdd"
 
-pub fn paint_buildings(pen: Pen, night: Night) {
+pub fn paint_buildings(pen: Pen, routes: [Route]) {
   paint_roof(pen, Point { x: 0.0, y: plan.height }, -tau / 4.0, "14 36%")
   paint_roof(pen, Point { x: plan.width, y: 0.0 }, tau / 4.0, "36 26%")
   paint_roof(pen, Point { x: plan.width, y: plan.height }, tau / 2.0, "215 13%")
   paint_greenhouse(pen)
-  for building in Building.all { paint_sign(pen, building, night) }
-  for trail in night.trails {
-    for (spot, label) in doors_of(trail) { paint_door(pen, spot, label, color_of(trail.person)) }
+  for building in Building.all { paint_sign(pen, building, routes) }
+  for route in routes {
+    for (spot, label) in doors_of(route) { paint_door(pen, spot, label, color_of(route.person)) }
   }
 }
 
-fn doors_of(trail: Trail) -> List<(Spot, Text)> {
-  name = trail.person.surname
-  [(trail.first_step().spot, "{name} out"), (trail.last_step().spot, "{name} in")]
+fn doors_of(route: Route) -> List<(Spot, Text)> {
+  name = route.person.surname
+  [(route.start, "{name} out"), (route.end, "{name} in")]
 }
 
 // The tiles run from a corner, along the side of the picture that `angle` turns to the top.
@@ -115,11 +114,12 @@ fn paint_door(pen: Pen, spot: Spot, label: Str, color: Str) {
 }
 
 // The greenhouse has room for its sign above the doors. The others hang theirs between doors.
-fn paint_sign(pen: Pen, building: Building, night: Night) {
+fn paint_sign(pen: Pen, building: Building, routes: [Route]) {
   if building == :greenhouse {
     enter(pen, Point { x: plan.width / 2.0, y: 22.0 }, 0.0)
   } else {
-    doorless = walk_along(building).filter(spot => night.prints_at(spot).is_empty())
+    doorless =
+      walk_along(building).filter(spot => routes.all(it => it.start != spot and it.end != spot))
     enter_wall(pen, doorless.get(doorless.size / 2) else return)
   }
 

@@ -1,6 +1,6 @@
 import ../rules/trail { straight }
 
 test "someone comes out of a trail's first door, and goes in at its last" {
-  expect doors_of(straight(:cook, 1, -1, :south))
+  expect doors_of(straight(:cook, 1, -1, :south).route())
     == [(Spot { column: 1, row: -1 }, "Pott out"), (Spot { column: 1, row: 6 }, "Pott in")]
 }

@@ -2,7 +2,7 @@
 // know nothing of where the trail really turns.
 import browser
 import ../rules/cast { Person }
-import ../rules/night { Night }
+import ../rules/night { Print }
 import ../rules/yard { Spot, all_patches }
 import ./pen { Pen, fill_circle, ink }
 import ./plan { Point, angle_of, area_of, middle_of }
@@ -13,15 +13,15 @@ const dot_spacing = 14.0
 
 pub data SightLine { person: Person, from: Point, angle: F64 }
 
-// Each trail through a spot has one line ahead and one behind.
-pub fn sight_lines(night: Night, spot: Spot) -> List<SightLine> {
+// Each print has one line ahead and one behind.
+pub fn sight_lines(prints: [Print]) -> List<SightLine> {
   var lines = List<SightLine>()
-  for trail in night.trails {
-    step = trail.step_at(spot) else continue
+  for print in prints {
+    step = print.step
     for heading in [step.onward(), step.heading.turned(4)] {
       lines.push(SightLine {
-        person: trail.person,
-        from: middle_of(spot),
+        person: print.person,
+        from: middle_of(step.spot),
         angle: angle_of(2 * Int(heading)),
       })
     }

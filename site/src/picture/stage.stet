@@ -1,6 +1,8 @@
 // Puts the picture together. The parts that are slow to paint are kept on canvases of their own.
 import browser
 import ../rules/mystery { Mystery }
+import ../rules/night { Night }
+import ../rules/trail { Route }
 import ../rules/yard { Spot, all_patches }
 import ./after_dark { paint_after_dark }
 import ./broom { Stroke, flown }
@@ -14,7 +16,8 @@ import ./prints { paint_footfall }
 import ./replay { Replay }
 import ./sight_lines { SightLine, paint_sight_lines }
 
-pub type Scene = searching(List<SightLine>) | replaying(Replay) | revealed
+// Only a closed case's scenes hold the night.
+pub type Scene = searching(List<SightLine>) | replaying(Night, Replay) | revealed(Mystery)
 
 // One case, painted at one size.
 pub type Stage {
@@ -22,7 +25,6 @@ pub type Stage {
   pen: Pen,
   backdrop: Pen,
   cover: Pen,
-  mystery: Mystery,
   leaves: List<Leaf>,
   swept: List<Spot>,
   bare_footfalls: List<Footfall>,
@@ -34,7 +36,7 @@ pub type Stage {
 pub fn Stage.new(
   canvas: HTMLCanvasElement,
   pixels_wide: Int,
-  take mystery: Mystery,
+  routes: [Route],
   seed: Int,
   swept: [Spot],
   bare_footfalls: [Footfall],
@@ -44,14 +46,13 @@ pub fn Stage.new(
     pen: sized_pen(canvas, pixels_wide),
     backdrop: sized_pen(document.create_element("canvas"), pixels_wide),
     cover: sized_pen(document.create_element("canvas"), pixels_wide),
-    mystery,
     leaves: scatter(seed),
     swept,
     bare_footfalls,
   }
 
   paint_ground(stage.backdrop)
-  paint_buildings(stage.backdrop, stage.mystery.night)
+  paint_buildings(stage.backdrop, routes)
   paint_cover(stage.cover, stage.leaves, swept)
   stage
 }
@@ -113,14 +114,14 @@ fn Stage.paint(self) {
       paint_sight_lines(@pen, lines, @swept)
       for stroke in @strokes { stroke.paint(@pen) }
     }
-    :replaying(replay) if replay.gale() < 1.0 => @paint_gale(replay.gale())
-    :replaying(replay) => {
-      for footfall in replay.footfalls(@mystery.night) { paint_footfall(@pen, footfall) }
-      paint_after_dark(@pen, @mystery.night, replay)
+    :replaying(_, replay) if replay.gale() < 1.0 => @paint_gale(replay.gale())
+    :replaying(night, replay) => {
+      for footfall in replay.footfalls(night) { paint_footfall(@pen, footfall) }
+      paint_after_dark(@pen, night, replay)
     }
-    :revealed => {
-      for footfall in all_footfalls(@mystery.night) { paint_footfall(@pen, footfall) }
-      @ring_key_patches()
+    :revealed(mystery) => {
+      for footfall in all_footfalls(mystery.night) { paint_footfall(@pen, footfall) }
+      @ring_key_patches(mystery)
     }
   }
 }
@@ -138,9 +139,9 @@ fn Stage.paint_gale(self, progress: F64) {
   paint_leaves(@pen, @leaves[@leaves.size * 4 / 5..].map(leaf => flown(leaf, progress, 420.0)))
 }
 
-fn Stage.ring_key_patches(self) {
+fn Stage.ring_key_patches(self, mystery: Mystery) {
   set_line(@pen, chalk, 3.0)
-  for patch in @mystery.key_patches() {
+  for patch in mystery.key_patches() {
     @pen.save()
     if not @swept.has(patch) { @pen.set_line_dash([4, 9]) }
     stroke_circle(@pen, plan.middle_of(patch), 42.0)

@@ -83,6 +83,13 @@ pub fn Inquiry.clues(self, night: Night) -> List<Clue> {
   clues_in(night, @swept)
 }
 
+// The whole truth, once a name has been given.
+pub fn Inquiry.solution(self, mystery: Mystery) -> Mystery? {
+  claim if @accused is none { result is none } else { result == mystery }
+
+  if @is_open() { none } else { mystery }
+}
+
 spec fn after_sweeping(before: Inquiry, patch: Spot) -> Inquiry {
   var inquiry = before
   _ = inquiry.sweep(patch)

@@ -28,6 +28,13 @@ pub fn Trail.last_step(self) -> Step { @steps[@steps.size - 1] }
 pub fn Trail.origin(self) -> Building? { @first_step().spot.building() }
 pub fn Trail.destination(self) -> Building? { @last_step().spot.building() }
 
+// A trail's two doorsteps, which show from the start.
+pub data Route { person: Person, start: Spot, end: Spot }
+
+pub fn Trail.route(self) -> Route {
+  Route { person: @person, start: @first_step().spot, end: @last_step().spot }
+}
+
 pub fn Trail.step_at(self, spot: Spot) -> Step? { @steps.first_where(step => step.spot == spot) }
 
 // Whether this runs unbroken from one building to another, and bends as the help says it does.
