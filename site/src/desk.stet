@@ -20,10 +20,11 @@ pub live book = @saved.value
 pub live number = @linked else @book.latest
 pub live inquiry = @book.inquiry_into(@number)
 
-// This is private, so that a view can't show what's under the leaves. Views get only what follows.
+// This is private, so that a view can't show what's under the leaves. Views get only what follows,
+// and secrecy.stet proves that none of it gives anything away.
 live mystery = deal(@number)
 
-pub live routes = @mystery.night.routes()
+pub live routes = @mystery.routes()
 pub live suspects = @mystery.night.leavers()
 pub live clues = @inquiry.clues(@mystery.night)
 pub live footfalls = bare_footfalls(@mystery.night, @inquiry)

@@ -29,6 +29,9 @@ pub fn bare_footfalls(night: Night, inquiry: Inquiry) -> List<Footfall> {
     }
   }
 
+  // The night is only asked for that order.
+  claim is_permutation(result, footfalls_from(inquiry.bare_prints(night)))
+
   // Nothing is painted between two covered patches, and no raindrop until its patch is swept.
   claim every it in result { inquiry.is_bare(it.from) or inquiry.is_bare(it.to) }
   claim every it in result {

@@ -107,3 +107,40 @@ test "a swept patch has the night's own footfalls, whatever else is swept" (
     expect bare.count(it => it.from == patch or it.to == patch) == expected.size
   }
 }
+
+// With its ridge of mud, a print is about these circles: each so far ahead of the arch, and so
+// wide.
+fn covers(footfall: Footfall, point: Point) -> Bool {
+  [(-8.0, 12.5), (2.0, 11.0), (12.0, 14.5), (20.0, 13.0)].any(((ahead, radius)) => {
+    footfall.at.moved(footfall.angle, ahead).distance_to(point) < radius
+  })
+}
+
+fn points_under_both(a: Footfall, b: Footfall) -> List<Point> {
+  if a.at.distance_to(b.at) > 66.0 { return [] }
+  grid = List.filled_by(34 * 34, index => Point {
+    x: a.at.x + F64(index % 34 * 2 - 33),
+    y: a.at.y + F64(index / 34 * 2 - 33),
+  })
+
+  grid.filter(point => covers(a, point) and covers(b, point))
+}
+
+// So the order of painting can't be seen without sweeping a patch that gives it as a clue.
+test "two people's prints overlap only inside a patch where both trod" {
+  night = deal(each(1..=40)).night
+  footfalls = all_footfalls(night)
+  for index, upper in footfalls {
+    for lower in footfalls[..index].filter(it => it.person != upper.person) {
+      for point in points_under_both(lower, upper) {
+        patch = Spot {
+          column: ((point.x - plan.field.left) / plan.patch_size).floor().to_int_clamped(),
+          row: ((point.y - plan.field.top) / plan.patch_size).floor().to_int_clamped(),
+        }
+
+        expect patch.is_patch()
+        expect night.has_trodden(lower.person, patch) and night.has_trodden(upper.person, patch)
+      }
+    }
+  }
+}

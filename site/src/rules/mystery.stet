@@ -7,7 +7,7 @@ import ./promises {
   meets_one_at_a_time,
 }
 import ./timeline { Timeline, event_count, neighbors_fix_the_order }
-import ./trail { Trail }
+import ./trail { Route, Trail }
 import ./yard { Spot, all_patches }
 
 // How many patches a detective may clear.
@@ -43,6 +43,15 @@ pub type Mystery {
 // The patches where the chain's overlaps are.
 pub fn Mystery.key_patches(self) -> List<Spot> {
   @chain.filter(link => link.is_overlap()).map(link => link.patch)
+}
+
+// These are in the cast's order, which says nothing about the night.
+pub fn Mystery.routes(self) -> List<Route> {
+  claim never panics
+  claim result.size == Person.all.size
+  claim every person: Person { result[Int(person)] == @night.trail_of(person).route() }
+
+  Person.all.map(person => @night.trail_of(person).route())
 }
 
 // Returns none if the mud would leave any of the night's order in doubt, or a trail would mislead.

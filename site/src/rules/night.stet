@@ -1,7 +1,7 @@
 // What really happened, and the prints that it left.
 import ./cast { Person }
 import ./timeline { Timeline }
-import ./trail { Route, Step, Trail }
+import ./trail { Step, Trail }
 import ./yard { Spot }
 
 pub data Night { order: Timeline, trails: List<Trail> }
@@ -85,6 +85,3 @@ pub fn Night.leavers(self) -> List<Person> {
 pub fn Night.trail_of(self, person: Person) -> Trail {
   @trails.first_where(trail => trail.person == person) else panic("everybody crossed")
 }
-
-// These are in the cast's order, which says nothing about the night.
-pub fn Night.routes(self) -> List<Route> { Person.all.map(person => @trail_of(person).route()) }

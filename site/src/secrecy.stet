@@ -1,0 +1,65 @@
+// An open case gives away nothing from under the leaves. Each value that desk.stet works out from
+// the night has a claim here, so if you add one there, add it here too.
+import ./picture/footfalls { bare_footfalls }
+import ./rules/cast { Person }
+import ./rules/clues { clues_at }
+import ./rules/inquiry { Inquiry }
+import ./rules/mystery { Mystery }
+import ./rules/night { Night }
+import ./rules/promises { bends_once_or_twice, follows, is_unbroken, joins_two_buildings }
+import ./rules/timeline { Event }
+import ./rules/trail { Step, Trail }
+import ./rules/verdict { judge }
+import ./rules/yard { Spot, all_spots, columns, rows }
+
+part secrecy_lemmas
+
+// On bare ground, the same people took the same steps. In a swept patch, they did so in the same
+// order and on the same side of the shower. Everything else about the two nights may differ.
+pub spec fn differ_only_under_leaves(one: Night, other: Night, inquiry: Inquiry) -> Bool {
+  every spot: Spot {
+    if inquiry.is_bare(spot) { are_alike_at(one, other, spot) }
+  }
+}
+
+spec fn are_alike_at(one: Night, other: Night, spot: Spot) -> Bool {
+  (every person: Person { one.step_of(person, spot) == other.step_of(person, spot) })
+    and every a: Event {
+      every b: Event {
+        if has_touched(one, a, spot) and has_touched(one, b, spot) {
+          one.order.is_before(a, b) == other.order.is_before(a, b)
+        }
+      }
+    }
+}
+
+spec fn has_touched(night: Night, event: Event, spot: Spot) -> Bool {
+  match event {
+    :crossing(person) => night.has_trodden(person, spot)
+    :shower => spot.is_patch()
+  }
+}
+
+pub proof fn an_open_case_gives_nothing_away(
+  one: Mystery,
+  other: Mystery,
+  inquiry: Inquiry,
+  spot: Spot,
+) {
+  require inquiry.accused is none and differ_only_under_leaves(one.night, other.night, inquiry)
+
+  claim one.routes() == other.routes()
+  claim one.night.leavers() == other.night.leavers()
+  claim inquiry.look_at(one.night, spot) == inquiry.look_at(other.night, spot)
+  claim inquiry.clues(one.night) == inquiry.clues(other.night)
+  claim judge(one, inquiry) is none and inquiry.solution(one) is none
+
+  // These are painted in the true order, which shows only where two overlap (footfalls.tests).
+  claim is_permutation(bare_footfalls(one.night, inquiry), bare_footfalls(other.night, inquiry))
+
+  if inquiry.is_bare(spot) { same_prints(one.night, other.night, spot) }
+  same_bare_prints(one.night, other.night, inquiry)
+  same_clues(one.night, other.night, inquiry)
+  same_routes(one, other)
+  same_leavers(one, other)
+}
