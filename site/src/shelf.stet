@@ -2,8 +2,7 @@
 import icons { Icon }
 import widgets/dialog
 import ./desk
-import ./rules/dealer { CaseNumber, deal, last_case }
-import ./rules/verdict { judge }
+import ./rules/dealer { CaseNumber, last_case }
 
 const shelf_size = 12
 
@@ -44,9 +43,7 @@ view CaseFile(number: CaseNumber, on.open) {
 
   <a href="?case={number}" class.current={number == desk.number} on.click={on.open()}>
     <b>"No. {number} "</b>
-
-    // Dealing takes a moment, so it's only done for a case that has a verdict.
-    if not @inquiry.is_open() and judge(deal(number), @inquiry) is some(verdict) {
+    if desk.book.verdict_on(number) is some(verdict) {
       <span class="stars" role="img" aria-label={verdict.stars().with_noun("star", "stars")}>
         {"★".repeat(verdict.stars()) + "☆".repeat(3 - verdict.stars())}
       </span>

@@ -1,13 +1,22 @@
 // Everything that's saved in the browser.
 import json { Json }
-import ./dealer { CaseNumber, last_case }
+import ./dealer { CaseNumber, deal, last_case }
 import ./inquiry { Inquiry }
+import ./verdict { Verdict, judge }
 
 pub data Casebook { latest: CaseNumber = 1, inquiries: Map<CaseNumber, Inquiry> = Map() }
 Casebook is Json
 
 pub fn Casebook.inquiry_into(self, number: CaseNumber) -> Inquiry {
   @inquiries.get(number) else Inquiry()
+}
+
+pub fn Casebook.verdict_on(self, number: CaseNumber) -> Verdict? {
+  claim (result is none) == (@inquiry_into(number).accused is none)
+
+  // Dealing takes a moment, so it's only done for a case that has a verdict.
+  inquiry = @inquiry_into(number)
+  if inquiry.is_open() { none } else { judge(deal(number), inquiry) }
 }
 
 // The first case after this one that's still open. The first case follows the last.
