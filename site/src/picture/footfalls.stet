@@ -82,7 +82,29 @@ pub fn all_footfalls(night: Night) -> List<Footfall> {
     }
   }
 
-  Person.all.flat_map(person => footfalls_of(night, person)).sorted_by(it => time_of(night, it))
+  claim every person in Person.all { shows_whole_trail(result, night, person) }
+
+  var footfalls = List<Footfall>()
+  for done, person in Person.all {
+    invariant every earlier in Person.all[..done] { shows_whole_trail(footfalls, night, earlier) }
+
+    footfalls.append(footfalls_of(night, person))
+  }
+
+  footfalls.sorted_by(it => time_of(night, it))
+}
+
+// Each step has its footfall, with raindrops just if the shower fell on it.
+spec fn shows_whole_trail(footfalls: [Footfall], night: Night, person: Person) -> Bool {
+  every step in night.trail_of(person).steps {
+    any it in footfalls {
+      it.person == person
+        and it.from == step.spot
+        and it.to == step.spot
+        and it.has_raindrops
+          == (step.spot.is_patch() and night.order.is_before(:crossing(person), :shower))
+    }
+  }
 }
 
 fn time_of(night: Night, footfall: Footfall) -> Int {
@@ -91,8 +113,24 @@ fn time_of(night: Night, footfall: Footfall) -> Int {
 
 // One person's prints, from door to door.
 pub fn footfalls_of(night: Night, person: Person) -> List<Footfall> {
+  claim every it in result { it.person == person }
+  claim shows_whole_trail(result, night, person)
+
   seen = night.trail_of(person).steps.flat_map(step => night.prints_at(step.spot))
-  seen.filter(print => print.person == person).flat_map(print => footfalls_near(print, seen))
+  own = seen.filter(print => print.person == person)
+  prove every print in seen { night.has_left(print) }
+  prove every step in night.trail_of(person).steps { night.has_trodden(person, step.spot) }
+  prove every step in night.trail_of(person).steps {
+    any print in seen { print.person == person and print.step.spot == step.spot }
+  }
+
+  prove every step in night.trail_of(person).steps {
+    any print in own {
+      print.person == person and print.step.spot == step.spot and night.has_left(print)
+    }
+  }
+
+  own.flat_map(print => footfalls_near(print, seen))
 }
 
 // The footfall on a print's own spot, and those on the way there and on. From here down, nothing is
@@ -103,6 +141,7 @@ fn footfalls_near(print: Print, seen: [Print]) -> List<Footfall> {
   }
 
   claim any it in result { depicts(it, print) }
+  claim every it in result { it.person == print.person }
 
   Print { person, step, .. } = print
   (behind, ahead) = (step.spot.next(step.heading.turned(4)), step.spot.next(step.onward()))

@@ -43,12 +43,32 @@ pub fn Replay.current(self) -> Int? {
 
 // The prints that have been made so far, in the order to paint them.
 pub fn Replay.footfalls(self, night: Night) -> List<Footfall> {
+  claim every upper in 0..result.size {
+    every lower in 0..upper {
+      not night.order.is_before(:crossing(result[upper].person), :crossing(result[lower].person))
+    }
+  }
+
   rainfall = @progress(night.order.position(:shower))
   var made = List<Footfall>()
   for position, event in night.order.events {
+    invariant every it in made { night.order.position(:crossing(it.person)) < position }
+    invariant every upper in 0..made.size {
+      every lower in 0..upper {
+        not night.order.is_before(:crossing(made[upper].person), :crossing(made[lower].person))
+      }
+    }
+
     :crossing(person) = event else continue
     trail = footfalls_of(night, person)
     for index, footfall in trail {
+      invariant every it in made { night.order.position(:crossing(it.person)) <= position }
+      invariant every upper in 0..made.size {
+        every lower in 0..upper {
+          not night.order.is_before(:crossing(made[upper].person), :crossing(made[lower].person))
+        }
+      }
+
       along = F64(index) / F64(trail.size)
       if along >= @progress(position) { break }
       made.push(Footfall { ..footfall, has_raindrops: footfall.has_raindrops and along < rainfall })

@@ -12,6 +12,9 @@ pub type Inquiry {
   pub readonly timeline: Timeline,
   pub readonly accused: Person?,
 } where swept.size <= sweep_limit and swept.all(spot => spot.is_patch())
+  // No patch is ever covered again, and a closed case never changes, whatever method is added.
+  claim every method { (old @swept).is_prefix_of(@swept) }
+  claim every method { old @accused is none or self == old self }
 
 pub Inquiry is Json
 

@@ -35,7 +35,12 @@ pub fn Trail.route(self) -> Route {
   Route { person: @person, start: @first_step().spot, end: @last_step().spot }
 }
 
-pub fn Trail.step_at(self, spot: Spot) -> Step? { @steps.first_where(step => step.spot == spot) }
+pub fn Trail.step_at(self, spot: Spot) -> Step? {
+  claim (result is none) == every step in @steps { step.spot != spot }
+  claim if result is some(step) { step.spot == spot and @steps.has(step) }
+
+  @steps.first_where(step => step.spot == spot)
+}
 
 // Whether this runs unbroken from one building to another, and bends as the help says it does.
 pub fn Trail.is_fair(self) -> Bool {
