@@ -1,5 +1,6 @@
-// Deals all 999,999 cases, to show that the dealer finds each one, and that none has changed. It
-// takes minutes, so the gate leaves it out. Run it after changing the rules or the toolchain:
+// Deals all 999,999 cases, to show that the dealer finds each one, that four sweeps settle it, and
+// that none has changed. It takes minutes, so the gate leaves it out. Run it after changing the
+// rules or the toolchain:
 //
 //     stet build slow/every_case.stet && tmp/every_case
 import codec
@@ -11,7 +12,12 @@ import /site/src/rules/dealer { CaseNumber, deal, last_case }
 const first_published = "04bb2f73c4fadc977c2673bfec133c92bb542405e5dcf50914a37e0221707ee9"
 
 fn fingerprint(number: CaseNumber) -> [u8; 32] {
-  night = deal(number).night
+  mystery = deal(number)
+  if Set.of(mystery.chain.map(link => link.patch)).size > 4 {
+    panic("case {number} needs more than four sweeps")
+  }
+
+  night = mystery.night
   var text = ""
   for event in night.order.events {
     if event is :crossing(person) {

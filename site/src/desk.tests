@@ -82,3 +82,13 @@ test "a game that the first version saved keeps its three stars" {
   tab.visit("/")
   expect tab.address() == "/?case=77" and tab.is_visible("A flawless case")
 }
+
+test "a tab that missed the verdict can't sweep or spoil the closed case" {
+  set_time_limit(120s)
+  tab = open_game(address: "/?case=77")
+  tab.store(:local, "casebook", first_versions_save, is_heard: false)
+  helpers.sweep(tab, ["E5"])
+  tab.reload()
+  expect tab.is_visible("A flawless case")
+  expect tab.is_visible("The 4 ringed patches settle the night. You swept 2 of them.")
+}

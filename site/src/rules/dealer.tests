@@ -15,6 +15,10 @@ test "in the first cases, everyone crosses once, and no patch has three prints" 
   expect all_patches().all(patch => night.prints_at(patch).size <= 2)
 }
 
+test "at least two people cross on each side of the shower" (number: CaseNumber) {
+  expect 2 <= deal(number).night.order.position(:shower) <= 4
+}
+
 test "the last two to leave the greenhouse are on the same side of the shower" {
   night = deal(each(1..=40)).night
   times = night.leavers().map(person => night.order.position(:crossing(person))).sorted().reversed()
