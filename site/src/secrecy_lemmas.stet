@@ -8,21 +8,9 @@ proof fn same_prints(one: Night, other: Night, spot: Spot) {
 
   spec ours = one.prints_at(spot)
   spec theirs = other.prints_at(spot)
-  prove every person: Person {
-    one.has_trodden(person, spot) == other.has_trodden(person, spot)
-  } by {
-    prove one.step_of(person, spot) == other.step_of(person, spot)
-  }
 
-  prove every print in ours { theirs.has(print) } by {
-    prove one.has_trodden(print.person, spot)
-    prove theirs.any(it => it.person == print.person)
-  }
-
-  prove every print in theirs { ours.has(print) } by {
-    prove other.has_trodden(print.person, spot)
-    prove ours.any(it => it.person == print.person)
-  }
+  prove every print in ours { theirs.has(print) }
+  prove every print in theirs { ours.has(print) }
 
   same_members_sorted(
     ours,
@@ -97,7 +85,7 @@ proof fn same_leavers(one: Mystery, other: Mystery) {
   prove every person: Person { is_leaver(one, person) == is_leaver(other, person) } by {
     same_route(one, other, person)
     route_tells_a_leaver(one, person)
-    route_tells_a_leaver(other, person)
+    route_tells_a_leaver(other, person)  // The same door makes a leaver in both cases.
   }
 
   filter_same(Person.all, person => is_leaver(one, person), person => is_leaver(other, person))
@@ -110,15 +98,6 @@ spec fn is_leaver(mystery: Mystery, person: Person) -> Bool {
 proof fn route_tells_a_leaver(mystery: Mystery, person: Person) {
   claim is_leaver(mystery, person)
     == (mystery.night.trail_of(person).route().start.building() == :greenhouse)
-
-  prove every trail in mystery.night.trails { mystery.night.trail_of(trail.person) == trail } by {
-    is_their_only_trail(mystery, trail)
-  }
-}
-
-proof fn is_their_only_trail(mystery: Mystery, trail: Trail) {
-  require mystery.night.trails.has(trail)
-  claim mystery.night.trail_of(trail.person) == trail
 }
 
 proof fn same_route(one: Mystery, other: Mystery, person: Person) {
@@ -150,8 +129,6 @@ proof fn doorsteps_tell_the_route(mystery: Mystery, person: Person, spot: Spot) 
   prove mystery.night.trails.has(trail) and trail.person == person
   prove every it in mystery.night.trails {
     if it.person == person { it == trail }
-  } by {
-    is_their_only_trail(mystery, it)
   }
 
   ends_face_apart(trail)
@@ -162,7 +139,4 @@ proof fn ends_face_apart(trail: Trail) {
     and is_unbroken(trail.steps)
     and bends_once_or_twice(trail.steps)
   claim faces_the_field(trail.first_step()) and not faces_the_field(trail.last_step())
-
-  prove follows(trail.steps[1], trail.steps[0])
-  prove follows(trail.last_step(), trail.steps[trail.steps.size - 2])
 }

@@ -85,11 +85,7 @@ pub fn all_footfalls(night: Night) -> List<Footfall> {
   claim every person in Person.all { shows_whole_trail(result, night, person) }
 
   var footfalls = List<Footfall>()
-  for done, person in Person.all {
-    invariant every earlier in Person.all[..done] { shows_whole_trail(footfalls, night, earlier) }
-
-    footfalls.append(footfalls_of(night, person))
-  }
+  for person in Person.all { footfalls.append(footfalls_of(night, person)) }
 
   footfalls.sorted_by(it => time_of(night, it))
 }

@@ -20,6 +20,7 @@ pub fn known_before(event: Event, clues: [Clue]) -> List<Event> {
 
   // Each pass reaches at least one link further back, and no chain is longer than the night.
   for pass in 1..event_count {
+    // Each pass is done with one more event, going back from the end of any order that fits.
     invariant every timeline: Timeline {
       if all_fit(clues, timeline) {
         every clue in clues {

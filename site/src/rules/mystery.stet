@@ -101,11 +101,28 @@ fn has_key_overlap(night: Night, patch: Spot) -> Bool {
   })
 }
 
+// No spot has three prints.
 pub proof fn has_no_heap(mystery: Mystery, spot: Spot, one: Person, other: Person) {
   require one != other
     and mystery.night.has_trodden(one, spot)
     and mystery.night.has_trodden(other, spot)
   claim every third: Person {
     if mystery.night.has_trodden(third, spot) { third == one or third == other }
+  }
+
+  spec trails = mystery.night.trails
+  if trails.first_where(it => it.person == one and it.step_at(spot) is not none) is some(trail) {
+    meets_only_one(trail, trails, spot)
+  }
+}
+
+proof fn meets_only_one(trail: Trail, trails: [Trail], spot: Spot) {
+  require meets_one_at_a_time(trail, trails) and trail.step_at(spot) is not none
+  claim every a in trails {
+    every b in trails {
+      if a.step_at(spot) is not none and b.step_at(spot) is not none {
+        a.person == trail.person or b.person == trail.person or a.person == b.person
+      }
+    }
   }
 }

@@ -26,12 +26,6 @@ proof fn any_shuffle_is_a_timeline(timeline: Timeline, events: [Event]) {
   require is_permutation(events, timeline.events)
   claim has_each_event_once(events)
 
-  prove events.size == event_count
-  prove every event in all_events() { events.has(event) }
-  prove every later in 0..event_count {
-    every earlier in 0..later { timeline.events[earlier] != timeline.events[later] }
-  }
-
   prove every later in 0..event_count {
     every earlier in 0..later { events[earlier] != events[later] }
   }
@@ -45,12 +39,6 @@ proof fn ranks_decide(moved: Timeline, timeline: Timeline, front: [Event]) {
   }
 
   claim is_brought_forward(moved, timeline, front)
-
-  prove every a: Event {
-    every b: Event {
-      if moved.is_before(a, b) { rank(a, timeline, front) <= rank(b, timeline, front) }
-    }
-  }
 }
 
 pub spec fn is_brought_forward(moved: Timeline, timeline: Timeline, front: [Event]) -> Bool {

@@ -65,6 +65,7 @@ pub fn judge(mystery: Mystery, inquiry: Inquiry) -> Verdict? {
     verdict.has_true_timeline == agrees_with(inquiry.timeline, mystery.night.order)
   }
 
+  // Two timelines that agree on every pair are equal, so `==` is test enough.
   proof same_order_is_same_timeline(inquiry.timeline, mystery.night.order)
   accused = try inquiry.accused
   night = mystery.night

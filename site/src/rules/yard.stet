@@ -69,10 +69,6 @@ pub fn all_spots() -> List<Spot> {
 
   var spots = List<Spot>()
   for row in -1..rows + 1 {
-    invariant every spot: Spot {
-      spots.has(spot) == (-1 <= spot.column <= columns and -1 <= spot.row < row)
-    }
-
     for column in -1..columns + 1 {
       invariant every spot: Spot {
         spots.has(spot)
