@@ -1,4 +1,4 @@
-import test_tabs { css, open_blank_tab }
+import test_tabs { BrowserTab, css, open_blank_tab }
 import ./helpers { color_in_patch, move_row, open_game, open_lineup, owner }
 import ./wording
 
@@ -28,6 +28,34 @@ test "the next case starts afresh, even during a replay, and Back returns to the
   expect tab.has_text(css(".lens h2"), "Greenhouse doorstep")
   tab.back()
   expect tab.is_visible("The wrong name") and tab.is_visible("Replay the night")
+}
+
+// Back then leads to case 2, where Miss Lake isn't a suspect.
+fn open_case_1_after_2() -> BrowserTab {
+  tab = open_game(address: "/?case=2")
+  tab.click("Case no. 2")
+  tab.click("No. 1 unswept")
+  tab
+}
+
+test "Back closes the lineup, so a name that's meant for one case can't close another" {
+  set_time_limit(120s)
+  tab = open_case_1_after_2()
+  open_lineup(tab)
+  expect tab.is_visible("Name Miss Lake")
+  tab.back()
+  expect tab.is_visible("Case no. 2") and not tab.is_visible("Name Miss Lake")
+}
+
+test "a row that's lifted in one case can't be dropped in another" {
+  set_time_limit(120s)
+  tab = open_case_1_after_2()
+  tab.press_in("Move Mrs. Pott", "space")
+  tab.press("down")
+  tab.back()
+  tab.press("space")
+  tab.reload()
+  expect helpers.timeline(tab)[..2] == ["Mrs. Pott", "Old Moss"]
 }
 
 test "a link opens its case, and any other address opens the latest" {
