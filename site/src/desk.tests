@@ -58,6 +58,32 @@ test "a row that's lifted in one case can't be dropped in another" {
   expect helpers.timeline(tab)[..2] == ["Mrs. Pott", "Old Moss"]
 }
 
+type Deed = sweep | point | move_row | lift_row | open_lineup | accuse
+
+fn perform(tab: BrowserTab, deed: Deed) {
+  match deed {
+    :sweep => helpers.sweep(tab, ["D4"])
+    :point => tab.hover("Stables doorstep 1")
+    :move_row => move_row(tab, "Old Moss", 2)
+    :lift_row => tab.press_in("Move Old Moss", "space")
+    :open_lineup => open_lineup(tab)
+    :accuse => helpers.accuse(tab, "Tom Hay")
+  }
+}
+
+test "whatever was done in one case, the next looks as it does when it's loaded afresh" {
+  set_time_limit(120s)
+  tab = open_case_1_after_2()
+  perform(tab, each(Deed.all))
+
+  // The glass would rightly follow a pointer that was left resting on the courtyard.
+  if tab.count(css("dialog")) == 0 { tab.hover("How to play") }
+  tab.back()
+  arrived = tab.screen()
+  tab.reload()
+  expect arrived == tab.screen()
+}
+
 test "a link opens its case, and any other address opens the latest" {
   set_time_limit(120s)
   tab = open_game(address: "/?case=77")
