@@ -22,7 +22,8 @@ view Page() {
       if desk.solution is some(mystery) { <Rings mystery={mystery}/> } else { <Sweeps/> }
       <Courtyard key={desk.number}/>
     </div>
-    <aside class="notebook light" aria-label="Notebook">
+    // The key drops whatever was half done here, such as a chosen name, when the case changes.
+    <aside key={desk.number} class="notebook light" aria-label="Notebook">
       if desk.outcome is some(verdict) and desk.solution is some(mystery) {
         <Report verdict={verdict} mystery={mystery}/>
         <Afterword/>
