@@ -39,6 +39,36 @@ test "sweeping all round a patch leaves it just as it was" {
   expect offsets.map(offset => color_in_patch(tab, "D4", x: offset, y: offset)) == before
 }
 
+// Whose prints show in the top left corner of a patch.
+fn owners_in_corner(tab: BrowserTab, patch: Str) -> List<Text> {
+  points = [(-40.0, -40.0), (-44.0, -34.0), (-34.0, -44.0), (-42.0, -45.0), (-45.0, -40.0)]
+  points.map(((x, y)) => owner(color_in_patch(tab, patch, x: x, y: y))).filter(it => it != "nobody")
+}
+
+test "no print appears in an empty patch when the one beside it is swept" {
+  set_time_limit(120s)
+  tab = open_game()
+
+  // Brandt strode past this corner on his way from E3 to F2.
+  sweep(tab, ["F3", "F2"])
+  wait(2s)
+  expect owners_in_corner(tab, "F3") == []
+  accuse(tab, "Tom Hay")
+  tab.click("Skip to morning")
+  wait(1s)
+  expect owners_in_corner(tab, "F3").has("Brandt")
+}
+
+test "an empty patch at the edge doesn't show a smooth toe from before the shower" {
+  set_time_limit(120s)
+  tab = open_game()
+
+  // Lake strode past this corner on her way from the greenhouse to G1.
+  sweep(tab, ["H1"])
+  wait(2s)
+  expect owners_in_corner(tab, "H1") == []
+}
+
 test "a double click, a doorstep and a press that slides away waste no sweeps" {
   set_time_limit(120s)
   tab = open_game()
