@@ -77,7 +77,7 @@ test "on a straight stretch, feet fall left and right in turn whichever way it g
   for index in 1..sways.size { expect sways[index] * sways[index - 1] == -81.0 }
 }
 
-fn after_sweeping(patches: [Spot]) -> Inquiry {
+pub fn after_sweeping(patches: [Spot]) -> Inquiry {
   var inquiry = Inquiry()
   for patch in patches { expect inquiry.sweep(patch) }
   inquiry

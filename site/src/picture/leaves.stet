@@ -11,6 +11,11 @@ const spacing = 15.0
 // A sweep takes each leaf whose middle is this near. The rest overhang the clearing a little.
 const broom_reach = 57.0
 
+// A clearing is a square with its corners cut off. These are the distances from its middle to a
+// side, and from the middle of a side to its end.
+const clearing_reach = 53.0
+const clearing_shoulder = 35.0
+
 const shapes: [Str] = [
   "M0-13C8-8 8 5 0 11C-8 5-8-8 0-13Z",
   "M0-13L3-6 9-9 8-2 13 0 6 5 7 9 0 7-7 9-6 5-13 0-8-2-9-9-3-6Z",
@@ -85,16 +90,23 @@ pub fn paint_cover(pen: Pen, leaves: [Leaf], swept: [Spot]) {
   // Without this leaf mold, a print could be glimpsed between two leaves.
   fill_area(pen, field, "#2a170c")
   pen.global_composite_operation = :destination_out
-  for patch in swept {
-    middle = middle_of(patch)
-    pen.begin_path()
-    pen.round_rect(middle.x - 53.0, middle.y - 53.0, 106, 106, 30)
-    pen.fill()
-  }
-
+  for patch in swept { fill_clearing(pen, patch) }
   pen.global_composite_operation = :source_over
   paint_leaves(pen, leaves.filter(leaf => not swept.any(patch => leaf.lies_on(patch))))
   paint_twine(pen)
+}
+
+fn fill_clearing(pen: Pen, patch: Spot) {
+  enter(pen, middle_of(patch), 0.0)
+  pen.begin_path()
+  for _ in 0..4 {
+    pen.line_to(clearing_reach, -clearing_shoulder)
+    pen.line_to(clearing_reach, clearing_shoulder)
+    pen.rotate(tau / 4.0)
+  }
+
+  pen.fill()
+  pen.restore()
 }
 
 // The detective has pegged out the patches.

@@ -1,0 +1,40 @@
+import ../rules/dealer { CaseNumber, deal }
+import ../rules/yard { all_patches }
+import ./footfalls { Footfall, after_sweeping, all_footfalls, bare_footfalls }
+
+// The edge of a box that holds any of the soles, with its ridge of mud.
+fn box_round(footfall: Footfall) -> List<Point> {
+  along = List.filled_by(58, index => footfall.at.moved(footfall.angle, F64(index) - 22.0))
+  along.flat_map(point => [-14.5, 14.5].map(side => point.moved(footfall.angle + tau / 4.0, side)))
+}
+
+fn shows_in(footfall: Footfall, patch: Spot) -> Bool {
+  middle = middle_of(patch)
+  footfall.at.distance_to(middle) < 120.0 and box_round(footfall).any(point => {
+    (across, down) = ((point.x - middle.x).abs(), (point.y - middle.y).abs())
+    max(across, down) <= clearing_reach and across + down <= clearing_reach + clearing_shoulder
+  })
+}
+
+test "a clearing shows all that the night left in it, whatever else is swept" (
+  number: CaseNumber,
+  seed: u32,
+) {
+  var rng = random.new(seed)
+  (night, swept) = (deal(number).night, rng.sample(all_patches(), rng.between(1, 12)))
+  (bare, all) = (bare_footfalls(night, after_sweeping(swept)), all_footfalls(night))
+  for patch in swept {
+    (shown, left) = (bare.filter(it => shows_in(it, patch)), all.filter(it => shows_in(it, patch)))
+    expect shown.size == left.size and left.all(it => shown.has(it))
+  }
+}
+
+// So the order of painting can't be seen in a clearing that doesn't give it as a clue.
+test "a clearing shows the prints of those who trod there, and nobody else's" (number: CaseNumber) {
+  night = deal(number).night
+  footfalls = all_footfalls(night)
+  for patch in all_patches() {
+    shown = footfalls.filter(it => shows_in(it, patch))
+    expect Set.of(shown.map(it => it.person)) == Set.of(night.prints_at(patch).map(it => it.person))
+  }
+}
