@@ -8,13 +8,13 @@ import ./plan { Point, field, middle_of, patch_size }
 
 const spacing = 15.0
 
-// A sweep takes each leaf whose middle is this near. The rest overhang the clearing a little.
-const broom_reach = 57.0
-
-// A clearing is a square with its corners cut off. These are the distances from its middle to a
-// side, and from the middle of a side to its end.
+// A clearing is a square with its corners cut off, since a slanting stride between two other spots
+// lands in them. These are the distances from its middle to a side, and from there to the cut.
 const clearing_reach = 53.0
-const clearing_shoulder = 35.0
+const clearing_shoulder = 13.0
+
+// A sweep takes each leaf whose middle is this near the clearing. The rest overhang it a little.
+const broom_margin = 4.0
 
 const shapes: [Str] = [
   "M0-13C8-8 8 5 0 11C-8 5-8-8 0-13Z",
@@ -64,10 +64,11 @@ fn loose_grid(edit rng: random.Rng) -> List<Point> {
   places
 }
 
-// A clearing is a square with well-rounded corners.
 pub fn Leaf.lies_on(self, patch: Spot) -> Bool {
   middle = middle_of(patch)
-  (@at.x - middle.x).abs().powi(3) + (@at.y - middle.y).abs().powi(3) < broom_reach.powi(3)
+  (across, down) = ((@at.x - middle.x).abs(), (@at.y - middle.y).abs())
+  reach = clearing_reach + broom_margin
+  max(across, down) < reach and across + down < reach + clearing_shoulder + broom_margin
 }
 
 pub fn paint_leaves(pen: Pen, leaves: [Leaf]) {

@@ -38,3 +38,13 @@ test "a clearing shows the prints of those who trod there, and nobody else's" (n
     expect Set.of(shown.map(it => it.person)) == Set.of(night.prints_at(patch).map(it => it.person))
   }
 }
+
+// A leaf is 14 long from its middle, and the raindrops in a patch's own print lie within 30.
+test "no leaf that a sweep leaves hangs over the overlap or the raindrops" (number: CaseNumber) {
+  leaves = scatter(number)
+  for patch in all_patches() {
+    expect leaves.all(leaf => {
+      leaf.lies_on(patch) or leaf.at.distance_to(middle_of(patch)) - 14.0 * leaf.size > 30.0
+    })
+  }
+}
