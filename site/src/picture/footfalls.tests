@@ -108,6 +108,17 @@ test "a swept patch has the night's own footfalls, whatever else is swept" (
   }
 }
 
+test "at a bend, each step lies on the one before it, whichever neighbor is swept" {
+  // The cook goes north, and bears left in C4 for B3.
+  trail = winding(:cook, 2, 6, :north, [0, 0, -1])
+  night = Night { ..sample_night(), trails: [trail] }
+  swept = [at("C4"), at(each("B3", "C5"))]
+  near = bare_footfalls(night, after_sweeping(swept))
+    .filter(it => { it.from == at("C4") or it.to == at("C4") })
+
+  expect near.map(it => "{it.from.label()} {it.to.label()}") == ["C5 C4", "C4 C4", "C4 B3", "C4 B3"]
+}
+
 // With its ridge of mud, a print is about these circles: each so far ahead of the arch, and so
 // wide.
 fn covers(footfall: Footfall, point: Point) -> Bool {
