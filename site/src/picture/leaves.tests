@@ -16,7 +16,7 @@ fn shows_in(footfall: Footfall, patch: Spot) -> Bool {
   })
 }
 
-test "a clearing shows all that the night left in it, whatever else is swept" (
+test "a clearing shows what the night left in it, in order, whatever else is swept" (
   number: CaseNumber,
   seed: u32,
 ) {
@@ -24,8 +24,7 @@ test "a clearing shows all that the night left in it, whatever else is swept" (
   (night, swept) = (deal(number).night, rng.sample(all_patches(), rng.between(1, 12)))
   (bare, all) = (bare_footfalls(night, after_sweeping(swept)), all_footfalls(night))
   for patch in swept {
-    (shown, left) = (bare.filter(it => shows_in(it, patch)), all.filter(it => shows_in(it, patch)))
-    expect shown.size == left.size and left.all(it => shown.has(it))
+    expect bare.filter(it => shows_in(it, patch)) == all.filter(it => shows_in(it, patch))
   }
 }
 
