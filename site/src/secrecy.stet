@@ -54,8 +54,12 @@ pub proof fn an_open_case_gives_nothing_away(
   claim inquiry.clues(one.night) == inquiry.clues(other.night)
   claim judge(one, inquiry) is none and inquiry.solution(one) is none
 
-  // These are painted in the true order, which shows only where two overlap (footfalls.tests).
-  claim is_permutation(bare_footfalls(one.night, inquiry), bare_footfalls(other.night, inquiry))
+  // These are painted in the true order, which shows only where two overlap (footfalls.tests and
+  // leaves.tests).
+  claim if bare_footfalls(one.night, inquiry) returns ones
+      and bare_footfalls(other.night, inquiry) returns others {
+    is_permutation(ones, others)
+  }
 
   if inquiry.is_bare(spot) { same_prints(one.night, other.night, spot) }
   same_bare_prints(one.night, other.night, inquiry)

@@ -46,7 +46,8 @@ pub fn bare_footfalls(night: Night, inquiry: Inquiry) -> List<Footfall> {
     any it in result { depicts(it, print) }
   }
 
-  footfalls_from(inquiry.bare_prints(night)).sorted_by(it => time_of(night, it))
+  footfalls_from(inquiry.bare_prints(night))
+    .sorted_by(it => (time_of(night, it), strides_before(night, it)))
 }
 
 fn footfalls_from(seen: [Print]) -> List<Footfall> {
@@ -105,6 +106,12 @@ spec fn shows_whole_trail(footfalls: [Footfall], night: Night, person: Person) -
 
 fn time_of(night: Night, footfall: Footfall) -> Int {
   night.order.position(:crossing(footfall.person))
+}
+
+// How far along its trail a footfall is. A heel can land on the toe of the step before.
+fn strides_before(night: Night, footfall: Footfall) -> Int {
+  steps = night.trail_of(footfall.person).steps
+  steps.find_where(step => step.spot == footfall.from) else panic("a stride starts on its trail")
 }
 
 // One person's prints, from door to door.
