@@ -18,7 +18,6 @@ canvas {
   padding: 0;
   border-radius: 12%;
   background: none;
-  outline-offset: -2px;
   cursor: default;
   touch-action: manipulation;
 }
@@ -26,6 +25,13 @@ canvas {
 .sweepable { cursor: pointer }
 
 .examined { box-shadow: inset 0 0 0 2px #d3a94f }
+
+/* The page's own focus ring is the color of the leaves. */
+.spot:focus-visible {
+  outline: 3px solid #fff4dc;
+  outline-offset: -3px;
+  box-shadow: inset 0 0 0 5px #1c130d;
+}
 
 .spot span {
   position: absolute;
