@@ -19,6 +19,11 @@ const orders_for_a_layout = 12
 // A number always gives the same case. Saved games and shared links rely on that, so any change to
 // the random draws, here or in `wander`, would spoil them.
 pub fn deal(number: CaseNumber) -> Mystery {
+  // Stet promises the same results in every release only for draws such as `below` and `float`.
+  claim never uses Rng.between
+  claim never uses Rng.chance
+  claim never uses Rng.choice
+
   var rng = random.new(number)
   loop {
     trails = lay_trails(edit rng) else continue
@@ -31,11 +36,16 @@ pub fn deal(number: CaseNumber) -> Mystery {
 
 // Three or four people leave the greenhouse. Returns none if the courtyard gets too crowded.
 fn lay_trails(edit rng: Rng) -> List<Trail>? {
-  leaver_count = rng.between(3, 4)
+  leaver_count = 3 + rng.below(2)
   elsewhere = Building.all.filter(building => building != :greenhouse)
   var trails = List<Trail>()
   for index, person in rng.sample(Person.all, Person.all.size) {
-    from = if index < leaver_count { Building.greenhouse } else { try rng.choice(elsewhere) }
+    from = if index < leaver_count {
+      Building.greenhouse
+    } else {
+      elsewhere[rng.below(elsewhere.size)]
+    }
+
     trails.push(try fit_trail(person, from, trails, edit rng))
   }
 
@@ -54,7 +64,7 @@ fn fit_trail(person: Person, from: Building, others: [Trail], edit rng: Rng) -> 
 // At least two people cross on each side of the shower.
 fn draw_order(edit rng: Rng) -> Timeline {
   var events = rng.sample(Person.all, Person.all.size).map(person => Event.crossing(person))
-  events.insert(rng.between(2, 4), :shower)
+  events.insert(2 + rng.below(3), :shower)
   Timeline.from_events(events) else panic("each event was drawn once")
 }
 

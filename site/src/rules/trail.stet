@@ -112,7 +112,7 @@ pub fn wander(person: Person, from: Building, edit rng: Rng) -> Trail? {
 
     spot = step.spot.next(step.onward())
     may_turn = spot.is_patch() and step.turn == 0 and steps.count(it => it.turn != 0) < most_turns
-    turn = if may_turn and rng.chance(chance_of_turn) { 2 * rng.below(2) - 1 } else { 0 }
+    turn = if may_turn and rng.float() < chance_of_turn { 2 * rng.below(2) - 1 } else { 0 }
     step = Step { spot, heading: step.onward(), turn }
     steps.push(step)
     if not spot.is_patch() { break }
@@ -126,5 +126,5 @@ pub fn wander(person: Person, from: Building, edit rng: Rng) -> Trail? {
 
 fn step_out(building: Building, edit rng: Rng) -> Step {
   doors = walk_along(building)
-  Step { spot: doors[rng.below(doors.size)], heading: building.outward.turned(rng.between(-1, 1)) }
+  Step { spot: doors[rng.below(doors.size)], heading: building.outward.turned(rng.below(3) - 1) }
 }
