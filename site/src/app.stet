@@ -6,14 +6,14 @@ import ./help { Help }
 import ./lens { Lens }
 import ./picture/replay { from_nightfall }
 import ./report { Report }
-import ./rules/casebook
 import ./rules/dealer
 import ./rules/mystery { Mystery, sweep_limit }
 import ./shelf { Shelf }
 import ./timetable { Timetable }
 
-// No view deals a case for itself, to see what the desk keeps from it.
-claim never uses dealer.deal except [desk.mystery, casebook.Casebook.verdict_on]
+// No view deals a case for itself, or has a made-up inquiry judged, to see what the desk keeps from
+// it.
+claim never uses dealer.deal except [desk.mystery, desk.verdict_on]
 
 view Page() {
   <main class="dark">

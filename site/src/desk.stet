@@ -10,7 +10,7 @@ import ./rules/inquiry { Inquiry }
 import ./rules/night { Print }
 import ./rules/timeline { Timeline }
 import ./rules/trail { Route }
-import ./rules/verdict { judge }
+import ./rules/verdict { Verdict, judge }
 import ./rules/yard { Spot }
 
 live saved = storage.slot("casebook", Casebook {})
@@ -33,6 +33,8 @@ pub live outcome = judge(@mystery, @inquiry)
 pub live solution = @inquiry.solution(@mystery)
 
 pub fn look_at(spot: Spot) -> List<Print>? { @inquiry.look_at(@mystery.night, spot) }
+
+pub fn verdict_on(number: CaseNumber) -> Verdict? { @book.verdict_on(number) }
 
 pub fn route_of(person: Person) -> Route { @routes[Int(person)] }
 

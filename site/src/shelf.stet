@@ -43,7 +43,7 @@ view CaseFile(number: CaseNumber, on.open) {
 
   <a href="?case={number}" class.current={number == desk.number} on.click={on.open()}>
     <b>"No. {number} "</b>
-    if desk.book.verdict_on(number) is some(verdict) {
+    if desk.verdict_on(number) is some(verdict) {
       <span class="stars" role="img" aria-label={verdict.stars().with_noun("star", "stars")}>
         {"★".repeat(verdict.stars()) + "☆".repeat(3 - verdict.stars())}
       </span>
