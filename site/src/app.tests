@@ -15,6 +15,14 @@ test "the prints on the covered walk show from the start, and change with the ca
   expect [273.0, 373.0].map(x => owner(color_in_yard(tab, x, 110.0))) == ["nobody", "Hay"]
 }
 
+test "the kitchen has its sign even when all six of its doors are in use" {
+  set_time_limit(120s)
+  tab = open_game(address: "/?case=232605")
+
+  // The sign is a dark board on the red tiles, here just past the last door.
+  expect [780.0, 800.0, 820.0].all(y => color_in_yard(tab, 29.0, y).r < 50)
+}
+
 test "sweeping a crossing shows the later print on top" {
   set_time_limit(120s)
   tab = open_game()
