@@ -118,9 +118,8 @@ fn paint_sign(pen: Pen, building: Building, routes: [Route]) {
   if building == :greenhouse {
     enter(pen, Point { x: plan.width / 2.0, y: 22.0 }, 0.0)
   } else {
-    doorless =
-      walk_along(building).filter(spot => routes.all(it => it.start != spot and it.end != spot))
-    enter_wall(pen, doorless.get(doorless.size / 2) else return)
+    doors = routes.flat_map(route => [route.start, route.end])
+    enter_wall(pen, sign_spot(building, doors) else return)
   }
 
   width = F64(building.title.size) * 11.0 + 14.0
@@ -131,4 +130,9 @@ fn paint_sign(pen: Pen, building: Building, routes: [Route]) {
   )
   write(pen, building.title, Point { x: 0.0, y: 0.0 }, 19, chalk)
   pen.restore()
+}
+
+fn sign_spot(building: Building, doors: [Spot]) -> Spot? {
+  doorless = walk_along(building).filter(spot => not doors.has(spot))
+  doorless.get(doorless.size / 2)
 }
