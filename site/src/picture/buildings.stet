@@ -94,10 +94,10 @@ fn paint_plant(pen: Pen, edit rng: random.Rng) {
 }
 
 // Moves the pen onto the wall behind a spot of the walk, and turns it to write along that wall.
-fn enter_wall(pen: Pen, spot: Spot) {
+fn enter_wall(pen: Pen, building: Building, spot: Spot) {
   Point { x, y } = middle_of(spot)
   inset = wall_depth / 2.0
-  match spot.building() else panic("doors and signs are on the walk") {
+  match building {
     :greenhouse => enter(pen, Point { x, y: greenhouse_depth - inset }, 0.0)
     :stables => enter(pen, Point { x: plan.width - inset, y }, tau / 4.0)
     :house => enter(pen, Point { x, y: plan.height - inset }, 0.0)
@@ -106,7 +106,7 @@ fn enter_wall(pen: Pen, spot: Spot) {
 }
 
 fn paint_door(pen: Pen, spot: Spot, label: Str, color: Str) {
-  enter_wall(pen, spot)
+  enter_wall(pen, spot.building() else panic("a door is on a wall"), spot)
   fill_area(pen, Area { left: -32.0, top: -20.0, width: 64.0, height: 40.0 }, "#b9ad98")
   fill_area(pen, Area { left: -27.0, top: -20.0, width: 54.0, height: 40.0 }, ink)
   paint_tag(pen, label, Point { x: 0.0, y: 0.0 }, color)
@@ -119,7 +119,7 @@ fn paint_sign(pen: Pen, building: Building, routes: [Route]) {
     enter(pen, Point { x: plan.width / 2.0, y: 22.0 }, 0.0)
   } else {
     doors = routes.flat_map(route => [route.start, route.end])
-    enter_wall(pen, sign_spot(building, doors) else return)
+    enter_wall(pen, building, sign_spot(building, doors))
   }
 
   width = F64(building.title.size) * 11.0 + 14.0
@@ -132,7 +132,9 @@ fn paint_sign(pen: Pen, building: Building, routes: [Route]) {
   pen.restore()
 }
 
-fn sign_spot(building: Building, doors: [Spot]) -> Spot? {
-  doorless = walk_along(building).filter(spot => not doors.has(spot))
-  doorless.get(doorless.size / 2)
+// Six doors can fill a side wall, and then the sign goes in the corner beyond them.
+fn sign_spot(building: Building, doors: [Spot]) -> Spot {
+  walk = walk_along(building)
+  doorless = walk.filter(spot => not doors.has(spot))
+  doorless.get(doorless.size / 2) else walk[walk.size - 1].next(:south)
 }

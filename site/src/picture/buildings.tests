@@ -8,5 +8,5 @@ test "someone comes out of a trail's first door, and goes in at its last" {
 test "a building has a place for its sign, however many of its doors are in use" {
   building = each(Building.all)
   doors = walk_along(building)[..each(0..=6)]
-  expect sign_spot(building, doors) is some(spot) and not doors.has(spot)
+  expect not doors.has(sign_spot(building, doors))
 }
