@@ -146,3 +146,35 @@ test "a tab that missed the verdict can't sweep or spoil the closed case" {
   expect tab.is_visible("A flawless case")
   expect tab.is_visible("The 4 ringed patches settle the night. You swept 2 of them.")
 }
+
+// Case 77 is closed with three stars, and case 5 has A6 swept and the Colonel first.
+const two_cases = `{"latest":77,"inquiries":[[77,{"swept":[{"column":1,"row":5},`
+  + `{"column":6,"row":1}],"timeline":{"events":[{"crossing":"colonel"},{"crossing":"painter"},`
+  + `{"crossing":"gardener"},{"crossing":"groom"},"shower",{"crossing":"heiress"},`
+  + `{"crossing":"cook"}]},"accused":"cook"}],[5,{"swept":[{"column":0,"row":5}],`
+  + `"timeline":{"events":[{"crossing":"colonel"},{"crossing":"painter"},{"crossing":"gardener"},`
+  + `{"crossing":"groom"},"shower",{"crossing":"heiress"},{"crossing":"cook"}]},"accused":null}]]}`
+
+const bad_sweep_in_case_5 = two_cases.replace(`"column":0`, `"column":99`)
+
+fn open_save(save: Str, address: Str = "/") -> BrowserTab {
+  tab = open_blank_tab()
+  tab.set_frame_rate(4)
+  tab.store(:local, "casebook", save)
+  tab.visit(address)
+  tab
+}
+
+test "a bad sweep in one case starts it afresh, and costs no other its stars" {
+  set_time_limit(120s)
+  tab = open_save(bad_sweep_in_case_5, address: "/?case=77")
+  expect tab.is_visible("A flawless case")
+  tab.visit("/?case=5")
+  expect tab.is_visible("12 sweeps left") and helpers.timeline(tab)[0] == "Mrs. Pott"
+  helpers.sweep(tab, ["A1"])
+  tab.reload()
+  expect tab.is_visible("11 sweeps left")
+  tab.visit("/?case=77")
+  expect tab.is_visible("A flawless case")
+  expect tab.stored(:local, "casebook.unread") == bad_sweep_in_case_5
+}
