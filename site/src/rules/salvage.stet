@@ -1,0 +1,5 @@
+// Reads a save that may be damaged.
+import json
+import ./casebook { Casebook }
+
+pub fn salvage(text: Str) -> Casebook { json.try_decode<Casebook>(text) else Casebook {} }

@@ -1,0 +1,67 @@
+import random
+import ./cast { Person }
+import ./dealer { CaseNumber }
+import ./inquiry { Inquiry }
+import ./timeline { Timeline, all_events, event_count }
+import ./yard { all_patches }
+
+// Each row spoils an entry by replacing a piece of its text, in which N stands for its number.
+table Damage       | piece: Str   | replacement: Str {
+  no_such_patch    | `"column":`  | `"column":9`
+  half_a_patch     | `"row":`     | `"rox":`
+  too_many_sweeps  | `"swept":[`  | `"swept":[TWELVE`
+  repeated_event   | `"shower"`   | `{"crossing":"cook"}`
+  stranger         | `"groom"`    | `"butler"`
+  no_timeline      | `"timeline"` | `"timelime"`
+  repeated_field   | `"swept"`    | `"swept":[],"swept"`
+  nested_too_deep  | `"shower"`   | `DEEP`
+  not_an_inquiry   | `[N,`        | `[N,null,`
+  number_too_small | `[N,`        | `[0,`
+  number_too_large | `[N,`        | `[99999999999999999999999,`
+  number_in_words  | `[N,`        | `["five",`
+  no_number        | `[N,`        | `[`
+}
+
+data Draft { seed: u8, accused: Person?, damage: Damage? }
+
+fn Draft.inquiry(self) -> Inquiry {
+  var rng = random.new(@seed), inquiry = Inquiry()
+  for patch in rng.sample(all_patches(), 1 + rng.below(12)) { _ = inquiry.sweep(patch) }
+  events = rng.sample(all_events(), event_count)
+  inquiry.arrange(Timeline.from_events(events) else panic("it has every event"))
+  if @accused is some(person) { inquiry.accuse(person) }
+  inquiry
+}
+
+fn Draft.text(self, number: Int) -> Text {
+  sound = "[N,{json.encode(@inquiry())}]"
+  written = if @damage is some(damage) {
+    sound.replace(damage.piece, damage.replacement)
+  } else {
+    sound
+  }
+
+  written
+    .replace("N", "{number}")
+    .replace("TWELVE", `{"column":1,"row":1},`.repeat(12))
+    .replace("DEEP", "[".repeat(200) + "]".repeat(200))
+}
+
+// The cases are numbered from 1.
+fn save_of(drafts: [Draft], latest: Str) -> Text {
+  entries = List.filled_by(drafts.size, index => drafts[index].text(index + 1))
+  "\{\"latest\":{latest},\"inquiries\":[{entries.join(",")}]}"
+}
+
+test "each sound case keeps all its work, and each damaged one starts afresh" (
+  drafts: List<Draft>,
+) {
+  (latest, opened) = each(("77", 77), ("0", 1), ("1000000", 1), ("null", 1), ("[77]", 1))
+  book = salvage(save_of(drafts, latest))
+  expect book.latest == opened
+  expect book.inquiries.size == drafts.count(draft => draft.damage is none)
+  for index, draft in drafts {
+    expect book.inquiry_into(index + 1)
+      == if draft.damage is none { draft.inquiry() } else { Inquiry() }
+  }
+}
