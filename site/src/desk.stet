@@ -8,12 +8,36 @@ import ./rules/cast { Person }
 import ./rules/dealer { CaseNumber, deal }
 import ./rules/inquiry { Inquiry }
 import ./rules/night { Print }
+import ./rules/salvage { read_if_sound, salvage }
 import ./rules/timeline { Timeline }
 import ./rules/trail { Route }
 import ./rules/verdict { Verdict, judge }
 import ./rules/yard { Spot }
 
-live saved = storage.slot("casebook", Casebook {})
+const save_key = "casebook"
+
+// The slot refuses a damaged save, so it keeps that text aside before it saves over it. Until then,
+// what could be salvaged stands in.
+var salvaged = salvage_save()
+live saved = storage.slot(save_key, @salvaged, from_text: read_if_sound)
+live other_tabs = storage.watch(save_key, on.outside_change: catch_up())
+
+fn salvage_save() -> Casebook {
+  text = Storage.get(:local, save_key) else return Casebook {}
+  salvage(text)
+}
+
+fn catch_up() {
+  @saved.read_again()
+  @salvaged = if @saved.is_unreadable { salvage_save() } else { Casebook {} }
+}
+
+// This changes the newest save, which this tab may not have heard of.
+fn save(change: pure fn(edit Casebook)) {
+  catch_up()
+  @saved.change(change)
+}
+
 live linked = CaseNumber.of(router.query("case")?.to_int() else 0)
 
 pub live book = @saved.value
@@ -59,7 +83,7 @@ task take_up_case {
   @pointed_at = none
   stop_replay()
   if @linked is none { router.replace("?case={current}") }
-  if @book.latest != current { @saved.change(it => it.latest = current) }
+  if @book.latest != current { save(it => it.latest = current) }
 }
 
 fn is_worth_a_look(spot: Spot) -> Bool {
@@ -74,7 +98,7 @@ pub fn examine(spot: Spot) {
 // This changes the newest saved inquiry, which another tab may have added to.
 fn record(change: pure fn(edit Inquiry)) {
   current = @number
-  @saved.change(it => change(edit it.inquiries.get_or_insert(current, Inquiry())))
+  save(it => change(edit it.inquiries.get_or_insert(current, Inquiry())))
 }
 
 pub fn sweep(spot: Spot) {

@@ -178,3 +178,43 @@ test "a bad sweep in one case starts it afresh, and costs no other its stars" {
   expect tab.is_visible("A flawless case")
   expect tab.stored(:local, "casebook.unread") == bad_sweep_in_case_5
 }
+
+test "a bad note of the latest case opens case 1, and costs no work" {
+  set_time_limit(120s)
+  tab = open_save(two_cases.replace(`"latest":77`, `"latest":0`))
+  expect tab.address() == "/?case=1"
+  tab.visit("/?case=5")
+  expect tab.is_visible("11 sweeps left") and tab.is_visible("Patch A6")
+  expect helpers.timeline(tab)[0] == "Colonel Brandt"
+  tab.visit("/?case=77")
+  expect tab.is_visible("A flawless case")
+}
+
+test "damage that comes while a tab is open costs no sound case, whether or not the tab hears of it" {
+  set_time_limit(120s)
+  tab = open_game()
+  tab.store(:local, "casebook", bad_sweep_in_case_5, is_heard: each(true, false))
+  helpers.sweep(tab, ["A1"])
+  tab.reload()
+  expect tab.is_visible("11 sweeps left")
+  tab.visit("/?case=77")
+  expect tab.is_visible("A flawless case")
+  expect tab.stored(:local, "casebook.unread") == bad_sweep_in_case_5
+}
+
+test "with no room to save, the sound cases still show, and all is saved once there's room" {
+  set_time_limit(120s)
+  tab = open_save(bad_sweep_in_case_5)
+  tab.set_storage_full(true)
+  tab.click("Next case")
+  helpers.sweep(tab, ["A1", "A2"])
+  expect tab.is_visible("10 sweeps left")
+  expect tab.stored(:local, "casebook") == bad_sweep_in_case_5
+  tab.set_storage_full(false)
+  helpers.sweep(tab, ["A3"])
+  tab.reload()
+  expect tab.is_visible("9 sweeps left")
+  tab.visit("/?case=77")
+  expect tab.is_visible("A flawless case")
+  expect tab.stored(:local, "casebook.unread") == bad_sweep_in_case_5
+}

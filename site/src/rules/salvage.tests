@@ -1,6 +1,5 @@
 import random
 import ./cast { Person }
-import ./dealer { CaseNumber }
 import ./inquiry { Inquiry }
 import ./timeline { Timeline, all_events, event_count }
 import ./yard { all_patches }
@@ -64,4 +63,22 @@ test "each sound case keeps all its work, and each damaged one starts afresh" (
     expect book.inquiry_into(index + 1)
       == if draft.damage is none { draft.inquiry() } else { Inquiry() }
   }
+}
+
+test "a sound save opens just as it was written, and a damaged one is never taken for sound" (
+  drafts: List<Draft>,
+) {
+  text = save_of(drafts, "77")
+  expect read_if_sound(text) == json.try_decode<Casebook>(text)
+  expect (read_if_sound(text) is none) == drafts.any(draft => draft.damage is not none)
+}
+
+const open_case = Draft { seed: 1, accused: none, damage: none }
+const closed_case = Draft { seed: 2, accused: :cook, damage: none }
+
+test "an entry that has been given a closed case's number doesn't cost it its stars" {
+  other = Draft { ..open_case, damage: each(none, Damage.stranger) }
+  (first, second) = each((other, closed_case), (closed_case, other))
+  book = salvage(save_of([first, second], "1").replace("[2,", "[1,"))
+  expect book.inquiries.values() == [closed_case.inquiry()]
 }
