@@ -218,3 +218,27 @@ test "with no room to save, the sound cases still show, and all is saved once th
   expect tab.is_visible("A flawless case")
   expect tab.stored(:local, "casebook.unread") == bad_sweep_in_case_5
 }
+
+fn message(tab: BrowserTab) -> List<Text> { tab.texts(css(".losses [role=alert]")) }
+
+const case_5_is_lost = "The work on case 5 couldn’t be read, so that case starts afresh."
+
+test "lost work is reported until the message is dismissed, and then never again" {
+  set_time_limit(120s)
+  tab = open_save(bad_sweep_in_case_5, address: "/?case=77")
+  expect message(tab) == [case_5_is_lost]
+
+  // This saves over the damaged text.
+  tab.visit("/?case=5")
+  tab.reload()
+  expect message(tab) == [case_5_is_lost]
+
+  tab.click("Dismiss")
+  expect message(tab) == []
+  helpers.sweep(tab, ["A1"])
+  tab.reload()
+  expect message(tab) == [] and tab.is_visible("11 sweeps left")
+  tab.click("Case no. 5")
+  for _ in 0..6 { tab.click("Later cases") }
+  expect tab.texts(css("dialog a")).has("No. 77 ★★★")
+}
