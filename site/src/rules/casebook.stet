@@ -4,7 +4,17 @@ import ./dealer { CaseNumber, deal, last_case }
 import ./inquiry { Inquiry }
 import ./verdict { Verdict, judge }
 
-pub data Casebook { latest: CaseNumber = 1, inquiries: Map<CaseNumber, Inquiry> = Map() }
+// Work that a damaged save has lost.
+pub type Loss = numbered_case(CaseNumber) | unnumbered_case | every_case
+Loss is Json
+
+pub data Casebook {
+  latest: CaseNumber = 1,
+  inquiries: Map<CaseNumber, Inquiry> = Map(),
+
+  // These are saved until the player dismisses them, so that a reload can't hide one.
+  losses: List<Loss> = [],
+}
 Casebook is Json
 
 pub fn Casebook.inquiry_into(self, number: CaseNumber) -> Inquiry {

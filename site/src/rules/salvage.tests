@@ -1,4 +1,5 @@
 import random
+import ./casebook { Loss }
 import ./cast { Person }
 import ./inquiry { Inquiry }
 import ./timeline { Timeline, all_events, event_count }
@@ -81,4 +82,38 @@ test "an entry that has been given a closed case's number doesn't cost it its st
   (first, second) = each((other, closed_case), (closed_case, other))
   book = salvage(save_of([first, second], "1").replace("[2,", "[1,"))
   expect book.inquiries.values() == [closed_case.inquiry()]
+}
+
+test "each damaged case is reported, by its number if that can be read" (drafts: List<Draft>) {
+  var lost = List<Loss>()
+  for index, draft in drafts {
+    match draft.damage else continue {
+      :number_too_small | :number_too_large | :number_in_words | :no_number =>
+        lost.push(:unnumbered_case)
+      else => lost.push(:numbered_case(index + 1))
+    }
+  }
+
+  expect salvage(save_of(drafts, each("77", "0"))).losses == lost
+}
+
+test "a save that's cut off anywhere is reported as all lost" {
+  text = save_of([closed_case, open_case], "2")
+  for size in 0..text.size {
+    expect salvage(text.first_bytes(size)) == Casebook { losses: [:every_case] }
+  }
+}
+
+test "no one wrong character loses work without a report" {
+  text = save_of([closed_case, open_case], "2")
+  written = salvage(text).inquiries
+  replacement = each("", "x", "0", "9", " ", ",", "\"", "]", "}")
+  for at in 0..text.size {
+    damaged = text[..at] + replacement + text[at + 1..]
+
+    // Nothing could notice damage that makes another sound save, such as a sweep one row along.
+    if json.decode_strict<Casebook>(damaged) succeeds { continue }
+    book = read_if_sound(damaged) else salvage(damaged)
+    expect book.losses.is_empty() == (book.inquiries == written)
+  }
 }
