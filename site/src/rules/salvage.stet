@@ -1,6 +1,6 @@
 // Reads a save that may be damaged, one case at a time.
-import json { Node }
-import ./casebook { Casebook }
+import json { Json, Node }
+import ./casebook { Casebook, Loss }
 import ./dealer { CaseNumber }
 import ./inquiry { Inquiry }
 
@@ -9,6 +9,8 @@ data Entry { number: CaseNumber?, inquiry: Inquiry? }
 
 // These leave a fault inside an entry to be found when that entry is read.
 const lenient = json.Options { allow_duplicates: true, keep_deeper_raw: true }
+
+const all_lost = Casebook { losses: [:every_case] }
 
 // Returns none if any of it is damaged.
 pub fn read_if_sound(text: Str) -> Casebook? {
@@ -19,20 +21,27 @@ pub fn read_if_sound(text: Str) -> Casebook? {
   }
 }
 
-// All that can still be read.
+// All that can still be read, with a loss for all that can't.
 pub fn salvage(text: Str) -> Casebook {
-  save = json.parse_with(text, lenient) catch _ { return Casebook {} }
-  entries = split(save.root()) else return Casebook {}
+  save = json.parse_with(text, lenient) catch _ { return all_lost }
+  book = gather(split(save.root()) else return all_lost)
   latest = decode<CaseNumber>(save.at("latest")) else 1
-  Casebook { latest, inquiries: gather(entries) }
+  Casebook { ..book, latest, losses: earlier_losses(save.root()) + book.losses }
 }
 
-fn decode<T: json.Json + Owned>(node: Node) -> T? {
+fn decode<T: Json + Owned>(node: Node) -> T? {
   node.decode<T>() catch _ { none }
+}
+
+// A field that may be left out would be lost unnoticed if its name were garbled.
+fn may_be_garbled(record: Node, field: Str, other_fields: [Str]) -> Bool {
+  members = record.as_object() else return false
+  record.get(field) is none and members.list().any(member => not other_fields.has(member.name))
 }
 
 // Returns none if the cases can't be told apart.
 fn split(save: Node) -> List<Entry>? {
+  if may_be_garbled(save, "inquiries", ["latest", "losses"]) { return none }
   var entries = List<Entry>()
   for member in try save.as_object() {
     if member.name == "inquiries" { entries += (try member.value.as_list()).map(read_entry) }
@@ -42,22 +51,56 @@ fn split(save: Node) -> List<Entry>? {
 }
 
 fn read_entry(node: Node) -> Entry {
-  if decode<(CaseNumber, Inquiry)>(node) is some((number, inquiry)) {
-    return Entry { number, inquiry }
+  number = decode<CaseNumber>(node.item(0))
+  if may_be_garbled(node.item(1), "accused", ["swept", "timeline"]) {
+    return Entry { number, inquiry: none }
   }
 
-  Entry { number: decode<CaseNumber>(node.item(0)), inquiry: none }
+  Entry { number, inquiry: decode<(CaseNumber, Inquiry)>(node).map(pair => pair.1) }
+}
+
+// If the list of them is damaged too, there's no telling which case was lost.
+fn earlier_losses(save: Node) -> List<Loss> {
+  decode<List<Loss>>(save.get("losses") else return []) else [:unnumbered_case]
 }
 
 // If damage has given two entries one number, a closed case is kept before an open one, since it
-// has the stars. Otherwise the first is.
-fn gather(entries: [Entry]) -> Map<CaseNumber, Inquiry> {
-  var kept = Map<CaseNumber, Inquiry>()
-  for entry in entries {
-    Entry { number: some(number), inquiry: some(inquiry) } = entry else continue
-    if kept.get(number) is some(first) and (inquiry.is_open() or not first.is_open()) { continue }
-    kept[number] = inquiry
+// has the stars. Otherwise the first is. The other belonged to a case whose number is unknown.
+fn gather(entries: [Entry]) -> Casebook {
+  // Each entry is either kept or reported, and a case that starts afresh is named.
+  claim result.inquiries.size + result.losses.size == entries.size
+  claim every entry in entries {
+    if entry.number is some(number) {
+      result.inquiries.has(number) or result.losses.has(:numbered_case(number))
+    }
   }
 
-  kept
+  // No case that can be read starts afresh, and each has all the work of an entry with its number.
+  claim every entry in entries {
+    if entry is Entry { number: some(number), inquiry: some(_) } { result.inquiries.has(number) }
+  }
+
+  claim every number, inquiry in result.inquiries { entries.has(Entry { number, inquiry }) }
+
+  var book = Casebook {}
+  for entry in entries {
+    Entry { number: some(number), inquiry: some(inquiry) } = entry else continue
+    if book.inquiries.get(number) is some(first) {
+      book.losses.push(:unnumbered_case)
+      if inquiry.is_open() or not first.is_open() { continue }
+    }
+
+    book.inquiries[number] = inquiry
+  }
+
+  for entry in entries {
+    match entry {
+      Entry { number: some(_), inquiry: some(_) } => {}
+      Entry { number: some(number), .. } if not book.inquiries.has(number) =>
+        book.losses.push(:numbered_case(number))
+      else => book.losses.push(:unnumbered_case)
+    }
+  }
+
+  book
 }

@@ -1,5 +1,4 @@
 import random
-import ./casebook { Loss }
 import ./cast { Person }
 import ./inquiry { Inquiry }
 import ./timeline { Timeline, all_events, event_count }
@@ -82,6 +81,7 @@ test "an entry that has been given a closed case's number doesn't cost it its st
   (first, second) = each((other, closed_case), (closed_case, other))
   book = salvage(save_of([first, second], "1").replace("[2,", "[1,"))
   expect book.inquiries.values() == [closed_case.inquiry()]
+  expect book.losses == [:unnumbered_case]
 }
 
 test "each damaged case is reported, by its number if that can be read" (drafts: List<Draft>) {
@@ -116,4 +116,30 @@ test "no one wrong character loses work without a report" {
     book = read_if_sound(damaged) else salvage(damaged)
     expect book.losses.is_empty() == (book.inquiries == written)
   }
+}
+
+test "a save that has no list of cases is reported as all lost" {
+  text = each("", "null", "[]", `{"inquiries":7}`, `{"inquiries":{}}`, `{"inquiries":null}`)
+  expect read_if_sound(text) is none and salvage(text) == Casebook { losses: [:every_case] }
+}
+
+test "a save with a field left out, or with one too many, opens as it always has" {
+  closed = save_of([closed_case], "77")
+  text = each(
+    "\{}",
+    `{"latest":5.0}`,
+    closed.replace(`"latest"`, `"theme":1,"theme":2,"latest"`),
+    closed.replace(`"swept"`, `"notes":"","swept"`),
+    closed.replace(`"row"`, `"depth":2,"row"`),
+    closed.replace(`"accused":"cook"`, `"accused":null,"notes":""`),
+  )
+
+  book = json.try_decode<Casebook>(text) else panic("the first version could read it")
+  expect read_if_sound(text) == book and salvage(text) == book
+}
+
+test "a loss that hasn't been dismissed outlasts more damage" {
+  text = json.encode(salvage(save_of([closed_case, Draft { ..open_case, damage: :stranger }], "1")))
+  expect salvage(text.replace("groom", "butler")).losses == [:numbered_case(2), :numbered_case(1)]
+  expect salvage(text.replace("numbered_case", "mud")).losses == [:unnumbered_case]
 }
