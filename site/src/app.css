@@ -21,6 +21,7 @@ header {
 
 h1 {
   margin: 0 auto 0 0;
+  outline: none;
   color: #f6e7c8;
   font-size: clamp(1.3rem, 2.4vw, 1.8rem);
   font-style: italic;

@@ -4,6 +4,7 @@ import ./courtyard { Courtyard }
 import ./desk
 import ./help { Help }
 import ./lens { Lens }
+import ./losses { Losses }
 import ./picture/replay { from_nightfall }
 import ./report { Report }
 import ./rules/dealer
@@ -18,6 +19,7 @@ claim never uses dealer.deal except [desk.mystery, desk.verdict_on]
 view Page() {
   <main class="dark">
     <Masthead/>
+    <Losses/>
     <div class="scene">
       if desk.solution is some(mystery) { <Rings mystery={mystery}/> } else { <Sweeps/> }
       <Courtyard key={desk.number}/>
@@ -41,7 +43,7 @@ view Masthead() {
   var shows_help = false
 
   <header>
-    <h1>"Who Crossed the Courtyard Last"</h1>
+    <h1 id="title" tabindex="-1">"Who Crossed the Courtyard Last"</h1>
     <button class="ghost" on.click={@shows_shelf = true}>
       <Icon name={icons.book_open}/>"Case no. {desk.number}"
     </button>

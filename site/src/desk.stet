@@ -16,25 +16,26 @@ import ./rules/yard { Spot }
 
 const save_key = "casebook"
 
-// The slot refuses a damaged save, so it keeps that text aside before it saves over it. Until then,
-// what could be salvaged stands in.
-var salvaged = salvage_save()
-live saved = storage.slot(save_key, @salvaged, from_text: read_if_sound)
-live other_tabs = storage.watch(save_key, on.outside_change: catch_up())
+// The slot refuses a damaged save, and so keeps that text aside before it saves over it.
+live saved = storage.slot(save_key, Casebook {}, from_text: read_if_sound)
+live other_tabs = storage.watch(save_key, on.outside_change: mend_save())
+var last_mended: Text? = none
 
-fn salvage_save() -> Casebook {
-  text = Storage.get(:local, save_key) else return Casebook {}
-  salvage(text)
-}
-
-fn catch_up() {
+// Replaces a damaged save with what can be salvaged from it.
+fn mend_save() {
   @saved.read_again()
-  @salvaged = if @saved.is_unreadable { salvage_save() } else { Casebook {} }
+  if not @saved.is_unreadable { return }
+  text = Storage.get(:local, save_key) else return
+
+  // With no room to save, the damaged text stays where it is, and play goes on in the slot.
+  if @saved.has_failed and text == @last_mended { return }
+  @saved.set(salvage(text))
+  @last_mended = text
 }
 
 // This changes the newest save, which this tab may not have heard of.
 fn save(change: pure fn(edit Casebook)) {
-  catch_up()
+  mend_save()
   @saved.change(change)
 }
 
@@ -79,6 +80,7 @@ pub fn open_next_case() {
 task take_up_case {
   restart on @linked
 
+  mend_save()
   current = @number
   @pointed_at = none
   stop_replay()
@@ -115,6 +117,13 @@ pub fn accuse(person: Person) {
   record(it => it.accuse(person))
   Window.focus("verdict")
   if allows_motion() { start_replay(from_the_gale) }
+}
+
+// A loss that the player hasn't yet been shown keeps the message up.
+pub fn dismiss_losses() {
+  shown = @book.losses
+  save(it => if it.losses == shown { it.losses.clear() })
+  if @book.losses.is_empty() { Window.focus("title") }
 }
 
 pub var playing: Replay? = none

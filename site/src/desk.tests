@@ -157,10 +157,11 @@ const two_cases = `{"latest":77,"inquiries":[[77,{"swept":[{"column":1,"row":5},
 
 const bad_sweep_in_case_5 = two_cases.replace(`"column":0`, `"column":99`)
 
-fn open_save(save: Str, address: Str = "/") -> BrowserTab {
+fn open_save(save: Str, address: Str = "/", is_full: Bool = false) -> BrowserTab {
   tab = open_blank_tab()
   tab.set_frame_rate(4)
   tab.store(:local, "casebook", save)
+  tab.set_storage_full(is_full)
   tab.visit(address)
   tab
 }
@@ -182,7 +183,7 @@ test "a bad sweep in one case starts it afresh, and costs no other its stars" {
 test "a bad note of the latest case opens case 1, and costs no work" {
   set_time_limit(120s)
   tab = open_save(two_cases.replace(`"latest":77`, `"latest":0`))
-  expect tab.address() == "/?case=1"
+  expect tab.address() == "/?case=1" and message(tab) == []
   tab.visit("/?case=5")
   expect tab.is_visible("11 sweeps left") and tab.is_visible("Patch A6")
   expect helpers.timeline(tab)[0] == "Colonel Brandt"
@@ -193,8 +194,12 @@ test "a bad note of the latest case opens case 1, and costs no work" {
 test "damage that comes while a tab is open costs no sound case, whether or not the tab hears of it" {
   set_time_limit(120s)
   tab = open_game()
+
+  // The tab then holds a casebook of its own, which doesn't have case 77.
+  if each(false, true) { helpers.sweep(tab, ["H6"]) }
   tab.store(:local, "casebook", bad_sweep_in_case_5, is_heard: each(true, false))
   helpers.sweep(tab, ["A1"])
+  expect message(tab) == [case_5_is_lost]
   tab.reload()
   expect tab.is_visible("11 sweeps left")
   tab.visit("/?case=77")
@@ -204,8 +209,8 @@ test "damage that comes while a tab is open costs no sound case, whether or not 
 
 test "with no room to save, the sound cases still show, and all is saved once there's room" {
   set_time_limit(120s)
-  tab = open_save(bad_sweep_in_case_5)
-  tab.set_storage_full(true)
+  tab = open_save(bad_sweep_in_case_5, is_full: true)
+  expect tab.is_visible("A flawless case") and message(tab) == [case_5_is_lost]
   tab.click("Next case")
   helpers.sweep(tab, ["A1", "A2"])
   expect tab.is_visible("10 sweeps left")
@@ -221,7 +226,8 @@ test "with no room to save, the sound cases still show, and all is saved once th
 
 fn message(tab: BrowserTab) -> List<Text> { tab.texts(css(".losses [role=alert]")) }
 
-const case_5_is_lost = "The work on case 5 couldn’t be read, so that case starts afresh."
+const damaged = "Your saved game was damaged. "
+const case_5_is_lost = damaged + "The work on case 5 couldn’t be read, so that case starts afresh."
 
 test "lost work is reported until the message is dismissed, and then never again" {
   set_time_limit(120s)
@@ -234,11 +240,80 @@ test "lost work is reported until the message is dismissed, and then never again
   expect message(tab) == [case_5_is_lost]
 
   tab.click("Dismiss")
-  expect message(tab) == []
+  expect message(tab) == [] and tab.is_focused(css("h1"))
   helpers.sweep(tab, ["A1"])
   tab.reload()
   expect message(tab) == [] and tab.is_visible("11 sweeps left")
   tab.click("Case no. 5")
   for _ in 0..6 { tab.click("Later cases") }
   expect tab.texts(css("dialog a")).has("No. 77 ★★★")
+}
+
+test "a lost case whose number can't be read is counted" {
+  set_time_limit(120s)
+  tab = open_save(two_cases.replace("[5,", "[0,"))
+  expect tab.is_visible("A flawless case")
+  expect message(tab)
+    == [damaged + "The work on one case couldn’t be read, so that case starts afresh."]
+}
+
+const all_is_lost = damaged + "None of the saved work could be read, so every case starts afresh."
+
+test "a save that can't be split is reported, and a first visit or a sound save isn't" {
+  set_time_limit(120s)
+  tab = open_game()
+  expect tab.address() == "/?case=1" and tab.is_visible("12 sweeps left") and message(tab) == []
+  tab.store(:local, "casebook", "\{ mud")
+  tab.visit("/")
+  expect tab.address() == "/?case=1" and tab.is_visible("12 sweeps left")
+  expect message(tab) == [all_is_lost]
+  tab.store(:local, "casebook", two_cases)
+  tab.visit("/")
+  expect tab.is_visible("A flawless case") and message(tab) == []
+}
+
+test "a message that's dismissed in one tab goes from the other, and new damage brings another" {
+  set_time_limit(120s)
+  (first, second) = (open_save(bad_sweep_in_case_5), open_game())
+  expect message(second) == [case_5_is_lost]
+  first.click("Dismiss")
+  expect message(second) == []
+  second.reload()
+  expect message(second) == []
+  second.store(:local, "casebook", "\{ mud")
+  expect message(second) == [all_is_lost]
+}
+
+test "dismissing a message doesn't dismiss a loss that it didn't show" {
+  set_time_limit(120s)
+  tab = open_save(bad_sweep_in_case_5)
+  tab.store(:local, "casebook", "\{ mud", is_heard: false)
+  tab.click("Dismiss")
+  expect message(tab) == [all_is_lost]
+}
+
+test "with no room to save, a message can still be dismissed" {
+  set_time_limit(120s)
+  tab = open_save(bad_sweep_in_case_5, is_full: true)
+  tab.click(css(".losses button"))
+  tab.click("Next case")
+  helpers.sweep(tab, ["A1"])
+  expect message(tab) == [] and tab.is_visible("11 sweeps left")
+}
+
+test "on a phone, a message about many cases fits above the courtyard, and play goes on" {
+  set_time_limit(120s)
+  entries = List.filled_by(300, index => "[{999_000 + index},null]")
+  tab = open_save("\{\"inquiries\":[{entries.join(",")}]}")
+  tab.resize(360, 740)
+  expect tab.has_text(css(".losses"), "999298 and 999299 couldn’t be read")
+  (note, yard) = (tab.bounding_box(css(".losses")), tab.bounding_box(css("#yard")))
+  expect note.y + note.height <= yard.y and yard.y + yard.height <= 740.0
+  expect not tab.overflows_horizontally(css("html"))
+  tab.tap("Sweep D4")
+  expect tab.is_visible("11 sweeps left") and message(tab).size == 1
+
+  // The courtyard moves up to where the button was.
+  tab.double_click("Dismiss")
+  expect tab.is_visible("11 sweeps left") and message(tab) == []
 }

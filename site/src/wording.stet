@@ -1,4 +1,5 @@
 // The sentences that the page builds from the rules' values.
+import ./rules/casebook { Loss }
 import ./rules/clues { Clue }
 import ./rules/night { Print }
 import ./rules/timeline { Event }
@@ -87,12 +88,61 @@ pub fn explain(clue: Clue) -> Text {
   }
 }
 
-// Such as "Pott, Moss or Hay".
-pub fn either(people: [Person]) -> Text {
-  names = people.map(person => person.surname)
+fn listed(names: [Text], last_joint: Str) -> Text {
   if names.size < 2 { return names.join("") }
-  "{names[..names.size - 1].join(", ")} or {names[names.size - 1]}"
+  "{names[..names.size - 1].join(", ")} {last_joint} {names[names.size - 1]}"
 }
+
+// Such as "Pott, Moss or Hay".
+pub fn either(people: [Person]) -> Text { listed(people.map(person => "{person.surname}"), "or") }
 
 expect either([:cook]) == "Pott"
 expect either([:cook, :gardener, :groom]) == "Pott, Moss or Hay"
+
+pub fn lost_work(losses: [Loss]) -> Text {
+  var numbers = Set<Int>(), unnumbered = 0, sentences = List<Text>()
+  for loss in losses {
+    match loss {
+      :numbered_case(number) => numbers.add(number)
+      :unnumbered_case => unnumbered += 1
+      :every_case =>
+        sentences = ["None of the saved work could be read, so every case starts afresh."]
+    }
+  }
+
+  count = numbers.size + unnumbered
+  if count > 0 {
+    outcome = if count == 1 { "that case starts" } else { "those cases start" }
+    sentences.push(
+      "The work on {lost_cases(numbers.keys().sorted(), unnumbered)} couldn’t be read, so {outcome} afresh."
+    )
+  }
+
+  "Your saved game was damaged. {sentences.join(" ")}"
+}
+
+// Such as "cases 5, 9 and one other".
+fn lost_cases(numbers: [Int], unnumbered: Int) -> Text {
+  if numbers.is_empty() {
+    return if unnumbered == 1 { "one case" } else { "{unnumbered} cases" }
+  }
+
+  var names = numbers.map(number => "{number}")
+  if unnumbered > 0 {
+    names.push(if unnumbered == 1 { "one other" } else { "{unnumbered} others" })
+  }
+
+  "{if numbers.size == 1 { "case" } else { "cases" }} {listed(names, "and")}"
+}
+
+test lost_cases {
+  [], 3     => "3 cases"
+  [5], 1    => "case 5 and one other"
+  [5, 9], 0 => "cases 5 and 9"
+  [5, 9], 2 => "cases 5, 9 and 2 others"
+}
+
+expect lost_work([:numbered_case(9), :every_case, :numbered_case(5), :numbered_case(9)])
+  == "Your saved game was damaged. "
+    + "None of the saved work could be read, so every case starts afresh. "
+    + "The work on cases 5 and 9 couldn’t be read, so those cases start afresh."
