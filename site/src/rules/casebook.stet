@@ -15,6 +15,7 @@ pub data Casebook {
   // These are saved until the player dismisses them, so that a reload can't hide one.
   losses: List<Loss> = [],
 }
+
 Casebook is Json
 
 pub fn Casebook.inquiry_into(self, number: CaseNumber) -> Inquiry {

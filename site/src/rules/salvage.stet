@@ -29,6 +29,8 @@ pub fn salvage(text: Str) -> Casebook {
   Casebook { ..book, latest, losses: earlier_losses(save.root()) + book.losses }
 }
 
+fn Entry.is_whole(self) -> Bool { @number is not none and @inquiry is not none }
+
 fn decode<T: Json + Owned>(node: Node) -> T? {
   node.decode<T>() catch _ { none }
 }
@@ -75,32 +77,31 @@ fn gather(entries: [Entry]) -> Casebook {
     }
   }
 
-  // No case that can be read starts afresh, and each has all the work of an entry with its number.
+  // No case that can be read starts afresh.
   claim every entry in entries {
     if entry is Entry { number: some(number), inquiry: some(_) } { result.inquiries.has(number) }
   }
 
+  // Each has all the work of an entry with its number.
   claim every number, inquiry in result.inquiries { entries.has(Entry { number, inquiry }) }
 
-  var book = Casebook {}
-  for entry in entries {
+  var inquiries = Map<CaseNumber, Inquiry>(), losses = List<Loss>()
+  for at, entry in entries {
+    invariant inquiries.size + losses.size == entries[..at].count(it => it.is_whole())
+
     Entry { number: some(number), inquiry: some(inquiry) } = entry else continue
-    if book.inquiries.get(number) is some(first) {
-      book.losses.push(:unnumbered_case)
+    if inquiries.get(number) is some(first) {
+      losses.push(:unnumbered_case)
       if inquiry.is_open() or not first.is_open() { continue }
     }
 
-    book.inquiries[number] = inquiry
+    inquiries[number] = inquiry
   }
 
-  for entry in entries {
-    match entry {
-      Entry { number: some(_), inquiry: some(_) } => {}
-      Entry { number: some(number), .. } if not book.inquiries.has(number) =>
-        book.losses.push(:numbered_case(number))
-      else => book.losses.push(:unnumbered_case)
-    }
-  }
+  losses += entries.filter(entry => not entry.is_whole()).map(entry => match entry.number {
+    some(number) if not inquiries.has(number) => Loss.numbered_case(number)
+    else => :unnumbered_case
+  })
 
-  book
+  Casebook { inquiries, losses }
 }
