@@ -1,0 +1,31 @@
+#!/bin/sh
+# Plants leaks in a copy of the project, and expects the compiler to refuse each one.
+set -eu
+
+project=$PWD
+copy=$(mktemp -d)
+trap 'rm -rf "$copy"' EXIT
+
+# Adds $1 to the desk, and has the lineup mark whoever $2 gives. Stet has to report $3.
+expect_refused() {
+  rm -rf "$copy/site"
+  mkdir "$copy/site"
+  (cd "$project" && cp -R package.stet saved "$copy" &&
+    cp -R site/index.html site/style.css site/public site/src "$copy/site")
+  cd "$copy"
+  printf '\n%s\n' "$1" >> site/src/desk.stet
+  sed "s|<b>{person.full_name}</b>|& if person == $2 { <small>\"looks nervous\"</small> }|" \
+    "$project/site/src/accusation.stet" > site/src/accusation.stet
+
+  if report=$(stet check 2>&1); then
+    echo "This leak got through: $1"
+    exit 1
+  fi
+
+  case $report in
+    *"$3"*) ;;
+    *) printf 'This leak should have been refused with "%s": %s\n%s\n' "$3" "$1" "$report"; exit 1 ;;
+  esac
+}
+
+expect_refused 'pub live hint = @mystery.answer' desk.hint 'pub live hint = @mystery.answer'
