@@ -2,6 +2,7 @@ import icons { Icon }
 import ./accusation { Accusation }
 import ./courtyard { Courtyard }
 import ./desk
+import ./envelope { Envelope }
 import ./help { Help }
 import ./lens { Lens }
 import ./losses { Losses }
@@ -14,7 +15,13 @@ import ./timetable { Timetable }
 
 // No view deals a case for itself, or has a made-up inquiry judged, to see what the desk keeps from
 // it.
-claim never uses dealer.deal except [desk.mystery, desk.verdict_on]
+claim never uses dealer.deal except [Envelope.new, desk.verdict_on]
+
+// These are safe to read the night. Before you list another, give it a claim in secrecy.stet.
+claim never uses Envelope.open except [
+  desk.read_routes, desk.read_suspects, desk.read_clues, desk.read_footfalls, desk.read_outcome,
+  desk.read_solution, desk.look_at,
+]
 
 view Page() {
   <main class="dark">

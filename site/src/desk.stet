@@ -1,12 +1,15 @@
 // The state of the game: the case that's open, and what's been done about it.
 import router
 import storage
-import ./picture/footfalls { bare_footfalls }
+import ./envelope { Envelope }
+import ./picture/footfalls { Footfall, bare_footfalls }
 import ./picture/replay { Replay, from_the_gale }
 import ./rules/casebook { Casebook }
 import ./rules/cast { Person }
-import ./rules/dealer { CaseNumber, deal }
+import ./rules/clues { Clue }
+import ./rules/dealer { CaseNumber }
 import ./rules/inquiry { Inquiry }
+import ./rules/mystery { Mystery }
 import ./rules/night { Print }
 import ./rules/salvage { read_if_sound, salvage }
 import ./rules/timeline { Timeline }
@@ -45,19 +48,26 @@ pub live book = @saved.value
 pub live number = @linked else @book.latest
 pub live inquiry = @book.inquiry_into(@number)
 
-// This is private, so that a view can't show what's under the leaves. Views get only what follows,
-// and secrecy.stet proves that none of it gives anything away.
-live mystery = deal(@number)
+// Only the functions that app.stet lists may open this, so that a view can't show what's under the
+// leaves. secrecy.stet proves that none of them gives anything away.
+live mystery = Envelope(@number)
 
-pub live routes = @mystery.routes()
-pub live suspects = @mystery.night.leavers()
-pub live clues = @inquiry.clues(@mystery.night)
-pub live footfalls = bare_footfalls(@mystery.night, @inquiry)
+fn read_routes() -> List<Route> { @mystery.open().routes() }
+fn read_suspects() -> List<Person> { @mystery.open().night.leavers() }
+fn read_clues() -> List<Clue> { @inquiry.clues(@mystery.open().night) }
+fn read_footfalls() -> List<Footfall> { bare_footfalls(@mystery.open().night, @inquiry) }
+fn read_outcome() -> Verdict? { judge(@mystery.open(), @inquiry) }
+fn read_solution() -> Mystery? { @inquiry.solution(@mystery.open()) }
+
+pub fn look_at(spot: Spot) -> List<Print>? { @inquiry.look_at(@mystery.open().night, spot) }
+
+pub live routes = read_routes()
+pub live suspects = read_suspects()
+pub live clues = read_clues()
+pub live footfalls = read_footfalls()
 pub live clash = @clues.first_where(clue => not clue.fits(@inquiry.timeline))
-pub live outcome = judge(@mystery, @inquiry)
-pub live solution = @inquiry.solution(@mystery)
-
-pub fn look_at(spot: Spot) -> List<Print>? { @inquiry.look_at(@mystery.night, spot) }
+pub live outcome = read_outcome()
+pub live solution = read_solution()
 
 pub fn verdict_on(number: CaseNumber) -> Verdict? { @book.verdict_on(number) }
 

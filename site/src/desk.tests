@@ -1,5 +1,6 @@
 import test_tabs { BrowserTab, css, open_blank_tab }
 import ./helpers { color_in_patch, move_row, open_game, open_lineup, owner }
+import ./rules/dealer { deal }
 import ./wording
 
 with test_tabs

@@ -1,5 +1,5 @@
-// An open case gives away nothing from under the leaves. Each value that desk.stet works out from
-// the night has a claim here, so if you add one there, add it here too.
+// An open case gives away nothing from under the leaves. Each function that app.stet lets read
+// the night has a claim here, so if you list another there, add it here too.
 import ./picture/footfalls { bare_footfalls }
 import ./rules/cast { Person }
 import ./rules/clues { clues_at }
