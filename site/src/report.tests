@@ -92,3 +92,17 @@ test "the lineup has those who left, warns of a clash, and can be backed out of"
   tab.press("escape")
   expect tab.is_visible("11 sweeps left") and tab.count(css(".verdict")) == 0
 }
+
+test "before any sweep, the lineup marks only the latest on the starting timeline" {
+  set_time_limit(120s)
+  tab = open_game(address: "/?case=23")
+  open_lineup(tab)
+  expect tab.texts(css(".lineup small")) == ["latest on your timeline"]
+}
+
+test "a lucky guess wins two stars in a case whose starting timeline is the true one" {
+  set_time_limit(120s)
+  tab = open_game(address: "/?case=1726")
+  accuse(tab, "Tom Hay")
+  expect tab.is_visible("Right, but not proved") and tab.count(css(".earned")) == 2
+}
