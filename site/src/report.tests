@@ -48,8 +48,8 @@ test "a proved name with a wrong timeline earns two stars, and the true order is
     "Hay came after Brandt: Hay’s print is on top at D4.",
     "Lake came after Hay: Lake’s print is on top at B1.",
     "Vane came after Lake: Vane’s print is on top at E1.",
-    "Vane came before the shower: the print at E1 has raindrops in it.",
-    "Moss came after the shower: the print at F6 is smooth.",
+    "Vane came before the shower: Vane’s print at E1 has raindrops in it.",
+    "Moss came after the shower: Moss’s print at F6 is smooth.",
     "Pott came after Moss: Pott’s print is on top at F6.",
   ]
 }

@@ -32,7 +32,7 @@ test "an order is objected to until it fits the clues that were found" {
   expect objection(tab).starts_with("No clues yet.")
   sweep(tab, ["F6"])
   expect objection(tab)
-    == "This order can’t be right. Moss came after the shower: the print at F6 is smooth."
+    == "This order can’t be right. Moss came after the shower: Moss’s print at F6 is smooth."
   move_row(tab, "The midnight shower", -3)
   expect objection(tab)
     == "This order can’t be right. Pott came after Moss: Pott’s print is on top at F6."

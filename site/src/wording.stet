@@ -80,9 +80,9 @@ pub fn note(clue: Clue) -> Text {
 pub fn explain(clue: Clue) -> Text {
   (earlier, later, patch) = (short_name(clue.earlier), short_name(clue.later), clue.patch.label())
   if clue.later == :shower {
-    "{earlier} came before the shower: the print at {patch} has raindrops in it."
+    "{earlier} came before the shower: {earlier}’s print at {patch} has raindrops in it."
   } else if clue.earlier == :shower {
-    "{later} came after the shower: the print at {patch} is smooth."
+    "{later} came after the shower: {later}’s print at {patch} is smooth."
   } else {
     "{later} came after {earlier}: {later}’s print is on top at {patch}."
   }
