@@ -29,6 +29,7 @@ h1 {
 
 .scene {
   display: grid;
+  grid-template-columns: minmax(0, 1fr);
   gap: 0.4rem;
 }
 
@@ -57,7 +58,14 @@ footer {
   flex-wrap: wrap;
 }
 
-.pip:nth-last-child(2) { margin-inline-end: auto }
+/* On a narrow phone the leaves shrink, so that they stay on one line. */
+.tally {
+  display: flex;
+  gap: 2px;
+  align-items: center;
+  max-width: 100%;
+  margin-inline-end: auto;
+}
 
 .caption {
   color: #e6d8bb;
@@ -65,15 +73,19 @@ footer {
 }
 
 .sweeps [role="status"] {
+  flex: none;
   min-width: 6.8rem;
   font-weight: 700;
 }
 
 .pip {
   display: flex;
+  min-width: 0;
   color: #e9a13b;
   transition: opacity 0.5s, rotate 0.5s;
 }
+
+.pip :global(svg) { max-width: 100% }
 
 .spent {
   opacity: 0.2;

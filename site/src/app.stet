@@ -66,10 +66,12 @@ view Sweeps() {
   live left = desk.inquiry.sweeps_left()
 
   <p class="caption sweeps">
-    <span role="status">"{@left.with_noun("sweep", "sweeps")} left"</span>
-    for index in 0..sweep_limit {
-      <span class="pip" class.spent={index >= @left}><Icon name={icons.leaf}/></span>
-    }
+    <span class="tally">
+      <span role="status">"{@left.with_noun("sweep", "sweeps")} left"</span>
+      for index in 0..sweep_limit {
+        <span class="pip" class.spent={index >= @left}><Icon name={icons.leaf}/></span>
+      }
+    </span>
     <span class="question">
       if @left == 0 {
         "The broom is worn out. It’s time to give a name."

@@ -175,6 +175,16 @@ test "on a phone the page fits, a tap sweeps, and an interrupted touch doesn't" 
   expect not tab.overflows_horizontally(css("html"))
 }
 
+test "on a narrow phone, the twelve leaves stay on one line with their count" {
+  set_time_limit(120s)
+  tab = open_game()
+  tab.resize(each(320, 360, 390), 740)
+  count = tab.bounding_box(css(".sweeps [role=status]"))
+  leaves = tab.bounding_boxes(css(".pip"))
+  expect leaves.size == 12 and leaves.all(leaf => leaf.y < count.y + count.height)
+  expect leaves.all(leaf => leaf.width >= 12.0) and not tab.overflows_horizontally(css("html"))
+}
+
 test "a double click that closes a dialog doesn't sweep the patch behind it" {
   set_time_limit(120s)
   tab = open_game()
