@@ -88,7 +88,10 @@ view Rings(mystery: Mystery) {
 
   <p class="caption">
     if desk.playing is none {
-      "The {@patches.size} ringed patches settle the night. You swept {@found} of them."
+      <span>
+        "The {@patches.size} ringed patches settle the night. You swept {@found} of them."
+      </span>
+      if not desk.inquiry.swept.is_empty() { " Squares mark your sweeps." }
     } else {
       "Last night, in the courtyard…"
     }

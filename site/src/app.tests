@@ -145,6 +145,26 @@ test "the night is replayed in order, and can be skipped and watched again" {
   expect tab.is_visible("Replay the night")
 }
 
+fn has_square(tab: BrowserTab, patch: Str) -> Bool {
+  [(47.0, 30.0), (-30.0, 47.0)].all(((x, y)) => color_in_patch(tab, patch, x: x, y: y).r > 170)
+}
+
+test "a closed case's map marks every patch that was swept, ringed or not" {
+  set_time_limit(120s)
+  tab = open_game()
+  tab.set_reduced_motion(true)
+
+  // D4 and F6 are ringed, C3 has an overlap that isn't needed, and A1 and A6 have only mud.
+  sweep(tab, ["D4", "C3", "A1"])
+  accuse(tab, "Tom Hay")
+  wait(1s)
+  patches = ["D4", "C3", "A1", "F6", "A6"]
+  expect patches.map(patch => has_square(tab, patch)) == [true, true, true, false, false]
+  expect patches.map(patch => tab.is_visible("Patch {patch}, swept"))
+    == [true, true, true, false, false]
+  expect tab.texts(css(".spot span")) == ["A1", "B1", "E1", "C3", "D4", "F6"]
+}
+
 test "the replay waits to be asked for by someone who wants less motion" {
   set_time_limit(120s)
   tab = open_game()

@@ -67,10 +67,16 @@ pub view Courtyard() {
   </div>
 }
 
-// Once the case is closed, only the patches that the report names need one.
+// Once the case is closed, only the patches that are ringed or were swept need one.
 fn has_label(spot: Spot) -> Bool {
   mystery = desk.solution else return spot.is_patch()
-  mystery.key_patches().has(spot) and desk.playing is none
+  (mystery.key_patches().has(spot) or desk.inquiry.swept.has(spot)) and desk.playing is none
+}
+
+fn spoken_name(spot: Spot) -> Text {
+  if desk.inquiry.can_sweep(spot) { return "Sweep {spot.label()}" }
+  is_marked = not desk.inquiry.is_open() and desk.inquiry.swept.has(spot)
+  if is_marked { "{wording.place(spot)}, swept" } else { wording.place(spot) }
 }
 
 view SpotButton(spot: Spot, is_cursor: Bool, on.arrive) {
@@ -83,9 +89,7 @@ view SpotButton(spot: Spot, is_cursor: Bool, on.arrive) {
     class.examined={desk.inquiry.is_open() and spot == desk.examined}
     class.swept={desk.inquiry.swept.has(spot)}
     tabindex={if is_cursor { 0 } else { -1 }}
-    aria-label={
-      if desk.inquiry.can_sweep(spot) { "Sweep {spot.label()}" } else { wording.place(spot) }
-    }
+    aria-label={spoken_name(spot)}
     style.left="{100.0 * @area.left / plan.width}%"
     style.top="{100.0 * @area.top / plan.height}%"
     style.width="{100.0 * @area.width / plan.width}%"

@@ -120,6 +120,7 @@ fn Stage.paint(self) {
       paint_after_dark(@pen, night, replay)
     }
     :revealed(mystery) => {
+      @mark_swept_patches()
       for footfall in all_footfalls(mystery.night) { paint_footfall(@pen, footfall) }
       @ring_key_patches(mystery)
     }
@@ -137,6 +138,19 @@ fn Stage.paint_gale(self, progress: F64) {
   @paint_swept_yard()
   @pen.global_alpha = 1
   paint_leaves(@pen, @leaves[@leaves.size * 4 / 5..].map(leaf => flown(leaf, progress, 420.0)))
+}
+
+// These are pale squares, and lie under the prints.
+fn Stage.mark_swept_patches(self) {
+  set_line(@pen, "#e9a13b", 3.0)
+  @pen.fill_style = "rgb(255 226 160 / 0.16)"
+  for patch in @swept {
+    middle = plan.middle_of(patch)
+    @pen.begin_path()
+    @pen.round_rect(middle.x - 47.0, middle.y - 47.0, 94, 94, 8)
+    @pen.fill()
+    @pen.stroke()
+  }
 }
 
 fn Stage.ring_key_patches(self, mystery: Mystery) {
