@@ -1,3 +1,5 @@
+.grounds { position: relative }
+
 .courtyard {
   position: relative;
   overflow: hidden;
@@ -49,7 +51,18 @@ canvas {
   }
 }
 
-/* At this size, a label would hide the prints. */
 @media (max-width: 40rem) {
+  /* The margins hold as much of the doors' labels as the walls can't. */
+  .grounds {
+    --lettering: min(2.9vw, 14px);
+    --door-lines: 2;
+    --door-depth: calc(var(--door-lines) * var(--lettering) + 2px);
+    --overhang: calc(var(--door-depth) - 3vw);
+
+    margin-block: max(0px, var(--door-depth) + 1.4 * var(--lettering) - 7vw) var(--overhang);
+    margin-inline: calc(var(--overhang) - 0.4rem);
+  }
+
+  /* At this size, a label would hide the prints. */
   .swept span { display: none }
 }

@@ -2,6 +2,7 @@
 // screen readers.
 import browser
 import ./desk
+import ./doors { Doors }
 import ./picture/plan { area_of }
 import ./picture/sight_lines { sight_lines }
 import ./picture/stage { Scene, Stage }
@@ -56,14 +57,17 @@ pub view Courtyard() {
     Window.focus("spot_{next.column.clamp(-1, columns)}_{next.row.clamp(-1, rows)}")
   }
 
-  <div class="courtyard" role="group" aria-label="The courtyard" on.keydown={move_cursor(event)}>
-    <canvas id="yard" aria-hidden="true" on.mount={await animate(element)}></canvas>
-    for row in -1..=rows {
-      for column in -1..=columns {
-        spot = Spot { column, row }
-        <SpotButton spot={spot} is_cursor={spot == @cursor} on.arrive={@cursor = spot}/>
+  <div class="grounds">
+    <div class="courtyard" role="group" aria-label="The courtyard" on.keydown={move_cursor(event)}>
+      <canvas id="yard" aria-hidden="true" on.mount={await animate(element)}></canvas>
+      for row in -1..=rows {
+        for column in -1..=columns {
+          spot = Spot { column, row }
+          <SpotButton spot={spot} is_cursor={spot == @cursor} on.arrive={@cursor = spot}/>
+        }
       }
-    }
+    </div>
+    <Doors/>
   </div>
 }
 

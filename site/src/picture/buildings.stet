@@ -1,14 +1,13 @@
-// Paints the four buildings, with a labeled door at each end of each trail.
+// Paints the four buildings, with a door at each end of each trail. doors.stet labels them.
 import browser
 import math { tau }
 import random
 import ../rules/trail { Route }
 import ../rules/yard { Building, Spot, walk_along }
 import ./pen {
-  Pen, between, chalk, draw_line, enter, fill_area, fill_circle, ink, paint_tag, set_line, write,
+  Pen, between, chalk, draw_line, enter, fill_area, fill_circle, ink, set_line, write,
 }
-import ./plan { Area, Point, greenhouse_depth, middle_of, wall_depth }
-import ./soles { color_of }
+import ./plan { Area, Point, door_of, greenhouse_depth, wall_depth }
 
 const blooms: [Str] = ["#f4a6c0", "#f6d365", "#f08a5d", "#fff4e0"]
 const white_paint = "#e3ebdd"
@@ -18,15 +17,9 @@ pub fn paint_buildings(pen: Pen, routes: [Route]) {
   paint_roof(pen, Point { x: plan.width, y: 0.0 }, tau / 4.0, "36 26%")
   paint_roof(pen, Point { x: plan.width, y: plan.height }, tau / 2.0, "215 13%")
   paint_greenhouse(pen)
-  for building in Building.all { paint_sign(pen, building, routes) }
-  for route in routes {
-    for (spot, label) in doors_of(route) { paint_door(pen, spot, label, color_of(route.person)) }
-  }
-}
-
-fn doors_of(route: Route) -> List<(Spot, Text)> {
-  name = route.person.surname
-  [(route.start, "{name} out"), (route.end, "{name} in")]
+  doors = routes.flat_map(route => [route.start, route.end])
+  for building in [Building.stables, :house, :kitchen] { paint_sign(pen, building, doors) }
+  for spot in doors { paint_door(pen, spot) }
 }
 
 // The tiles run from a corner, along the side of the picture that `angle` turns to the top.
@@ -95,33 +88,25 @@ fn paint_plant(pen: Pen, edit rng: random.Rng) {
 
 // Moves the pen onto the wall behind a spot of the walk, and turns it to write along that wall.
 fn enter_wall(pen: Pen, building: Building, spot: Spot) {
-  Point { x, y } = middle_of(spot)
-  inset = wall_depth / 2.0
-  match building {
-    :greenhouse => enter(pen, Point { x, y: greenhouse_depth - inset }, 0.0)
-    :stables => enter(pen, Point { x: plan.width - inset, y }, tau / 4.0)
-    :house => enter(pen, Point { x, y: plan.height - inset }, 0.0)
-    :kitchen => enter(pen, Point { x: inset, y }, -tau / 4.0)
+  angle = match building {
+    :greenhouse | :house => 0.0
+    :stables => tau / 4.0
+    :kitchen => -tau / 4.0
   }
+
+  enter(pen, door_of(building, spot), angle)
 }
 
-fn paint_door(pen: Pen, spot: Spot, label: Str, color: Str) {
+fn paint_door(pen: Pen, spot: Spot) {
   enter_wall(pen, spot.building() else panic("a door is on a wall"), spot)
   fill_area(pen, Area { left: -32.0, top: -20.0, width: 64.0, height: 40.0 }, "#b9ad98")
   fill_area(pen, Area { left: -27.0, top: -20.0, width: 54.0, height: 40.0 }, ink)
-  paint_tag(pen, label, Point { x: 0.0, y: 0.0 }, color)
   pen.restore()
 }
 
-// The greenhouse has room for its sign above the doors. The others hang theirs between doors.
-fn paint_sign(pen: Pen, building: Building, routes: [Route]) {
-  if building == :greenhouse {
-    enter(pen, Point { x: plan.width / 2.0, y: 22.0 }, 0.0)
-  } else {
-    doors = routes.flat_map(route => [route.start, route.end])
-    enter_wall(pen, building, sign_spot(building, doors))
-  }
-
+// The greenhouse's sign is with the doors' labels, which it has to make room for.
+fn paint_sign(pen: Pen, building: Building, doors: [Spot]) {
+  enter_wall(pen, building, sign_spot(building, doors))
   width = F64(building.title.size) * 11.0 + 14.0
   fill_area(
     pen,

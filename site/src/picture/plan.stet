@@ -1,6 +1,6 @@
 // Where things are in the picture. Its units are the same at any size of canvas.
 import math { tau }
-import ../rules/yard { Spot, columns, rows }
+import ../rules/yard { Building, Spot, columns, rows }
 
 pub const patch_size = 100.0
 pub const walk_width = 78.0
@@ -40,6 +40,18 @@ pub fn middle_of(spot: Spot) -> Point {
   Point {
     x: field.left + (F64(spot.column) + 0.5) * patch_size,
     y: field.top + (F64(spot.row) + 0.5) * patch_size,
+  }
+}
+
+// The middle of the wall behind a spot of the walk.
+pub fn door_of(building: Building, spot: Spot) -> Point {
+  Point { x, y } = middle_of(spot)
+  inset = wall_depth / 2.0
+  match building {
+    :greenhouse => Point { x, y: greenhouse_depth - inset }
+    :stables => Point { x: width - inset, y }
+    :house => Point { x, y: height - inset }
+    :kitchen => Point { x: inset, y }
   }
 }
 

@@ -1,0 +1,61 @@
+import test_tabs { BoundingBox, BrowserTab, css }
+import ./helpers { open_game }
+
+with test_tabs
+
+fn labels(tab: BrowserTab, wall: Str) -> List<Text> {
+  tab.texts(css(".door.{wall}")).map(text => text.words().list().join(" "))
+}
+
+test "someone comes out of a trail's first door, and goes in at its last" {
+  set_time_limit(120s)
+  tab = open_game()
+  expect labels(tab, "greenhouse") == ["Brandt in", "Vane out", "Hay out", "Lake out"]
+  expect labels(tab, "house") == ["Pott out", "Moss in", "Brandt out", "Hay in"]
+  expect labels(tab, "kitchen") == ["Vane in", "Lake in"]
+  expect labels(tab, "stables") == ["Pott in", "Moss out"]
+  for (label, doorstep) in [
+    ("Hay out", "Greenhouse doorstep B"),
+    ("Lake in", "Kitchen doorstep 3"),
+  ] {
+    expect is_within(tab.bounding_box(css(".door", text: label)), tab.bounding_box(doorstep))
+  }
+}
+
+fn is_within(inner: BoundingBox, outer: BoundingBox) -> Bool {
+  outer.x <= inner.x
+    and inner.x + inner.width <= outer.x + outer.width
+    and outer.y <= inner.y
+    and inner.y + inner.height <= outer.y + outer.height
+}
+
+test "on a phone, the doors' lettering is 10 pixels high or more, and covers nothing" {
+  set_time_limit(120s)
+  tab = open_game(address: each("/?case=1", "/?case=232605"))
+  for width in [360, 390] {
+    tab.resize(width, 800)
+    doors = tab.bounding_boxes(css(".door"))
+    upright = tab.bounding_boxes(css(".greenhouse > *, .house > *")).map(word => word.height)
+    sideways = tab.bounding_boxes(css(".kitchen > *, .stables > *")).map(word => word.width)
+    expect upright.size + sideways.size >= 24 and (upright + sideways).all(height => height >= 10.0)
+    for word in tab.bounding_boxes(css(".door > *")) {
+      expect doors.count(door => is_within(word, door)) == 1
+    }
+
+    // The prints lie inside the walls, which are 36 of the picture's 1028 units deep, or 82.
+    yard = tab.bounding_box(css("#yard"))
+    unit = yard.width / 1028.0
+    ground = BoundingBox {
+      x: yard.x + 37.0 * unit,
+      y: yard.y + 83.0 * unit,
+      width: 954.0 * unit,
+      height: 754.0 * unit,
+    }
+
+    others = tab.bounding_boxes(css(".sign, .caption, .notebook")) + [ground]
+    screen = BoundingBox { x: 0.0, y: 0.0, width: F64(width), height: 800.0 }
+    for door in doors {
+      expect is_within(door, screen) and (doors + others).count(it => it.overlaps(door)) == 1
+    }
+  }
+}
