@@ -20,9 +20,9 @@ fn fingerprint(number: CaseNumber) -> [u8; 32] {
   night = mystery.night
   var text = ""
   for event in night.order.events {
-    if event is :crossing(person) {
-      text.add(person.name)
-      for step in night.trail_of(person).steps { text.add(" {step.spot.column},{step.spot.row}") }
+    if event is :crossing(crossing) {
+      text.add(crossing.person.name)
+      for step in night.trail_of(crossing).steps { text.add(" {step.spot.column},{step.spot.row}") }
     }
 
     text.add("\n")

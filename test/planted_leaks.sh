@@ -28,18 +28,18 @@ expect_refused() {
   esac
 }
 
-expect_refused 'pub live hint = @mystery.answer' desk.hint 'pub live hint = @mystery.answer'
+expect_refused 'pub live hint = @mystery.answer.person' desk.hint 'pub live hint = @mystery.answer.person'
 
 opened='claim never uses Envelope.open'
-expect_refused 'pub live hint = @mystery.open().answer' desk.hint "$opened"
-expect_refused 'pub var hint = @mystery.open().answer' desk.hint "$opened"
-expect_refused 'pub fn hint() -> Person { @mystery.open().answer }' 'desk.hint()' "$opened"
-expect_refused 'pub fn hint() -> Person { Envelope(@number).open().answer }' 'desk.hint()' "$opened"
-expect_refused 'pub live hint = @mystery' 'desk.hint.open().answer' "$opened"
+expect_refused 'pub live hint = @mystery.open().answer.person' desk.hint "$opened"
+expect_refused 'pub var hint = @mystery.open().answer.person' desk.hint "$opened"
+expect_refused 'pub fn hint() -> Person { @mystery.open().answer.person }' 'desk.hint()' "$opened"
+expect_refused 'pub fn hint() -> Person { Envelope(@number).open().answer.person }' 'desk.hint()' "$opened"
+expect_refused 'pub live hint = @mystery' 'desk.hint.open().answer.person' "$opened"
 expect_refused 'pub var hint = Person.cook
-task peek { @hint = @mystery.open().answer }' desk.hint "$opened"
-expect_refused 'pub live hint = @mystery.mystery.answer' desk.hint private-field
-expect_refused 'pub live hint = dealer.deal(@number).answer' desk.hint 'claim never uses deal'
+task peek { @hint = @mystery.open().answer.person }' desk.hint "$opened"
+expect_refused 'pub live hint = @mystery.mystery.answer.person' desk.hint private-field
+expect_refused 'pub live hint = dealer.deal(@number).answer.person' desk.hint 'claim never uses deal'
 
 # The claims see only the functions that the page calls, so the desk may have no others.
 uncalled() { stet check --unused 2>&1 | grep '^site/src/desk.stet'; }
@@ -50,5 +50,5 @@ if uncalled; then
   exit 1
 fi
 
-printf '\n%s\n' 'pub fn hint() -> Person { @mystery.open().answer }' >> site/src/desk.stet
+printf '\n%s\n' 'pub fn hint() -> Person { @mystery.open().answer.person }' >> site/src/desk.stet
 uncalled > /dev/null || { echo "A leak that nothing calls yet got through."; exit 1; }

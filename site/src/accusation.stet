@@ -13,14 +13,14 @@ pub view Accusation() {
 }
 
 view Lineup(on.close) {
-  live favorite = desk.inquiry.timeline.last_of(desk.suspects) else panic("somebody left")
+  live favorite = desk.inquiry.timeline.last_of(desk.suspects)?.person else panic("somebody left")
   var chosen = @favorite
 
   <dialog.Dialog aria-label="Name the last to leave" on.close={on.close()}>
     <form on.submit={desk.accuse(@chosen)}>
       <h2>"Who left the greenhouse last?"</h2>
       <div class="lineup">
-        for person in desk.suspects {
+        for person in desk.suspects.map(it => it.person) {
           <label>
             <input
               type="radio"

@@ -5,7 +5,7 @@ import ./envelope { Envelope }
 import ./picture/footfalls { Footfall, bare_footfalls }
 import ./picture/replay { Replay, from_the_gale }
 import ./rules/casebook { Casebook }
-import ./rules/cast { Person }
+import ./rules/cast { Crossing, Person }
 import ./rules/clues { Clue }
 import ./rules/dealer { CaseNumber }
 import ./rules/inquiry { Inquiry }
@@ -53,7 +53,7 @@ pub live inquiry = @book.inquiry_into(@number)
 live mystery = Envelope(@number)
 
 fn read_routes() -> List<Route> { @mystery.open().routes() }
-fn read_suspects() -> List<Person> { @mystery.open().night.leavers() }
+fn read_suspects() -> List<Crossing> { @mystery.open().night.departures() }
 fn read_clues() -> List<Clue> { @inquiry.clues(@mystery.open().night) }
 fn read_footfalls() -> List<Footfall> { bare_footfalls(@mystery.open().night, @inquiry) }
 fn read_outcome() -> Verdict? { judge(@mystery.open(), @inquiry) }
@@ -71,7 +71,9 @@ pub live solution = read_solution()
 
 pub fn verdict_on(number: CaseNumber) -> Verdict? { @book.verdict_on(number) }
 
-pub fn route_of(person: Person) -> Route { @routes[Int(person)] }
+pub fn route_of(crossing: Crossing) -> Route {
+  @routes.first_where(route => route.crossing == crossing) else panic("each crossing has a route")
+}
 
 var pointed_at: Spot? = none
 

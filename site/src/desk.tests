@@ -121,7 +121,7 @@ test "the page deals the nights that the dealer's tests pin" {
   case_number = each(2, 300, 999_999)
   dealt = deal(case_number)
   tab = open_game(address: "/?case={case_number}")
-  helpers.accuse(tab, dealt.answer.full_name)
+  helpers.accuse(tab, dealt.answer.person.full_name)
   expect tab.texts(css(".truth small"))[1..] == dealt.chain.map(wording.explain)
 }
 

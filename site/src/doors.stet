@@ -3,21 +3,21 @@
 import ./desk
 import ./picture/plan { door_of }
 import ./picture/soles { color_of }
-import ./rules/cast { Person }
+import ./rules/cast { Crossing }
 import ./rules/yard { Spot }
 
 // A screen reader has the same from the doorsteps and the glass.
 pub view Doors() {
   <div class="doors" aria-hidden="true" class.dim={desk.playing is not none}>
     <div class="sign">"Greenhouse"</div>
-    for route in desk.routes key route.person {
-      <Door person={route.person} doorstep={route.start} way="out"/>
-      <Door person={route.person} doorstep={route.end} way="in"/>
+    for route in desk.routes key route.crossing {
+      <Door crossing={route.crossing} doorstep={route.start} way="out"/>
+      <Door crossing={route.crossing} doorstep={route.end} way="in"/>
     }
   </div>
 }
 
-view Door(person: Person, doorstep: Spot, way: Str) {
+view Door(crossing: Crossing, doorstep: Spot, way: Str) {
   live building = doorstep.building() else panic("a door is on a wall")
   live at = door_of(@building, doorstep)
 
@@ -25,9 +25,9 @@ view Door(person: Person, doorstep: Spot, way: Str) {
     class="door {@building.name}"
     style.left="{100.0 * @at.x / plan.width}%"
     style.top="{100.0 * @at.y / plan.height}%"
-    style.background-color={color_of(person)}
+    style.background-color={color_of(crossing.person)}
   >
-    <b>"{person.surname} "</b>
+    <b>"{crossing.person.surname} "</b>
     <span>{way}</span>
   </div>
 }

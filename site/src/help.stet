@@ -4,14 +4,21 @@ import widgets/dialog
 import ./picture/footfalls { Footfall }
 import ./picture/magnify { magnify }
 import ./picture/plan { middle_of }
-import ./rules/cast { Person }
+import ./rules/cast { Person, once }
 import ./rules/mystery { sweep_limit }
 import ./rules/yard { Spot }
 
 const patch = Spot { column: 1, row: 1 }
 
 fn specimen(person: Person, angle: F64, has_raindrops: Bool = false) -> Footfall {
-  Footfall { person, at: middle_of(patch), angle, from: patch, to: patch, has_raindrops }
+  Footfall {
+    crossing: once(person),
+    at: middle_of(patch),
+    angle,
+    from: patch,
+    to: patch,
+    has_raindrops,
+  }
 }
 
 pub view Help(on.close) {

@@ -23,7 +23,7 @@ pub view Lens() {
     <div aria-live="polite">
       <h2>{wording.place(@spot)}</h2>
       <p class="finding">{wording.finding(prints, @spot)}</p>
-      for print in prints.reversed() key print.person {
+      for print in prints.reversed() key print.crossing {
         <p>{wording.describe(print)}</p>
       }
     </div>

@@ -18,7 +18,7 @@ table headline(is_right: Bool, is_proved: Bool, has_true_timeline: Bool) -> Str 
 
 fn proof_remark(verdict: Verdict) -> Text {
   if verdict.is_proved() { return "The patches you swept prove it." }
-  "Your clues didn’t rule out {wording.either(verdict.rivals)}."
+  "Your clues didn’t rule out {wording.either(verdict.rivals.map(it => it.person))}."
 }
 
 pub view Report(verdict: Verdict, mystery: Mystery) {
@@ -26,7 +26,7 @@ pub view Report(verdict: Verdict, mystery: Mystery) {
     <h2 id="verdict" tabindex="-1">
       {headline(verdict.is_right, verdict.is_proved(), verdict.has_true_timeline)}
     </h2>
-    <p><b>{mystery.answer.full_name}</b>" was the last to leave the greenhouse."</p>
+    <p><b>{mystery.answer.person.full_name}</b>" was the last to leave the greenhouse."</p>
     <ul>
       <Mark is_earned={verdict.is_right}>"You named {verdict.accused.full_name}."</Mark>
       <Mark is_earned={verdict.is_proved()}>{proof_remark(verdict)}</Mark>
@@ -66,7 +66,7 @@ view Happening(mystery: Mystery, position: Int, entry: Event) {
     class.answer={entry == :crossing(mystery.answer)}
   >
     match entry {
-      :crossing(person) => <Shoe person={person}/>
+      :crossing(crossing) => <Shoe person={crossing.person}/>
       :shower => <Icon name={icons.cloud_rain}/>
     }
     <div>

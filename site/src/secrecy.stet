@@ -1,7 +1,7 @@
 // An open case gives away nothing from under the leaves. Each function that app.stet lets read
 // the night has a claim here, so if you list another there, add it here too.
 import ./picture/footfalls { bare_footfalls }
-import ./rules/cast { Person }
+import ./rules/cast { Crossing, all_crossings }
 import ./rules/clues { clues_at }
 import ./rules/inquiry { Inquiry }
 import ./rules/mystery { Mystery }
@@ -14,7 +14,7 @@ import ./rules/yard { Spot, all_spots, columns, rows }
 
 part secrecy_lemmas
 
-// On bare ground, the same people took the same steps. In a swept patch, they did so in the same
+// On bare ground, the same crossings took the same steps. In a swept patch, they did so in the same
 // order and on the same side of the shower. Everything else about the two nights may differ.
 pub spec fn differ_only_under_leaves(one: Night, other: Night, inquiry: Inquiry) -> Bool {
   every spot: Spot {
@@ -23,7 +23,7 @@ pub spec fn differ_only_under_leaves(one: Night, other: Night, inquiry: Inquiry)
 }
 
 spec fn are_alike_at(one: Night, other: Night, spot: Spot) -> Bool {
-  (every person: Person { one.step_of(person, spot) == other.step_of(person, spot) })
+  (every crossing: Crossing { one.step_of(crossing, spot) == other.step_of(crossing, spot) })
     and every a: Event {
       every b: Event {
         if has_touched(one, a, spot) and has_touched(one, b, spot) {
@@ -35,7 +35,7 @@ spec fn are_alike_at(one: Night, other: Night, spot: Spot) -> Bool {
 
 spec fn has_touched(night: Night, event: Event, spot: Spot) -> Bool {
   match event {
-    :crossing(person) => night.has_trodden(person, spot)
+    :crossing(crossing) => night.has_trodden(crossing, spot)
     :shower => spot.is_patch()
   }
 }
@@ -49,7 +49,7 @@ pub proof fn an_open_case_gives_nothing_away(
   require inquiry.accused is none and differ_only_under_leaves(one.night, other.night, inquiry)
 
   claim one.routes() == other.routes()
-  claim one.night.leavers() == other.night.leavers()
+  claim one.night.departures() == other.night.departures()
   claim inquiry.look_at(one.night, spot) == inquiry.look_at(other.night, spot)
   claim inquiry.clues(one.night) == inquiry.clues(other.night)
   claim judge(one, inquiry) is none and inquiry.solution(one) is none
@@ -65,5 +65,5 @@ pub proof fn an_open_case_gives_nothing_away(
   same_bare_prints(one.night, other.night, inquiry)
   same_clues(one.night, other.night, inquiry)
   same_routes(one, other)
-  same_leavers(one, other)
+  same_departures(one, other)
 }

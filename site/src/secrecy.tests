@@ -18,5 +18,5 @@ test "a case looks just like one in the opposite order, until a print is swept" 
 }
 
 fn painted(mystery: Mystery, inquiry: Inquiry) -> List<footfalls.Footfall> {
-  bare_footfalls(mystery.night, inquiry).sorted_by(it => Int(it.person))
+  bare_footfalls(mystery.night, inquiry).sorted_by(it => Int(it.crossing.person))
 }

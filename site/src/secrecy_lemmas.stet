@@ -15,7 +15,7 @@ proof fn same_prints(one: Night, other: Night, spot: Spot) {
   same_members_sorted(
     ours,
     theirs,
-    (a, b) => one.order.is_before(:crossing(a.person), :crossing(b.person)),
+    (a, b) => one.order.is_before(:crossing(a.crossing), :crossing(b.crossing)),
   )
 }
 
@@ -61,8 +61,8 @@ proof fn same_clues(one: Night, other: Night, inquiry: Inquiry) {
 
 spec fn have_the_same_doorsteps(one: Night, other: Night) -> Bool {
   every spot: Spot {
-    every person: Person {
-      if not spot.is_patch() { one.step_of(person, spot) == other.step_of(person, spot) }
+    every crossing: Crossing {
+      if not spot.is_patch() { one.step_of(crossing, spot) == other.step_of(crossing, spot) }
     }
   }
 }
@@ -71,44 +71,50 @@ proof fn same_routes(one: Mystery, other: Mystery) {
   require have_the_same_doorsteps(one.night, other.night)
   claim one.routes() == other.routes()
 
-  prove every person: Person {
-    one.night.trail_of(person).route() == other.night.trail_of(person).route()
+  prove every crossing: Crossing {
+    one.night.trail_of(crossing).route() == other.night.trail_of(crossing).route()
   } by {
-    same_route(one, other, person)
+    same_route(one, other, crossing)
   }
 }
 
-proof fn same_leavers(one: Mystery, other: Mystery) {
+proof fn same_departures(one: Mystery, other: Mystery) {
   require have_the_same_doorsteps(one.night, other.night)
-  claim one.night.leavers() == other.night.leavers()
+  claim one.night.departures() == other.night.departures()
 
-  prove every person: Person { is_leaver(one, person) == is_leaver(other, person) } by {
-    same_route(one, other, person)
-    route_tells_a_leaver(one, person)
-    route_tells_a_leaver(other, person)  // The same door makes a leaver in both cases.
+  prove every crossing: Crossing {
+    is_departure(one, crossing) == is_departure(other, crossing)
+  } by {
+    same_route(one, other, crossing)
+    route_tells_a_departure(one, crossing)
+    route_tells_a_departure(other, crossing)  // The same door makes a departure in both cases.
   }
 
-  filter_same(Person.all, person => is_leaver(one, person), person => is_leaver(other, person))
+  filter_same(
+    all_crossings(),
+    crossing => is_departure(one, crossing),
+    crossing => is_departure(other, crossing),
+  )
 }
 
-spec fn is_leaver(mystery: Mystery, person: Person) -> Bool {
-  mystery.night.trails.any(it => it.person == person and it.origin() == :greenhouse)
+spec fn is_departure(mystery: Mystery, crossing: Crossing) -> Bool {
+  mystery.night.trails.any(it => it.crossing == crossing and it.origin() == :greenhouse)
 }
 
-proof fn route_tells_a_leaver(mystery: Mystery, person: Person) {
-  claim is_leaver(mystery, person)
-    == (mystery.night.trail_of(person).route().start.building() == :greenhouse)
+proof fn route_tells_a_departure(mystery: Mystery, crossing: Crossing) {
+  claim is_departure(mystery, crossing)
+    == (mystery.night.trail_of(crossing).route().start.building() == :greenhouse)
 }
 
-proof fn same_route(one: Mystery, other: Mystery, person: Person) {
+proof fn same_route(one: Mystery, other: Mystery, crossing: Crossing) {
   require have_the_same_doorsteps(one.night, other.night)
-  claim one.night.trail_of(person).route() == other.night.trail_of(person).route()
+  claim one.night.trail_of(crossing).route() == other.night.trail_of(crossing).route()
 
-  spec route = one.night.trail_of(person).route()
-  doorsteps_tell_the_route(one, person, route.start)
-  doorsteps_tell_the_route(other, person, route.start)
-  doorsteps_tell_the_route(one, person, route.end)
-  doorsteps_tell_the_route(other, person, route.end)
+  spec route = one.night.trail_of(crossing).route()
+  doorsteps_tell_the_route(one, crossing, route.start)
+  doorsteps_tell_the_route(other, crossing, route.start)
+  doorsteps_tell_the_route(one, crossing, route.end)
+  doorsteps_tell_the_route(other, crossing, route.end)
 }
 
 spec fn faces_the_field(step: Step) -> Bool {
@@ -116,19 +122,19 @@ spec fn faces_the_field(step: Step) -> Bool {
     and 0 <= step.spot.row + step.heading.down < rows
 }
 
-// A person treads on just two doorsteps, and only on the first does the shoe face the field.
-proof fn doorsteps_tell_the_route(mystery: Mystery, person: Person, spot: Spot) {
-  spec route = mystery.night.trail_of(person).route()
-  spec found = mystery.night.step_of(person, spot)
+// A crossing treads on just two doorsteps, and only on the first does the shoe face the field.
+proof fn doorsteps_tell_the_route(mystery: Mystery, crossing: Crossing, spot: Spot) {
+  spec route = mystery.night.trail_of(crossing).route()
+  spec found = mystery.night.step_of(crossing, spot)
   claim (spot == route.start)
     == (not spot.is_patch() and found is some(step) and faces_the_field(step))
   claim (spot == route.end)
     == (not spot.is_patch() and found is some(step) and not faces_the_field(step))
 
-  spec trail = mystery.night.trail_of(person)
-  prove mystery.night.trails.has(trail) and trail.person == person
+  spec trail = mystery.night.trail_of(crossing)
+  prove mystery.night.trails.has(trail) and trail.crossing == crossing
   prove every it in mystery.night.trails {
-    if it.person == person { it == trail }
+    if it.crossing == crossing { it == trail }
   }
 
   ends_face_apart(trail)

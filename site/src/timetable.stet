@@ -1,8 +1,8 @@
-// The timeline that the detective arranges, with what the mud has said about each person.
+// The timeline that the detective arranges, with what the mud has said about each crossing.
 import icons { Icon }
 import extra/sortable { Sortable }
 import ./desk
-import ./rules/cast { Person }
+import ./rules/cast { Crossing }
 import ./rules/clues { notes_on }
 import ./rules/timeline { Event, Timeline }
 import ./shoe { Shoe }
@@ -26,7 +26,7 @@ pub view Timetable() {
     >
       view row(entry) {
         match entry {
-          :crossing(person) => <Crossing person={person}/>
+          :crossing(crossing) => <Entry crossing={crossing}/>
           :shower => <div class="entry shower">
             <Icon name={icons.cloud_rain}/><b>{wording.title(entry)}</b>
           </div>
@@ -37,17 +37,17 @@ pub view Timetable() {
   </section>
 }
 
-view Crossing(person: Person) {
-  live route = desk.route_of(person)
+view Entry(crossing: Crossing) {
+  live route = desk.route_of(crossing)
 
   <div class="entry">
-    <Shoe person={person}/>
+    <Shoe person={crossing.person}/>
     <div class="who">
-      <b>{person.full_name}</b>
+      <b>{wording.title(:crossing(crossing))}</b>
       <small class.leaver={@route.start.building() == :greenhouse}>{wording.route(@route)}</small>
     </div>
     <div class="notes">
-      for note in notes_on(person, desk.clues) key (note.earlier, note.later) {
+      for note in notes_on(crossing, desk.clues) key (note.earlier, note.later) {
         <span
           class="note"
           class.rain={note.later == :shower}

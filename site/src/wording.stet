@@ -20,14 +20,15 @@ pub fn place(spot: Spot) -> Text {
 pub fn finding(prints: [Print], spot: Spot) -> Text {
   if spot.building() is some(building) and prints.first() is some(print) {
     verb = if spot.next(print.step.heading).is_patch() { "left" } else { "entered" }
-    return "{print.person.surname} {verb} the {building.name} here."
+    return "{print.crossing.person.surname} {verb} the {building.name} here."
   }
 
   match prints {
     [] => "Only mud. Nobody came this way."
-    [only] if only.has_raindrops => "{only.person.surname} passed before the shower."
-    [only] => "{only.person.surname} passed after the shower."
-    [lower, upper, ..] => "{upper.person.surname}’s print covers {lower.person.surname}’s."
+    [only] if only.has_raindrops => "{only.crossing.person.surname} passed before the shower."
+    [only] => "{only.crossing.person.surname} passed after the shower."
+    [lower, upper, ..] =>
+      "{upper.crossing.person.surname}’s print covers {lower.crossing.person.surname}’s."
   }
 }
 
@@ -47,19 +48,19 @@ pub fn describe(print: Print) -> Text {
     "turning from {step.heading.name} to {step.onward().name}"
   }
 
-  "{print.person.surname}’s {print.person.shoe}, {surface}, {way}."
+  "{print.crossing.person.surname}’s {print.crossing.person.shoe}, {surface}, {way}."
 }
 
 pub fn title(event: Event) -> Text {
   match event {
-    :crossing(person) => person.full_name
+    :crossing(crossing) => crossing.person.full_name
     :shower => "The midnight shower"
   }
 }
 
 fn short_name(event: Event) -> Str {
   match event {
-    :crossing(person) => person.surname
+    :crossing(crossing) => crossing.person.surname
     :shower => "the shower"
   }
 }

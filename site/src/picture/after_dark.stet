@@ -2,7 +2,7 @@
 import browser
 import math { tau }
 import random
-import ../rules/cast { Person }
+import ../rules/cast { Crossing }
 import ../rules/night { Night }
 import ./footfalls { footfalls_of }
 import ./pen { Pen, draw_line, enter, fill_circle, ink, paint_tag, set_line, stroke_circle }
@@ -15,7 +15,7 @@ const lantern_reach = 210.0
 pub fn paint_after_dark(pen: Pen, night: Night, replay: Replay) {
   position = replay.current() else return paint_dark(pen, replay.darkness())
   match night.order.events[position] {
-    :crossing(person) => paint_crossing(pen, night, person, replay.progress(position))
+    :crossing(crossing) => paint_crossing(pen, night, crossing, replay.progress(position))
     :shower => {
       paint_dark(pen, 1.0)
       paint_rain(pen, replay.progress(position))
@@ -33,15 +33,15 @@ fn paint_dark(pen: Pen, darkness: F64) {
 // This is 1 for most of an event, and fades in and out at its ends.
 fn presence(progress: F64) -> F64 { min(1.0, 12.0 * min(progress, 1.0 - progress)) }
 
-fn paint_crossing(pen: Pen, night: Night, person: Person, progress: F64) {
-  feet = footfalls_of(night, person).map(footfall => footfall.at)
+fn paint_crossing(pen: Pen, night: Night, crossing: Crossing, progress: F64) {
+  feet = footfalls_of(night, crossing).map(footfall => footfall.at)
   paces = progress * F64(feet.size)
   at = body_at(feet, paces)
   angle = body_at(feet, paces - 1.5).angle_to(body_at(feet, paces + 1.5))
   paint_lantern_light(pen, at, presence(progress))
   pen.global_alpha = presence(progress)
-  paint_figure(pen, at, angle + 0.16 * (paces * tau / 2.0).sin(), color_of(person))
-  paint_tag(pen, person.surname, at.moved(0.0, 52.0), color_of(person))
+  paint_figure(pen, at, angle + 0.16 * (paces * tau / 2.0).sin(), color_of(crossing.person))
+  paint_tag(pen, crossing.person.surname, at.moved(0.0, 52.0), color_of(crossing.person))
   pen.global_alpha = 1
 }
 

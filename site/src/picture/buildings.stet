@@ -4,9 +4,7 @@ import math { tau }
 import random
 import ../rules/trail { Route }
 import ../rules/yard { Building, Spot, walk_along }
-import ./pen {
-  Pen, between, chalk, draw_line, enter, fill_area, fill_circle, ink, set_line, write,
-}
+import ./pen { Pen, between, chalk, draw_line, enter, fill_area, fill_circle, ink, set_line, write }
 import ./plan { Area, Point, door_of, greenhouse_depth, wall_depth }
 
 const blooms: [Str] = ["#f4a6c0", "#f6d365", "#f08a5d", "#fff4e0"]

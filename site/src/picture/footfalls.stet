@@ -1,6 +1,6 @@
 // Turns a trail, which goes from spot to spot, into a line of left and right feet.
 import math { tau }
-import ../rules/cast { Person }
+import ../rules/cast { Crossing }
 import ../rules/inquiry { Inquiry }
 import ../rules/night { Night, Print }
 import ../rules/yard { Spot }
@@ -9,7 +9,7 @@ import ./plan { Point, angle_of, middle_of }
 const half_stance = 9.0
 
 pub data Footfall {
-  person: Person,
+  crossing: Crossing,
 
   // Where the shoe's arch came down.
   at: Point,
@@ -37,7 +37,7 @@ pub fn bare_footfalls(night: Night, inquiry: Inquiry) -> List<Footfall> {
   claim every it in result {
     if it.has_raindrops {
       (inquiry.swept.has(it.from) or inquiry.swept.has(it.to))
-        and night.order.is_before(:crossing(it.person), :shower)
+        and night.order.is_before(:crossing(it.crossing), :shower)
     }
   }
 
@@ -60,16 +60,16 @@ fn footfalls_from(seen: [Print]) -> List<Footfall> {
 }
 
 spec fn depicts(footfall: Footfall, print: Print) -> Bool {
-  footfall.person == print.person
+  footfall.crossing == print.crossing
     and footfall.has_raindrops == print.has_raindrops
     and footfall.from == print.step.spot
     and footfall.to == print.step.spot
 }
 
-// The same person's print is seen at one end of it, with raindrops if the footfall has any.
+// The same crossing's print is seen at one end of it, with raindrops if the footfall has any.
 spec fn is_borne_out(footfall: Footfall, seen: [Print]) -> Bool {
   any print in seen {
-    print.person == footfall.person
+    print.crossing == footfall.crossing
       and (print.step.spot == footfall.from or print.step.spot == footfall.to)
       and (print.has_raindrops or not footfall.has_raindrops)
   }
@@ -83,53 +83,53 @@ pub fn all_footfalls(night: Night) -> List<Footfall> {
     }
   }
 
-  claim every person in Person.all { shows_whole_trail(result, night, person) }
+  claim every crossing in night.crossings() { shows_whole_trail(result, night, crossing) }
 
   var footfalls = List<Footfall>()
-  for person in Person.all { footfalls.append(footfalls_of(night, person)) }
+  for crossing in night.crossings() { footfalls.append(footfalls_of(night, crossing)) }
 
   footfalls.sorted_by(it => time_of(night, it))
 }
 
 // Each step has its footfall, with raindrops just if the shower fell on it.
-spec fn shows_whole_trail(footfalls: [Footfall], night: Night, person: Person) -> Bool {
-  every step in night.trail_of(person).steps {
+spec fn shows_whole_trail(footfalls: [Footfall], night: Night, crossing: Crossing) -> Bool {
+  every step in night.trail_of(crossing).steps {
     any it in footfalls {
-      it.person == person
+      it.crossing == crossing
         and it.from == step.spot
         and it.to == step.spot
         and it.has_raindrops
-          == (step.spot.is_patch() and night.order.is_before(:crossing(person), :shower))
+          == (step.spot.is_patch() and night.order.is_before(:crossing(crossing), :shower))
     }
   }
 }
 
 fn time_of(night: Night, footfall: Footfall) -> Int {
-  night.order.position(:crossing(footfall.person))
+  night.order.position(:crossing(footfall.crossing))
 }
 
 // How far along its trail a footfall is. A heel can land on the toe of the step before.
 fn strides_before(night: Night, footfall: Footfall) -> Int {
-  steps = night.trail_of(footfall.person).steps
+  steps = night.trail_of(footfall.crossing).steps
   steps.find_where(step => step.spot == footfall.from) else panic("a stride starts on its trail")
 }
 
-// One person's prints, from door to door.
-pub fn footfalls_of(night: Night, person: Person) -> List<Footfall> {
-  claim every it in result { it.person == person }
-  claim shows_whole_trail(result, night, person)
+// One crossing's prints, from door to door.
+pub fn footfalls_of(night: Night, crossing: Crossing) -> List<Footfall> {
+  claim every it in result { it.crossing == crossing }
+  claim shows_whole_trail(result, night, crossing)
 
-  seen = night.trail_of(person).steps.flat_map(step => night.prints_at(step.spot))
-  own = seen.filter(print => print.person == person)
+  seen = night.trail_of(crossing).steps.flat_map(step => night.prints_at(step.spot))
+  own = seen.filter(print => print.crossing == crossing)
   prove every print in seen { night.has_left(print) }
-  prove every step in night.trail_of(person).steps { night.has_trodden(person, step.spot) }
-  prove every step in night.trail_of(person).steps {
-    any print in seen { print.person == person and print.step.spot == step.spot }
+  prove every step in night.trail_of(crossing).steps { night.has_trodden(crossing, step.spot) }
+  prove every step in night.trail_of(crossing).steps {
+    any print in seen { print.crossing == crossing and print.step.spot == step.spot }
   }
 
-  prove every step in night.trail_of(person).steps {
+  prove every step in night.trail_of(crossing).steps {
     any print in own {
-      print.person == person and print.step.spot == step.spot and night.has_left(print)
+      print.crossing == crossing and print.step.spot == step.spot and night.has_left(print)
     }
   }
 
@@ -144,27 +144,27 @@ fn footfalls_near(print: Print, seen: [Print]) -> List<Footfall> {
   }
 
   claim any it in result { depicts(it, print) }
-  claim every it in result { it.person == print.person }
+  claim every it in result { it.crossing == print.crossing }
 
-  Print { person, step, .. } = print
+  Print { crossing, step, .. } = print
   (behind, ahead) = (step.spot.next(step.heading.turned(4)), step.spot.next(step.onward()))
   var footfalls = List<Footfall>()
 
   // If the print behind is seen, the way here comes with that one.
-  if behind.is_patch() and not seen.any(it => it.person == person and it.step.spot == behind) {
-    footfalls.append(footfalls_between(person, behind, step.spot, seen))
+  if behind.is_patch() and not seen.any(it => it.crossing == crossing and it.step.spot == behind) {
+    footfalls.append(footfalls_between(crossing, behind, step.spot, seen))
   }
 
   footfalls.push(footfall_on(print, seen))
   if step.spot.is_patch() or ahead.is_patch() {
-    footfalls.append(footfalls_between(person, step.spot, ahead, seen))
+    footfalls.append(footfalls_between(crossing, step.spot, ahead, seen))
   }
 
   footfalls
 }
 
 fn footfall_on(print: Print, seen: [Print]) -> Footfall {
-  Print { person, step, has_raindrops } = print
+  Print { crossing, step, has_raindrops } = print
   (spot, angle) = (step.spot, angle_of(step.bearing()))
 
   // Where trails cross, both feet stay in the very middle, so that one has to cover the other. So
@@ -172,20 +172,20 @@ fn footfall_on(print: Print, seen: [Print]) -> Footfall {
   is_central = step.turn != 0 or seen.count(it => it.step.spot == spot) > 1
   sway = if is_central { 0.0 } else { sway_of(spot, spot.next(step.heading), 0) }
   at = middle_of(spot).moved(angle + tau / 4.0, sway)
-  Footfall { person, at, angle, from: spot, to: spot, has_raindrops }
+  Footfall { crossing, at, angle, from: spot, to: spot, has_raindrops }
 }
 
-fn footfalls_between(person: Person, from: Spot, to: Spot, seen: [Print]) -> List<Footfall> {
+fn footfalls_between(crossing: Crossing, from: Spot, to: Spot, seen: [Print]) -> List<Footfall> {
   (start, end, paces) = (middle_of(from), middle_of(to), paces_between(from, to))
   angle = start.angle_to(end)
   has_raindrops = seen.any(it => {
-    it.person == person and it.has_raindrops and (it.step.spot == from or it.step.spot == to)
+    it.crossing == crossing and it.has_raindrops and (it.step.spot == from or it.step.spot == to)
   })
 
   List.filled_by(paces - 1, index => {
     on_line = start.toward(end, F64(index + 1) / F64(paces))
     at = on_line.moved(angle + tau / 4.0, sway_of(from, to, index + 1))
-    Footfall { person, at, angle, from, to, has_raindrops }
+    Footfall { crossing, at, angle, from, to, has_raindrops }
   })
 }
 

@@ -1,11 +1,12 @@
 import random
+import ../rules/cast { once }
 import ../rules/dealer { CaseNumber, deal }
 import ../rules/night { at, sample_night }
 import ../rules/trail { winding }
 import ../rules/yard { Heading, all_patches }
 
 test "feet fall left and right in turn, except where they meet another trail" {
-  cook = footfalls_of(sample_night(), :cook)
+  cook = footfalls_of(sample_night(), once(:cook))
   expect cook[..6].map(it => (it.at.x.round(), it.at.y.round())) == [
     (273.0, 110.0), (255.0, 160.0), (273.0, 210.0), (255.0, 260.0), (264.0, 310.0), (255.0, 360.0),
   ]
@@ -17,14 +18,14 @@ test "at each crossing, the later print is painted right over the earlier" (numb
   for patch in all_patches().filter(it => night.prints_at(it).size == 2) {
     heap = footfalls.filter(it => it.at == middle_of(patch))
     expect heap.size == 2
-    expect night.order.is_before(:crossing(heap[0].person), :crossing(heap[1].person))
+    expect night.order.is_before(:crossing(heap[0].crossing), :crossing(heap[1].crossing))
   }
 }
 
 test "in the open, just the prints from before the shower have raindrops" (number: CaseNumber) {
   night = deal(number).night
   for footfall in all_footfalls(night).filter(it => it.from.is_patch() or it.to.is_patch()) {
-    expect footfall.has_raindrops == night.order.is_before(:crossing(footfall.person), :shower)
+    expect footfall.has_raindrops == night.order.is_before(:crossing(footfall.crossing), :shower)
   }
 }
 
@@ -41,8 +42,8 @@ fn check_touching_prints(number: CaseNumber) {
   footfalls = all_footfalls(night)
   for index, upper in footfalls {
     for lower in footfalls[..index] {
-      if lower.person != upper.person and do_touch(lower, upper) {
-        expect night.order.is_before(:crossing(lower.person), :crossing(upper.person))
+      if lower.crossing != upper.crossing and do_touch(lower, upper) {
+        expect night.order.is_before(:crossing(lower.crossing), :crossing(upper.crossing))
       }
     }
   }
@@ -57,7 +58,10 @@ test "that holds in case 256, where two prints touch beside a crossing" {
 }
 
 fn cooks_footfalls(turns: [Int]) -> List<Footfall> {
-  footfalls_of(Night { ..sample_night(), trails: [winding(:cook, 1, -1, :south, turns)] }, :cook)
+  footfalls_of(
+    Night { ..sample_night(), trails: [winding(:cook, 1, -1, :south, turns)] },
+    once(:cook),
+  )
 }
 
 test "the foot that lands on the last doorstep doesn't tell where the trail bent" {
@@ -70,7 +74,7 @@ test "on a straight stretch, feet fall left and right in turn whichever way it g
   heading = each(Heading.all)
   trail = winding(:cook, 3, 3, heading, [])
   start = middle_of(trail.first_step().spot)
-  sways = footfalls_of(Night { ..sample_night(), trails: [trail] }, :cook).map(it => {
+  sways = footfalls_of(Night { ..sample_night(), trails: [trail] }, once(:cook)).map(it => {
     ((it.at.x - start.x) * it.angle.cos() + (it.at.y - start.y) * it.angle.sin()).round()
   })
 
@@ -142,7 +146,7 @@ test "two people's prints overlap only inside a patch where both trod" {
   night = deal(each(1..=40)).night
   footfalls = all_footfalls(night)
   for index, upper in footfalls {
-    for lower in footfalls[..index].filter(it => it.person != upper.person) {
+    for lower in footfalls[..index].filter(it => it.crossing != upper.crossing) {
       for point in points_under_both(lower, upper) {
         patch = Spot {
           column: ((point.x - plan.field.left) / plan.patch_size).floor().to_int_clamped(),
@@ -150,7 +154,7 @@ test "two people's prints overlap only inside a patch where both trod" {
         }
 
         expect patch.is_patch()
-        expect night.has_trodden(lower.person, patch) and night.has_trodden(upper.person, patch)
+        expect night.has_trodden(lower.crossing, patch) and night.has_trodden(upper.crossing, patch)
       }
     }
   }

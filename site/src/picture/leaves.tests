@@ -34,7 +34,8 @@ test "a clearing shows the prints of those who trod there, and nobody else's" (n
   footfalls = all_footfalls(night)
   for patch in all_patches() {
     shown = footfalls.filter(it => shows_in(it, patch))
-    expect Set.of(shown.map(it => it.person)) == Set.of(night.prints_at(patch).map(it => it.person))
+    expect Set.of(shown.map(it => it.crossing))
+      == Set.of(night.prints_at(patch).map(it => it.crossing))
   }
 }
 

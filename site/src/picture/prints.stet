@@ -12,7 +12,7 @@ const away_from_sun = 2.4
 const raindrops = [(0.0, -23.0), (-4.5, -16.5), (4.5, -16.0), (-1.0, -9.5), (0.0, 13.0)]
 
 pub fn paint_footfall(pen: Pen, footfall: Footfall) {
-  sole = sole_of(footfall.person)
+  sole = sole_of(footfall.crossing.person)
   outline = Path2D(sole.outline)
   enter(pen, footfall.at, footfall.angle)
 
@@ -21,7 +21,7 @@ pub fn paint_footfall(pen: Pen, footfall: Footfall) {
   pen.stroke(outline)
   set_line(pen, ink, 2.5)
   pen.stroke(outline)
-  pen.fill_style = color_of(footfall.person)
+  pen.fill_style = color_of(footfall.crossing.person)
   pen.fill(outline)
   pen.fill_style = "rgb(75 54 39 / 0.2)"
   pen.fill(outline)

@@ -45,27 +45,33 @@ pub fn Replay.current(self) -> Int? {
 pub fn Replay.footfalls(self, night: Night) -> List<Footfall> {
   claim every upper in 0..result.size {
     every lower in 0..upper {
-      not night.order.is_before(:crossing(result[upper].person), :crossing(result[lower].person))
+      not night.order.is_before(
+        :crossing(result[upper].crossing),
+        :crossing(result[lower].crossing),
+      )
     }
   }
 
   rainfall = @progress(night.order.position(:shower))
   var made = List<Footfall>()
   for position, event in night.order.events {
-    invariant every it in made { night.order.position(:crossing(it.person)) < position }
+    invariant every it in made { night.order.position(:crossing(it.crossing)) < position }
     invariant every upper in 0..made.size {
       every lower in 0..upper {
-        not night.order.is_before(:crossing(made[upper].person), :crossing(made[lower].person))
+        not night.order.is_before(:crossing(made[upper].crossing), :crossing(made[lower].crossing))
       }
     }
 
-    :crossing(person) = event else continue
-    trail = footfalls_of(night, person)
+    :crossing(crossing) = event else continue
+    trail = footfalls_of(night, crossing)
     for index, footfall in trail {
-      invariant every it in made { night.order.position(:crossing(it.person)) <= position }
+      invariant every it in made { night.order.position(:crossing(it.crossing)) <= position }
       invariant every upper in 0..made.size {
         every lower in 0..upper {
-          not night.order.is_before(:crossing(made[upper].person), :crossing(made[lower].person))
+          not night.order.is_before(
+            :crossing(made[upper].crossing),
+            :crossing(made[lower].crossing),
+          )
         }
       }
 

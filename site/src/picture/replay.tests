@@ -12,7 +12,7 @@ test "the mud starts smooth, and ends just as the detective found it" {
 
 test "the first to cross is alone, and has no raindrops until the shower" {
   early = halfway_through(0).footfalls(sample_night())
-  expect early.size == 8 and early.all(it => it.person == :groom and not it.has_raindrops)
+  expect early.size == 8 and early.all(it => it.crossing.person == :groom and not it.has_raindrops)
   expect halfway_through(2).footfalls(sample_night()).any(it => it.has_raindrops)
 }
 

@@ -20,7 +20,7 @@ pub fn sight_lines(prints: [Print]) -> List<SightLine> {
     step = print.step
     for heading in [step.onward(), step.heading.turned(4)] {
       lines.push(SightLine {
-        person: print.person,
+        person: print.crossing.person,
         from: middle_of(step.spot),
         angle: angle_of(2 * Int(heading)),
       })

@@ -2,7 +2,7 @@
 import ./night { Night, Print }
 import ./timeline { Event, Timeline }
 import ./yard { Spot }
-import ./cast { Person }
+import ./cast { Crossing }
 
 // This patch shows that one event came before another.
 pub data Clue { earlier: Event, later: Event, patch: Spot }
@@ -18,22 +18,22 @@ pub fn clues_at(night: Night, spot: Spot) -> List<Clue> {
   // The mud never lies.
   claim every clue in result { clue.fits(night.order) }
 
-  // It only speaks of people whose prints are in this very patch.
+  // It only speaks of crossings whose prints are in this very patch.
   claim every clue in result { clue.patch == spot and spot.is_patch() }
   claim every clue in result {
     has_marked(night, clue.earlier, spot) and has_marked(night, clue.later, spot)
   }
 
   // Each print in the open says which side of the shower it was made on.
-  claim every person: Person {
-    if spot.is_patch() and night.has_trodden(person, spot) {
-      result.has(rain_mark(person, night.order.is_before(:crossing(person), :shower), spot))
+  claim every crossing: Crossing {
+    if spot.is_patch() and night.has_trodden(crossing, spot) {
+      result.has(rain_mark(crossing, night.order.is_before(:crossing(crossing), :shower), spot))
     }
   }
 
   // Each print that lies right on another says so.
-  claim every lower: Person {
-    every upper: Person {
+  claim every lower: Crossing {
+    every upper: Crossing {
       if spot.is_patch() and lies_right_on(night, upper, lower, spot) {
         result.has(overlap(lower, upper, spot))
       }
@@ -47,30 +47,30 @@ pub fn clues_at(night: Night, spot: Spot) -> List<Clue> {
 
 spec fn has_marked(night: Night, event: Event, patch: Spot) -> Bool {
   match event {
-    :crossing(person) => night.has_trodden(person, patch)
+    :crossing(crossing) => night.has_trodden(crossing, patch)
     :shower => true
   }
 }
 
-pub spec fn rain_mark(person: Person, was_rained_on: Bool, patch: Spot) -> Clue {
+pub spec fn rain_mark(crossing: Crossing, was_rained_on: Bool, patch: Spot) -> Clue {
   if was_rained_on {
-    Clue { earlier: :crossing(person), later: :shower, patch }
+    Clue { earlier: :crossing(crossing), later: :shower, patch }
   } else {
-    Clue { earlier: :shower, later: :crossing(person), patch }
+    Clue { earlier: :shower, later: :crossing(crossing), patch }
   }
 }
 
-pub spec fn overlap(lower: Person, upper: Person, patch: Spot) -> Clue {
+pub spec fn overlap(lower: Crossing, upper: Crossing, patch: Spot) -> Clue {
   Clue { earlier: :crossing(lower), later: :crossing(upper), patch }
 }
 
 // Both trod here, and nobody else did in between.
-pub spec fn lies_right_on(night: Night, upper: Person, lower: Person, patch: Spot) -> Bool {
+pub spec fn lies_right_on(night: Night, upper: Crossing, lower: Crossing, patch: Spot) -> Bool {
   (from, to) = (night.order.position(:crossing(lower)), night.order.position(:crossing(upper)))
   night.has_trodden(lower, patch)
     and night.has_trodden(upper, patch)
     and from < to
-    and every other: Person {
+    and every other: Crossing {
       not (night.has_trodden(other, patch) and from < night.order.position(:crossing(other)) < to)
     }
 }
@@ -87,54 +87,54 @@ pub fn clues_in(night: Night, patches: [Spot]) -> List<Clue> {
 // This isn't given the true order, so a clue can only come from what's there to see.
 fn read_prints(prints: [Print], patch: Spot) -> List<Clue> {
   claim every print in prints {
-    result.has(rain_mark(print.person, print.has_raindrops, patch))
+    result.has(rain_mark(print.crossing, print.has_raindrops, patch))
   }
 
   claim every height in 1..prints.size {
-    result.has(overlap(prints[height - 1].person, prints[height].person, patch))
+    result.has(overlap(prints[height - 1].crossing, prints[height].crossing, patch))
   }
 
   // There are no other clues.
   claim every clue in result {
     any height, print in prints {
-      clue == rain_mark(print.person, print.has_raindrops, patch)
-        or (height > 0 and clue == overlap(prints[height - 1].person, print.person, patch))
+      clue == rain_mark(print.crossing, print.has_raindrops, patch)
+        or (height > 0 and clue == overlap(prints[height - 1].crossing, print.crossing, patch))
     }
   }
 
   var clues = List<Clue>()
   for height, print in prints {
-    crossing = Event.crossing(print.person)
+    event = Event.crossing(print.crossing)
     if height > 0 {
-      clues.push(Clue { earlier: :crossing(prints[height - 1].person), later: crossing, patch })
+      clues.push(Clue { earlier: :crossing(prints[height - 1].crossing), later: event, patch })
     }
 
     if print.has_raindrops {
-      clues.push(Clue { earlier: crossing, later: :shower, patch })
+      clues.push(Clue { earlier: event, later: :shower, patch })
     } else {
-      clues.push(Clue { earlier: :shower, later: crossing, patch })
+      clues.push(Clue { earlier: :shower, later: event, patch })
     }
   }
 
   clues
 }
 
-// What's worth writing beside someone's name: their side of the shower, and then whose prints they
+// What's worth writing beside a crossing: its side of the shower, and then whose prints it
 // trod on. A fact that several patches show is only given once.
-pub fn notes_on(person: Person, clues: [Clue]) -> List<Clue> {
-  claim every note in result { clues.has(note) and subject(note) == :crossing(person) }
+pub fn notes_on(crossing: Crossing, clues: [Clue]) -> List<Clue> {
+  claim every note in result { clues.has(note) and subject(note) == :crossing(crossing) }
 
   // No clue is left out of the notebook.
   claim every clue in clues {
-    if subject(clue) == :crossing(person) {
+    if subject(clue) == :crossing(crossing) {
       any note in result { note.earlier == clue.earlier and note.later == clue.later }
     }
   }
 
-  crossing = Event.crossing(person)
+  event = Event.crossing(crossing)
   var notes = List<Clue>()
   for clue in clues {
-    is_theirs = clue.later == crossing or (clue.earlier == crossing and clue.later == :shower)
+    is_theirs = clue.later == event or (clue.earlier == event and clue.later == :shower)
     is_known = notes.any(note => note.earlier == clue.earlier and note.later == clue.later)
     if is_theirs and not is_known { notes.push(clue) }
   }

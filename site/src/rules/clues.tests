@@ -1,3 +1,4 @@
+import ./cast { once }
 import ./night { at, sample_night }
 
 fn read(spot: Spot) -> List<(Event, Event)> {
@@ -6,9 +7,9 @@ fn read(spot: Spot) -> List<(Event, Event)> {
 
 test "a crossing gives its overlap, and each print's side of the shower" {
   expect read(at("B5")) == [
-    (:crossing(:heiress), :shower),
-    (:crossing(:heiress), :crossing(:cook)),
-    (:shower, :crossing(:cook)),
+    (:crossing(once(:heiress)), :shower),
+    (:crossing(once(:heiress)), :crossing(once(:cook))),
+    (:shower, :crossing(once(:cook))),
   ]
 }
 

@@ -1,6 +1,6 @@
 // Invents nights until one makes a good case. It's `certify` that decides whether one is fair.
 import random { Rng }
-import ./cast { Person }
+import ./cast { Crossing, Person, once }
 import ./clues { clues_at, clues_in }
 import ./deduction { rivals }
 import ./mystery { Mystery, certify }
@@ -46,15 +46,15 @@ fn lay_trails(edit rng: Rng) -> List<Trail>? {
       elsewhere[rng.below(elsewhere.size)]
     }
 
-    trails.push(try fit_trail(person, from, trails, edit rng))
+    trails.push(try fit_trail(once(person), from, trails, edit rng))
   }
 
   trails
 }
 
-fn fit_trail(person: Person, from: Building, others: [Trail], edit rng: Rng) -> Trail? {
+fn fit_trail(crossing: Crossing, from: Building, others: [Trail], edit rng: Rng) -> Trail? {
   for _ in 0..tries_for_a_trail {
-    trail = wander(person, from, edit rng) else continue
+    trail = wander(crossing, from, edit rng) else continue
     if trail.is_legible_among(others) { return trail }
   }
 
@@ -63,14 +63,14 @@ fn fit_trail(person: Person, from: Building, others: [Trail], edit rng: Rng) -> 
 
 // At least two people cross on each side of the shower.
 fn draw_order(edit rng: Rng) -> Timeline {
-  var events = rng.sample(Person.all, Person.all.size).map(person => Event.crossing(person))
+  var events = rng.sample(Person.all, Person.all.size).map(person => Event.crossing(once(person)))
   events.insert(2 + rng.below(3), :shower)
   Timeline.from_events(events) else panic("each event was drawn once")
 }
 
 // A case is dull if the rain alone, or any one patch, gives its answer away.
 fn is_worth_solving(mystery: Mystery) -> Bool {
-  (night, answer, suspects) = (mystery.night, mystery.answer, mystery.night.leavers())
+  (night, answer, suspects) = (mystery.night, mystery.answer, mystery.night.departures())
   rain = clues_in(night, all_patches()).filter(clue => not clue.is_overlap())
   not rivals(answer, suspects, rain).is_empty()
     and all_patches().all(patch => not rivals(answer, suspects, clues_at(night, patch)).is_empty())

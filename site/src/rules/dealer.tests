@@ -10,8 +10,8 @@ test "the patches of a dealt case's chain allow only the true order" (number: Ca
 
 test "in the first cases, everyone crosses once, and no patch has three prints" {
   night = deal(each(1..=40)).night
-  expect Person.all.all(person => night.trails.count(trail => trail.person == person) == 1)
-  expect 3 <= night.leavers().size <= 4
+  expect Person.all.all(person => night.trails.count(trail => trail.crossing == once(person)) == 1)
+  expect 3 <= night.departures().size <= 4
   expect all_patches().all(patch => night.prints_at(patch).size <= 2)
 }
 
@@ -21,17 +21,17 @@ test "at least two people cross on each side of the shower" (number: CaseNumber)
 
 test "the last two to leave the greenhouse are on the same side of the shower" {
   night = deal(each(1..=40)).night
-  times = night.leavers().map(person => night.order.position(:crossing(person))).sorted().reversed()
+  times = night.departures().map(it => night.order.position(:crossing(it))).sorted().reversed()
   expect not (times[1] < night.order.position(:shower) < times[0])
 }
 
 // A line for each event, earliest first. A trail's patches and its end headings fix the rest of it.
 fn story(night: Night) -> List<Text> {
   night.order.events.map(event => {
-    :crossing(person) = event else return "shower"
-    trail = night.trail_of(person)
+    :crossing(crossing) = event else return "shower"
+    trail = night.trail_of(crossing)
     patches = trail.steps[1..trail.steps.size - 1].map(step => step.spot.label()).join(" ")
-    "{person.name}: {trail.first_step().heading.name} {patches} {trail.last_step().heading.name}"
+    "{crossing.person.name}: {trail.first_step().heading.name} {patches} {trail.last_step().heading.name}"
   })
 }
 
@@ -52,7 +52,7 @@ test fingerprint {
 
 test "case 1 is the night that it has always been" {
   mystery = deal(1)
-  expect mystery.answer == :heiress
+  expect mystery.answer == once(:heiress)
   expect mystery.key_patches().map(patch => patch.label()) == ["D4", "B1", "E1", "F6"]
   expect story(mystery.night) == [
     "colonel: northeast B6 C5 D4 E3 F2 F1 north",

@@ -1,5 +1,5 @@
 // What follows from a set of clues. Nothing here can see the true order.
-import ./cast { Person }
+import ./cast { Crossing }
 import ./clues { Clue, all_fit }
 import ./timeline { Event, Timeline, can_bring_forward, event_count }
 
@@ -58,7 +58,7 @@ spec fn is_closed(known: [Event], event: Event, clues: [Clue]) -> Bool {
 }
 
 // The suspects who could have left after the accused, for all that these clues show.
-pub fn rivals(accused: Person, suspects: [Person], clues: [Clue]) -> List<Person> {
+pub fn rivals(accused: Crossing, suspects: [Crossing], clues: [Clue]) -> List<Crossing> {
   // Nobody is ruled out while some order of events would still put them later.
   claim every timeline: Timeline {
     every suspect in suspects {
@@ -80,7 +80,7 @@ pub fn rivals(accused: Person, suspects: [Person], clues: [Clue]) -> List<Person
 
   // With the accused as early as the clues allow, everyone who isn't ruled out comes later.
   prove every fitting: Timeline {
-    every rival: Person {
+    every rival: Crossing {
       if all_fit(clues, fitting) and rival != accused and not earlier.has(:crossing(rival)) {
         could_follow(rival, accused, clues)
       }
@@ -93,15 +93,15 @@ pub fn rivals(accused: Person, suspects: [Person], clues: [Clue]) -> List<Person
 }
 
 // Some order of events fits the clues, and has the suspect crossing after the accused.
-pub spec fn could_follow(suspect: Person, accused: Person, clues: [Clue]) -> Bool {
+pub spec fn could_follow(suspect: Crossing, accused: Crossing, clues: [Clue]) -> Bool {
   any timeline: Timeline {
     all_fit(clues, timeline) and timeline.is_before(:crossing(accused), :crossing(suspect))
   }
 }
 
 proof fn can_be_put_later(
-  rival: Person,
-  accused: Person,
+  rival: Crossing,
+  accused: Crossing,
   earlier: [Event],
   clues: [Clue],
   fitting: Timeline,

@@ -1,4 +1,5 @@
 import random
+import ./cast { Person, once }
 import ./clues { clues_in }
 import ./night { at, sample_night }
 import ./timeline { all_events }
@@ -14,7 +15,8 @@ pub fn fitting_timelines(clues: [Clue], start: [Event] = []) -> List<Timeline> {
 }
 
 fn colonels_rivals(labels: [Str]) -> List<Person> {
-  rivals(:colonel, [:cook, :colonel, :groom], clues_in(sample_night(), labels.map(at)))
+  night = sample_night()
+  rivals(once(:colonel), night.departures(), clues_in(night, labels.map(at))).map(it => it.person)
 }
 
 expect fitting_timelines([]).size == 5040
@@ -38,11 +40,12 @@ test "the longest chain is followed, in whichever order it was found" {
   expect known_before(events[6], chain.reversed()).size == 6
 }
 
-test "the rivals are just those whom some order puts later" (seed: u32, accused: Person) {
+test "the rivals are just those whom some order puts later" (seed: u32, person: Person) {
+  (accused, everyone) = (once(person), Person.all.map(once))
   var rng = random.new(seed)
   clues = clues_in(sample_night(), rng.sample(all_patches(), 12))
   timelines = fitting_timelines(clues)
-  expect rivals(accused, Person.all, clues) == Person.all.filter(other => {
+  expect rivals(accused, everyone, clues) == everyone.filter(other => {
     timelines.any(timeline => timeline.is_before(:crossing(accused), :crossing(other)))
   })
 }

@@ -1,6 +1,6 @@
 // The detective's work on one case. It holds no evidence, so nothing done here can disturb any.
 import json { Json }
-import ./cast { Person }
+import ./cast { Crossing, Person }
 import ./clues { Clue, all_fit, clues_at, clues_in, lies_right_on, overlap, rain_mark }
 import ./mystery { Mystery, has_no_heap, sweep_limit }
 import ./night { Night, Print }
@@ -66,9 +66,9 @@ pub spec fn Inquiry.is_bare(self, spot: Spot) -> Bool { not spot.is_patch() or @
 pub fn Inquiry.bare_prints(self, night: Night) -> List<Print> {
   claim every print in result { @is_bare(print.step.spot) and night.has_left(print) }
   claim every spot in all_spots() {
-    every person: Person {
-      if @is_bare(spot) and night.has_trodden(person, spot) {
-        any print in result { print.person == person and print.step.spot == spot }
+    every crossing: Crossing {
+      if @is_bare(spot) and night.has_trodden(crossing, spot) {
+        any print in result { print.crossing == crossing and print.step.spot == spot }
       }
     }
   }
@@ -112,21 +112,21 @@ pub proof fn each_swept_print_gives_its_clues(
   mystery: Mystery,
   inquiry: Inquiry,
   patch: Spot,
-  person: Person,
-  other: Person,
+  crossing: Crossing,
+  other: Crossing,
 ) {
-  require inquiry.swept.has(patch) and mystery.night.has_trodden(person, patch)
+  require inquiry.swept.has(patch) and mystery.night.has_trodden(crossing, patch)
 
   spec night = mystery.night
 
   claim inquiry.clues(night)
-    .has(rain_mark(person, night.order.is_before(:crossing(person), :shower), patch))
+    .has(rain_mark(crossing, night.order.is_before(:crossing(crossing), :shower), patch))
   claim if night.has_trodden(other, patch)
-      and night.order.is_before(:crossing(other), :crossing(person)) {
-    inquiry.clues(night).has(overlap(other, person, patch))
+      and night.order.is_before(:crossing(other), :crossing(crossing)) {
+    inquiry.clues(night).has(overlap(other, crossing, patch))
   }
 
-  if other != person and night.has_trodden(other, patch) {
-    has_no_heap(mystery, patch, person, other)
+  if other != crossing and night.has_trodden(other, patch) {
+    has_no_heap(mystery, patch, crossing, other)
   }
 }

@@ -1,5 +1,5 @@
 // A night that's fair to hand to a detective. Only `certify` can make one.
-import ./cast { Person }
+import ./cast { Crossing, all_crossings }
 import ./clues { Clue, all_fit, clues_at, clues_in }
 import ./night { Night }
 import ./promises {
@@ -15,13 +15,13 @@ pub const sweep_limit = 12
 
 pub type Mystery {
   pub readonly night: Night,
-  pub readonly answer: Person,
+  pub readonly answer: Crossing,
 
   // Each link puts one event of the night before the next.
   pub readonly chain: List<Clue>,
 }
-  // Each of the six left one trail, of the kind that the help describes.
-  claim has_one_trail_each(@night.trails)
+  // Each crossing left one trail, of the kind that the help describes.
+  claim has_one_trail_each(@night.order.events, @night.trails)
   claim every trail in @night.trails {
     joins_two_buildings(trail.steps)
       and is_unbroken(trail.steps)
@@ -37,8 +37,8 @@ pub type Mystery {
   claim @chain.size <= sweep_limit
   // The true order is the only one that fits the chain.
   claim every timeline: Timeline { all_fit(@chain, timeline) == (timeline == @night.order) }
-  // In that order, the answer is the last person to leave the greenhouse.
-  claim @night.order.last_of(@night.leavers()) == @answer
+  // In that order, the answer is the last crossing out of the greenhouse.
+  claim @night.order.last_of(@night.departures()) == @answer
 
 // The patches where the chain's overlaps are.
 pub fn Mystery.key_patches(self) -> List<Spot> {
@@ -48,17 +48,16 @@ pub fn Mystery.key_patches(self) -> List<Spot> {
 // These are in the cast's order, which says nothing about the night.
 pub fn Mystery.routes(self) -> List<Route> {
   claim never panics
-  claim result.size == Person.all.size
-  claim every person: Person { result[Int(person)] == @night.trail_of(person).route() }
+  claim result == @night.crossings().map(crossing => @night.trail_of(crossing).route())
 
-  Person.all.map(person => @night.trail_of(person).route())
+  @night.crossings().map(crossing => @night.trail_of(crossing).route())
 }
 
 // Returns none if the mud would leave any of the night's order in doubt, or a trail would mislead.
 pub fn certify(night: Night) -> Mystery? {
   claim if result is some(mystery) { mystery.night == night }
 
-  answer = try night.order.last_of(night.leavers())
+  answer = try night.order.last_of(night.departures())
 
   // Rain marks show all along a trail, so take them from patches that the chain needs anyway.
   clues = clues_in(night, all_patches().sorted_by(patch => not has_key_overlap(night, patch)))
@@ -81,8 +80,10 @@ pub fn certify(night: Night) -> Mystery? {
 }
 
 fn has_fair_trails(night: Night) -> Bool {
-  Person.all.all(person => night.trails.count(trail => trail.person == person) == 1)
-    and night.trails.all(trail => trail.is_fair())
+  all_crossings().all(crossing => {
+    night.trails.count(trail => trail.crossing == crossing)
+      == Int(night.order.events.has(:crossing(crossing)))
+  }) and night.trails.all(trail => trail.is_fair())
 }
 
 fn is_legible(trails: [Trail]) -> Bool {
@@ -91,7 +92,9 @@ fn is_legible(trails: [Trail]) -> Bool {
     every trail in trails { meets_one_at_a_time(trail, trails) }
   }
 
-  trails.all(trail => trail.is_legible_among(trails.filter(other => other.person != trail.person)))
+  trails.all(
+    trail => trail.is_legible_among(trails.filter(other => other.crossing != trail.crossing))
+  )
 }
 
 // Whether someone here trod on the print of whoever crossed just before.
@@ -102,16 +105,16 @@ fn has_key_overlap(night: Night, patch: Spot) -> Bool {
 }
 
 // No spot has three prints.
-pub proof fn has_no_heap(mystery: Mystery, spot: Spot, one: Person, other: Person) {
+pub proof fn has_no_heap(mystery: Mystery, spot: Spot, one: Crossing, other: Crossing) {
   require one != other
     and mystery.night.has_trodden(one, spot)
     and mystery.night.has_trodden(other, spot)
-  claim every third: Person {
+  claim every third: Crossing {
     if mystery.night.has_trodden(third, spot) { third == one or third == other }
   }
 
   spec trails = mystery.night.trails
-  if trails.first_where(it => it.person == one and it.step_at(spot) is not none) is some(trail) {
+  if trails.first_where(it => it.crossing == one and it.step_at(spot) is not none) is some(trail) {
     meets_only_one(trail, trails, spot)
   }
 }
@@ -121,7 +124,7 @@ proof fn meets_only_one(trail: Trail, trails: [Trail], spot: Spot) {
   claim every a in trails {
     every b in trails {
       if a.step_at(spot) is not none and b.step_at(spot) is not none {
-        a.person == trail.person or b.person == trail.person or a.person == b.person
+        a.crossing == trail.crossing or b.crossing == trail.crossing or a.crossing == b.crossing
       }
     }
   }

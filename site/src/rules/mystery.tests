@@ -1,18 +1,25 @@
+import ./cast { once }
 import ./night { sample_night }
 import ./trail { Step, Trail, straight, winding }
 
 // A case's trails have to bend. This takes a straight one over the same patches to the next door.
 fn bent_at_the_end(trail: Trail) -> Trail {
   Step { spot, heading, .. } = trail.first_step()
-  winding(trail.person, spot.column, spot.row, heading, List.filled(trail.steps.size - 3, 0) + [-1])
+  winding(
+    trail.crossing.person,
+    spot.column,
+    spot.row,
+    heading,
+    List.filled(trail.steps.size - 3, 0) + [-1],
+  )
 }
 
 // The sample night's trails, in an order that they can prove: the groom, the heiress and the
 // painter before the shower, and then the cook, the gardener and the colonel.
 pub fn sample_mystery() -> Mystery {
   order = Timeline.from_events([
-    :crossing(:groom), :crossing(:heiress), :crossing(:painter), :shower, :crossing(:cook),
-    :crossing(:gardener), :crossing(:colonel),
+    :crossing(once(:groom)), :crossing(once(:heiress)), :crossing(once(:painter)), :shower,
+    :crossing(once(:cook)), :crossing(once(:gardener)), :crossing(once(:colonel)),
   ]) else panic("that has every event")
 
   trails = sample_night().trails.map(bent_at_the_end)
@@ -21,7 +28,7 @@ pub fn sample_mystery() -> Mystery {
 
 test "a fair night has its answer, and a chain that needs only four patches" {
   mystery = sample_mystery()
-  expect mystery.answer == :colonel
+  expect mystery.answer == once(:colonel)
   expect mystery.chain.map(link => link.patch.label()) == ["F5", "H5", "H5", "B2", "B2", "D2"]
 }
 
@@ -50,7 +57,7 @@ test "a night is refused unless each trail bends once or twice, and gently" {
 }
 
 test "a night is refused if a trail has a gap, stops short, or has a shoe that points astray" {
-  whole = sample_mystery().night.trail_of(:colonel)
+  whole = sample_mystery().night.trail_of(once(:colonel))
   expect is_dealt_with(whole)
   expect not is_dealt_with(Trail { ..whole, steps: whole.steps[..3] + whole.steps[4..] })
   expect not is_dealt_with(Trail { ..whole, steps: whole.steps[..7] })

@@ -1,3 +1,4 @@
+import ./cast { Person, once }
 import ./trail { straight }
 
 pub fn at(label: Str) -> Spot {
@@ -9,8 +10,8 @@ pub fn at(label: Str) -> Spot {
 // gardener walks east along row 2, and the heiress west along row 5.
 pub fn sample_night() -> Night {
   order = Timeline.from_events([
-    :crossing(:groom), :crossing(:heiress), :shower, :crossing(:cook), :crossing(:gardener),
-    :crossing(:colonel), :crossing(:painter),
+    :crossing(once(:groom)), :crossing(once(:heiress)), :shower, :crossing(once(:cook)),
+    :crossing(once(:gardener)), :crossing(once(:colonel)), :crossing(once(:painter)),
   ]) else panic("that has every event")
 
   trails: List<Trail> = [
@@ -26,7 +27,7 @@ pub fn sample_night() -> Night {
 }
 
 fn stack(spot: Spot) -> List<(Person, Bool)> {
-  sample_night().prints_at(spot).map(print => (print.person, print.has_raindrops))
+  sample_night().prints_at(spot).map(print => (print.crossing.person, print.has_raindrops))
 }
 
 test "later prints are on top, and only those from before the shower have raindrops" {
@@ -42,5 +43,5 @@ test "no rain reaches the covered walk" {
 }
 
 test "someone who went into the greenhouse didn't leave it" {
-  expect sample_night().leavers() == [:cook, :colonel, :groom]
+  expect sample_night().departures() == [once(:cook), once(:colonel), once(:groom)]
 }

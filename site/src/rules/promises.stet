@@ -1,10 +1,13 @@
 // What a player may take for granted about a case's trails. These are for claims alone, and are
 // kept apart from the checks in trail.stet, so that one slip can't change both.
-import ./cast { Person }
+import ./cast { Crossing }
+import ./timeline { Event }
 import ./trail { Step, Trail }
 
-pub spec fn has_one_trail_each(trails: [Trail]) -> Bool {
-  every person: Person { trails.count(trail => trail.person == person) == 1 }
+pub spec fn has_one_trail_each(events: [Event], trails: [Trail]) -> Bool {
+  every crossing: Crossing {
+    trails.count(trail => trail.crossing == crossing) == Int(events.has(:crossing(crossing)))
+  }
 }
 
 // It starts at one building, ends at another, and is out in the open all the way between.
@@ -34,10 +37,12 @@ pub spec fn bends_once_or_twice(steps: [Step]) -> Bool {
   }
 }
 
-// Wherever two people both trod, their prints lie across each other on a patch.
+// Wherever two trails meet, their prints lie across each other on a patch.
 pub spec fn meet_only_squarely(trails: [Trail]) -> Bool {
   every one in trails {
-    every other in trails { one.person == other.person or crosses_squarely(one, other) }
+    every other in trails {
+      one.crossing == other.crossing or crosses_squarely(one, other)
+    }
   }
 }
 
@@ -55,7 +60,7 @@ spec fn lie_across(a: Step, b: Step) -> Bool {
 // No spot on this trail was trodden by two others.
 pub spec fn meets_one_at_a_time(trail: Trail, trails: [Trail]) -> Bool {
   every step in trail.steps {
-    trails.count(other => other.person != trail.person and other.step_at(step.spot) is not none)
+    trails.count(other => other.crossing != trail.crossing and other.step_at(step.spot) is not none)
       <= 1
   }
 }

@@ -1,19 +1,42 @@
 // An order for the night's seven events. The true order and the detective's guess are both of this
 // type.
 import json { Json }
-import ./cast { Person }
+import ./cast { Crossing, Person, going, once, returning }
 
 part timeline_lemmas
 
 pub const event_count = 7
 
-pub type Event = crossing(Person) | shower
-Event is Json
+pub type Event = crossing(Crossing) | shower
+
+// A save names someone's only crossing by the person alone, as it always has.
+pub type SavedEvent = crossing(Person) | shower | going(Person) | returning(Person)
+SavedEvent is Json
+
+pub Event is StandIn {
+  fn stand_in(self) -> SavedEvent {
+    :crossing(Crossing { person, leg }) = self else return :shower
+    match leg {
+      :only => :crossing(person)
+      :going => :going(person)
+      :returning => :returning(person)
+    }
+  }
+
+  fn from_stand_in(take saved: SavedEvent) -> Event? {
+    match saved {
+      :crossing(person) => Event.crossing(once(person))
+      :going(person) => Event.crossing(going(person))
+      :returning(person) => Event.crossing(returning(person))
+      :shower => Event.shower
+    }
+  }
+}
 
 pub fn all_events() -> List<Event> {
   [
-    :crossing(:cook), :crossing(:gardener), :crossing(:colonel), :shower,
-    :crossing(:heiress), :crossing(:groom), :crossing(:painter),
+    :crossing(once(:cook)), :crossing(once(:gardener)), :crossing(once(:colonel)), :shower,
+    :crossing(once(:heiress)), :crossing(once(:groom)), :crossing(once(:painter)),
   ]
 }
 
@@ -49,14 +72,14 @@ pub fn Timeline.is_before(self, earlier: Event, later: Event) -> Bool {
   @position(earlier) < @position(later)
 }
 
-// Whichever of these people crossed last.
-pub fn Timeline.last_of(self, people: [Person]) -> Person? {
-  claim (result is none) == people.is_empty()
+// Whichever of these crossings came last.
+pub fn Timeline.last_of(self, crossings: [Crossing]) -> Crossing? {
+  claim (result is none) == crossings.is_empty()
   claim if result is some(last) {
-    people.has(last) and every other in people {
+    crossings.has(last) and every other in crossings {
       other == last or @is_before(:crossing(other), :crossing(last))
     }
   }
 
-  people.max_by(person => @position(:crossing(person)))
+  crossings.max_by(crossing => @position(:crossing(crossing)))
 }

@@ -8,8 +8,18 @@ test "a timeline has each event exactly once" {
 }
 
 test "the last of some people needn't be the last of all" {
-  expect Timeline().last_of([:heiress, :cook, :colonel]) == :heiress
+  expect Timeline().last_of([once(:heiress), once(:cook), once(:colonel)]) == once(:heiress)
   expect Timeline().last_of([]) is none
+}
+
+test "a timeline is saved in the form that the first version wrote" {
+  expect json.encode(Timeline())
+    == `{"events":[{"crossing":"cook"},{"crossing":"gardener"},{"crossing":"colonel"},"shower",`
+      + `{"crossing":"heiress"},{"crossing":"groom"},{"crossing":"painter"}]}`
+}
+
+test "any event is read back as it was saved" (event: Event) {
+  expect json.try_decode<Event>(json.encode(event)) == event
 }
 
 test "a saved timeline that repeats someone isn't read" {

@@ -1,6 +1,6 @@
 // The way that one person took from door to door.
 import random { Rng }
-import ./cast { Person }
+import ./cast { Crossing }
 import ./promises {
   bends_once_or_twice, crosses_squarely, follows, is_unbroken, joins_two_buildings,
   meets_one_at_a_time,
@@ -21,7 +21,7 @@ pub fn Step.bearing(self) -> Int { 2 * Int(@heading) + @turn }
 pub fn Step.onward(self) -> Heading { @heading.turned(@turn) }
 
 // The first and last steps are on the covered walk, and the rest are on patches.
-pub data Trail { person: Person, steps: List<Step> } where steps.size >= 2
+pub data Trail { crossing: Crossing, steps: List<Step> } where steps.size >= 2
 
 pub fn Trail.first_step(self) -> Step { @steps[0] }
 pub fn Trail.last_step(self) -> Step { @steps[@steps.size - 1] }
@@ -29,10 +29,10 @@ pub fn Trail.origin(self) -> Building? { @first_step().spot.building() }
 pub fn Trail.destination(self) -> Building? { @last_step().spot.building() }
 
 // A trail's two doorsteps, which show from the start.
-pub data Route { person: Person, start: Spot, end: Spot }
+pub data Route { crossing: Crossing, start: Spot, end: Spot }
 
 pub fn Trail.route(self) -> Route {
-  Route { person: @person, start: @first_step().spot, end: @last_step().spot }
+  Route { crossing: @crossing, start: @first_step().spot, end: @last_step().spot }
 }
 
 pub fn Trail.step_at(self, spot: Spot) -> Step? {
@@ -99,8 +99,8 @@ fn Trail.stride_middles(self) -> List<(Int, Int)> {
 }
 
 // Walks at random from a building. Returns none unless that makes a fair trail to another one.
-pub fn wander(person: Person, from: Building, edit rng: Rng) -> Trail? {
-  claim if result is some(trail) { trail.person == person and trail.origin() == from }
+pub fn wander(crossing: Crossing, from: Building, edit rng: Rng) -> Trail? {
+  claim if result is some(trail) { trail.crossing == crossing and trail.origin() == from }
   claim if result is some(trail) { joins_two_buildings(trail.steps) }
   claim if result is some(trail) { is_unbroken(trail.steps) }
   claim if result is some(trail) { bends_once_or_twice(trail.steps) }
@@ -121,7 +121,7 @@ pub fn wander(person: Person, from: Building, edit rng: Rng) -> Trail? {
   to = try step.spot.building()
   is_straight = steps.all(it => it.turn == 0)
   if to == from or is_straight or steps.size < fewest_patches + 2 { return none }
-  Trail { person, steps }
+  Trail { crossing, steps }
 }
 
 fn step_out(building: Building, edit rng: Rng) -> Step {

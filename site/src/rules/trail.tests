@@ -1,10 +1,12 @@
+import ./cast { Person, once }
+
 // A trail that never turns, from this spot on the walk to wherever it meets the walk again.
 pub fn straight(person: Person, column: Int, row: Int, heading: Heading) -> Trail {
   var spot = Spot { column, row }, steps: List<Step> = [Step { spot, heading }]
   loop {
     spot = spot.next(heading)
     steps.push(Step { spot, heading })
-    if not spot.is_patch() { return Trail { person, steps } }
+    if not spot.is_patch() { return Trail { crossing: once(person), steps } }
   }
 }
 
@@ -15,7 +17,7 @@ pub fn winding(person: Person, column: Int, row: Int, heading: Heading, turns: [
     turn = turns.get(steps.size - 1) else 0
     step = Step { spot: step.spot.next(step.onward()), heading: step.onward(), turn }
     steps.push(step)
-    if not step.spot.is_patch() { return Trail { person, steps } }
+    if not step.spot.is_patch() { return Trail { crossing: once(person), steps } }
   }
 }
 
@@ -42,7 +44,7 @@ test "two people never share a door" {
 test "a trail joins two buildings, and each shoe points to the next" (seed: u32, from: Building) {
   var rng = random.new(seed)
   for _ in 0..10 {
-    trail = wander(:cook, from, edit rng) else continue
+    trail = wander(once(:cook), from, edit rng) else continue
     expect trail.origin() == from
     expect trail.destination() is some(to) and to != from
     expect 1 <= trail.steps.count(step => step.turn != 0) <= 2

@@ -1,17 +1,18 @@
 // How well a closed case was solved.
-import ./cast { Person }
+import ./cast { Crossing, Person }
 import ./clues { Clue, all_fit }
 import ./deduction { could_follow, rivals }
 import ./inquiry { Inquiry }
 import ./mystery { Mystery }
+import ./night { Night }
 import ./timeline { Timeline, agrees_with, same_order_is_same_timeline }
 
 pub data Verdict {
   accused: Person,
   is_right: Bool,
 
-  // The others who left the greenhouse, and whom the detective's own clues didn't rule out.
-  rivals: List<Person>,
+  // The other crossings out of the greenhouse that the detective's own clues didn't rule out.
+  rivals: List<Crossing>,
   has_true_timeline: Bool,
 }
 
@@ -31,7 +32,8 @@ pub fn judge(mystery: Mystery, inquiry: Inquiry) -> Verdict? {
   claim if result is some(verdict) { verdict.is_right == is_last_leaver(mystery, verdict.accused) }
 
   // A detective who has ruled out every other leaver is never told that they're wrong.
-  claim if result is some(verdict) and mystery.night.leavers().has(verdict.accused) {
+  claim if result is some(verdict)
+      and mystery.night.departures().any(it => it.person == verdict.accused) {
     verdict.is_right or not verdict.rivals.is_empty()
   }
 
@@ -39,24 +41,26 @@ pub fn judge(mystery: Mystery, inquiry: Inquiry) -> Verdict? {
   claim if result is some(verdict) and verdict.is_proved() {
     every timeline: Timeline {
       if all_fit(inquiry.clues(mystery.night), timeline) {
-        every other in mystery.night.leavers() {
-          not timeline.is_before(:crossing(verdict.accused), :crossing(other))
-        }
+        timeline.last_of(mystery.night.departures())?.person == verdict.accused
       }
     }
   }
 
   // It does count as proved whenever every order that fits them has the accused leaving last.
   claim if result is some(verdict)
-      and is_settled(verdict.accused, mystery.night.leavers(), inquiry.clues(mystery.night)) {
+      and is_settled(verdict.accused, mystery.night.departures(), inquiry.clues(mystery.night)) {
     verdict.is_proved()
   }
 
   // The report only says that someone wasn't ruled out if an order that fits has them later.
   claim if result is some(verdict) {
     every rival in verdict.rivals {
-      mystery.night.leavers().has(rival)
-        and could_follow(rival, verdict.accused, inquiry.clues(mystery.night))
+      mystery.night.departures().has(rival)
+        and could_follow(
+          rival,
+          in_question(mystery.night, verdict.accused),
+          inquiry.clues(mystery.night),
+        )
     }
   }
 
@@ -69,32 +73,41 @@ pub fn judge(mystery: Mystery, inquiry: Inquiry) -> Verdict? {
   proof same_order_is_same_timeline(inquiry.timeline, mystery.night.order)
   accused = try inquiry.accused
   night = mystery.night
-  (suspects, clues) = (night.leavers(), inquiry.clues(night))
-  prove if is_settled(accused, suspects, clues) { accused == mystery.answer }
-  proof last_has_no_follower(accused, suspects, clues)
+  (suspects, clues) = (night.departures(), inquiry.clues(night))
+  named = in_question(night, accused)
+  proof last_has_no_follower(named, suspects, clues)
   Verdict {
     accused,
-    is_right: accused == mystery.answer,
-    rivals: rivals(accused, suspects, clues),
+    is_right: accused == mystery.answer.person,
+    rivals: rivals(named, suspects, clues),
     has_true_timeline: inquiry.timeline == night.order,
   }
 }
 
+// The crossing on which this person left the greenhouse, or their first if they never did.
+fn in_question(night: Night, person: Person) -> Crossing {
+  night.departures().first_where(it => it.person == person)
+    else night.crossings().first_where(it => it.person == person)
+    else panic("everybody crossed")
+}
+
 spec fn is_last_leaver(mystery: Mystery, person: Person) -> Bool {
   night = mystery.night
-  night.leavers().has(person) and every other in night.leavers() {
-    other == person or night.order.is_before(:crossing(other), :crossing(person))
+  any last in night.departures() {
+    last.person == person and every other in night.departures() {
+      other == last or night.order.is_before(:crossing(other), :crossing(last))
+    }
   }
 }
 
-spec fn is_settled(accused: Person, suspects: [Person], clues: [Clue]) -> Bool {
+spec fn is_settled(accused: Person, suspects: [Crossing], clues: [Clue]) -> Bool {
   every timeline: Timeline {
-    if all_fit(clues, timeline) { timeline.last_of(suspects) == accused }
+    if all_fit(clues, timeline) { timeline.last_of(suspects)?.person == accused }
   }
 }
 
-proof fn last_has_no_follower(accused: Person, suspects: [Person], clues: [Clue]) {
-  claim if is_settled(accused, suspects, clues) {
+proof fn last_has_no_follower(accused: Crossing, suspects: [Crossing], clues: [Clue]) {
+  claim if is_settled(accused.person, suspects, clues) {
     every suspect in suspects { not could_follow(suspect, accused, clues) }
   }
 }

@@ -1,4 +1,5 @@
 import random
+import ./cast { once }
 import ./dealer { CaseNumber, deal }
 import ./deduction { fitting_timelines }
 import ./mystery { sample_mystery }
@@ -17,7 +18,7 @@ expect judge(sample_mystery(), Inquiry()) is none
 
 test "the right name is only a guess until every other leaver is ruled out" {
   guess = verdict_after(["B2", "D2"], :colonel)
-  expect guess.is_right and guess.rivals == [:groom] and guess.stars() == 1
+  expect guess.is_right and guess.rivals == [once(:groom)] and guess.stars() == 1
   expect verdict_after(["B2", "D2", "F1"], :colonel).stars() == 2
 }
 
@@ -28,7 +29,7 @@ test "four sweeps can earn all three stars in any case" (number: CaseNumber) {
   var inquiry = Inquiry()
   for link in mystery.chain { _ = inquiry.sweep(link.patch) }
   inquiry.arrange(mystery.night.order)
-  inquiry.accuse(mystery.answer)
+  inquiry.accuse(mystery.answer.person)
   expect inquiry.swept.size == 4
   expect judge(mystery, inquiry)?.stars() == 3
 }
@@ -38,7 +39,7 @@ fn pairs_shown(night: Night, patches: [Spot]) -> List<Clue> {
   var pairs = List<Clue>()
   for patch in patches {
     through = night.trails.filter(trail => trail.steps.any(step => step.spot == patch))
-    marks = through.map(trail => Event.crossing(trail.person)) + [Event.shower]
+    marks = through.map(trail => Event.crossing(trail.crossing)) + [Event.shower]
     events = night.order.events.filter(event => marks.has(event))
     for index, later in events {
       for earlier in events[..index] { pairs.push(Clue { earlier, later, patch }) }
@@ -50,16 +51,18 @@ fn pairs_shown(night: Night, patches: [Spot]) -> List<Clue> {
 
 test "a dealt case's stars agree with a search of every order" (number: CaseNumber, seed: u32) {
   mystery = deal(number)
-  (night, leavers) = (mystery.night, mystery.night.leavers())
+  (night, leavers) = (mystery.night, mystery.night.departures())
   var rng = random.new(seed), open = Inquiry()
   trodden = all_patches().filter(patch => not night.prints_at(patch).is_empty())
   for patch in rng.sample(trodden, rng.between(0, 12)) { expect open.sweep(patch) }
-  possible = fitting_timelines(pairs_shown(night, open.swept)).map(it => it.last_of(leavers))
+  possible =
+    fitting_timelines(pairs_shown(night, open.swept)).map(it => it.last_of(leavers)?.person)
   for accused in Person.all {
     var closed = copy open
     closed.accuse(accused)
     expect judge(mystery, closed)?.stars()
-      == Int(night.order.last_of(leavers) == accused) + Int(possible.all(last => last == accused))
+      == Int(night.order.last_of(leavers)?.person == accused)
+        + Int(possible.all(last => last == accused))
   }
 }
 
