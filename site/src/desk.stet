@@ -140,8 +140,8 @@ pub fn dismiss_losses() {
 
 pub var playing: Replay? = none
 
-pub fn start_replay(from: Replay) {
-  @playing = from
+pub fn start_replay(seconds: F64) {
+  @playing = Replay { event_count: @inquiry.timeline.events.size, seconds }
 
   // On a phone, the courtyard is above the notebook.
   Window.scroll("html", 0, 0)
@@ -155,10 +155,10 @@ task run_replay {
   var last_frame = await Window.next_frame()
   loop {
     now = await Window.next_frame()
-    Replay { seconds } = @playing else return
+    replay = @playing else return
 
     // A hidden tab gets no frames, and the replay waits for it.
-    next = Replay { seconds: seconds + min(now - last_frame, 250.0) / 1000.0 }
+    next = Replay { ..replay, seconds: replay.seconds + min(now - last_frame, 250.0) / 1000.0 }
     @playing = if next.is_over() { none } else { next }
     last_frame = now
   }

@@ -1,21 +1,22 @@
 // The timing of the replay. A gale strips the yard, night falls, each event has its turn, and then
 // it's morning.
 import ../rules/night { Night }
-import ../rules/timeline { event_count }
 import ./footfalls { Footfall, footfalls_of }
 
 const gale_seconds = 1.4
 const twilight_seconds = 0.7
 const event_seconds = 2.3
 const first_event = gale_seconds + twilight_seconds
-const dawn = first_event + F64(event_count) * event_seconds
 
-pub data Replay { seconds: F64 }
+pub data Replay { event_count: Int, seconds: F64 }
 
-pub const from_the_gale = Replay { seconds: 0.0 }
-pub const from_nightfall = Replay { seconds: gale_seconds }
+// A replay starts at one of these times.
+pub const from_the_gale = 0.0
+pub const from_nightfall = gale_seconds
 
-pub fn Replay.is_over(self) -> Bool { @seconds >= dawn + twilight_seconds }
+fn Replay.dawn(self) -> F64 { first_event + F64(@event_count) * event_seconds }
+
+pub fn Replay.is_over(self) -> Bool { @seconds >= @dawn() + twilight_seconds }
 
 // How much of a stretch of time has gone, from 0 to 1.
 fn Replay.share(self, start: F64, length: F64) -> F64 {
@@ -25,7 +26,7 @@ fn Replay.share(self, start: F64, length: F64) -> F64 {
 pub fn Replay.gale(self) -> F64 { @share(0.0, gale_seconds) }
 
 pub fn Replay.darkness(self) -> F64 {
-  @share(gale_seconds, twilight_seconds) - @share(dawn, twilight_seconds)
+  @share(gale_seconds, twilight_seconds) - @share(@dawn(), twilight_seconds)
 }
 
 pub fn Replay.progress(self, position: Int) -> F64 {
@@ -34,7 +35,7 @@ pub fn Replay.progress(self, position: Int) -> F64 {
 
 // The position of the event that's under way.
 pub fn Replay.current(self) -> Int? {
-  for position in 0..event_count {
+  for position in 0..@event_count {
     if 0.0 < @progress(position) < 1.0 { return position }
   }
 

@@ -1,13 +1,15 @@
-import ../rules/night { sample_night }
+import ../rules/night { hard_night, sample_night }
 import ./footfalls { all_footfalls }
 
-fn halfway_through(position: Int) -> Replay {
-  Replay { seconds: first_event + (F64(position) + 0.5) * event_seconds }
+fn halfway_through(position: Int, event_count: Int = 7) -> Replay {
+  Replay { event_count, seconds: first_event + (F64(position) + 0.5) * event_seconds }
 }
 
 test "the mud starts smooth, and ends just as the detective found it" {
-  expect from_nightfall.footfalls(sample_night()) == []
-  expect Replay { seconds: dawn }.footfalls(sample_night()) == all_footfalls(sample_night())
+  night = each(sample_night(), hard_night())
+  start = Replay { event_count: night.order.events.size, seconds: from_nightfall }
+  expect start.footfalls(night) == []
+  expect Replay { ..start, seconds: start.dawn() }.footfalls(night) == all_footfalls(night)
 }
 
 test "the first to cross is alone, and has no raindrops until the shower" {
@@ -17,6 +19,11 @@ test "the first to cross is alone, and has no raindrops until the shower" {
 }
 
 test "each event has its turn" {
-  position = each(0..event_count)
-  expect halfway_through(position).current() == position
+  event_count = each(7, 9)
+  for position in 0..event_count {
+    replay = halfway_through(position, event_count: event_count)
+    expect replay.current() == position and not replay.is_over()
+  }
+
+  expect halfway_through(event_count, event_count: event_count).is_over()
 }

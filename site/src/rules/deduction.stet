@@ -1,7 +1,7 @@
 // What follows from a set of clues. Nothing here can see the true order.
 import ./cast { Crossing }
 import ./clues { Clue, all_fit }
-import ./timeline { Event, Timeline, can_bring_forward, event_count }
+import ./timeline { Event, Timeline, can_bring_forward, most_events }
 
 // The events that a chain of clues puts before this one.
 pub fn known_before(event: Event, clues: [Clue]) -> List<Event> {
@@ -19,12 +19,12 @@ pub fn known_before(event: Event, clues: [Clue]) -> List<Event> {
   var known = List<Event>()
 
   // Each pass reaches at least one link further back, and no chain is longer than the night.
-  for pass in 1..event_count {
+  for pass in 1..most_events {
     // Each pass is done with one more event, going back from the end of any order that fits.
     invariant every timeline: Timeline {
       if all_fit(clues, timeline) {
         every clue in clues {
-          if timeline.position(clue.later) > event_count - pass { is_followed(clue, known, event) }
+          if timeline.position(clue.later) > most_events - pass { is_followed(clue, known, event) }
         }
       }
     }
@@ -33,8 +33,8 @@ pub fn known_before(event: Event, clues: [Clue]) -> List<Event> {
       invariant every timeline: Timeline {
         if all_fit(clues, timeline) {
           every index, other in clues {
-            if timeline.position(other.later) > event_count - pass
-                or (index < at and timeline.position(other.later) == event_count - pass) {
+            if timeline.position(other.later) > most_events - pass
+                or (index < at and timeline.position(other.later) == most_events - pass) {
               is_followed(other, known, event)
             }
           }

@@ -1,12 +1,12 @@
 // A night that's fair to hand to a detective. Only `certify` can make one.
-import ./cast { Crossing, all_crossings }
+import ./cast { Crossing, all_crossings, returning }
 import ./clues { Clue, all_fit, clues_at, clues_in }
 import ./night { Night }
 import ./promises {
   bends_once_or_twice, has_one_trail_each, is_unbroken, joins_two_buildings, meet_only_squarely,
-  meets_one_at_a_time,
+  meets_one_at_a_time, returners_come_back,
 }
-import ./timeline { Timeline, event_count, neighbors_fix_the_order }
+import ./timeline { Timeline, neighbors_fix_the_order }
 import ./trail { Route, Trail }
 import ./yard { Spot, all_patches }
 
@@ -27,6 +27,8 @@ pub type Mystery {
       and is_unbroken(trail.steps)
       and bends_once_or_twice(trail.steps)
   }
+  // Whoever crosses twice comes back later from where they went, and the shoe tells the two apart.
+  claim returners_come_back(@night.order, @night.trails)
   // Every overlap can be read, since trails meet two at a time and at a wide angle.
   claim meet_only_squarely(@night.trails)
   claim every trail in @night.trails { meets_one_at_a_time(trail, @night.trails) }
@@ -63,13 +65,14 @@ pub fn certify(night: Night) -> Mystery? {
   clues = clues_in(night, all_patches().sorted_by(patch => not has_key_overlap(night, patch)))
   events = night.order.events
   var chain = List<Clue>()
-  for index in 1..event_count {
+  for index in 1..events.size {
     (earlier, later) = (events[index - 1], events[index])
     chain.push(try clues.first_where(clue => clue.earlier == earlier and clue.later == later))
   }
 
   // This comes last, since few nights get so far.
   if not has_fair_trails(night) or not is_legible(night.trails) { return none }
+  if not has_fair_returns(night) { return none }
   prove every timeline: Timeline {
     if all_fit(chain, timeline) { timeline == night.order }
   } by {
@@ -82,8 +85,20 @@ pub fn certify(night: Night) -> Mystery? {
 fn has_fair_trails(night: Night) -> Bool {
   all_crossings().all(crossing => {
     night.trails.count(trail => trail.crossing == crossing)
-      == Int(night.order.events.has(:crossing(crossing)))
+      == Int(night.order.has(:crossing(crossing)))
   }) and night.trails.all(trail => trail.is_fair())
+}
+
+fn has_fair_returns(night: Night) -> Bool {
+  claim if result { returners_come_back(night.order, night.trails) }
+
+  night.trails.all(out => {
+    out.crossing.leg != :going or night.trails.all(back => {
+      back.crossing != returning(out.crossing.person)
+        or (night.order.is_before(:crossing(out.crossing), :crossing(back.crossing))
+          and back.is_return_from(out))
+    })
+  })
 }
 
 fn is_legible(trails: [Trail]) -> Bool {
@@ -102,6 +117,27 @@ fn has_key_overlap(night: Night, patch: Spot) -> Bool {
   clues_at(night, patch).any(clue => {
     clue.is_overlap() and night.order.position(clue.earlier) + 1 == night.order.position(clue.later)
   })
+}
+
+// Two prints of one person's that point the same way were made on the same crossing.
+pub proof fn the_shoe_tells_the_crossing(mystery: Mystery, one: Trail, other: Trail) {
+  require mystery.night.trails.has(one) and mystery.night.trails.has(other)
+  require one.crossing.person == other.crossing.person and one.crossing != other.crossing
+  claim every a in one.steps {
+    every b in other.steps {
+      a.heading != b.heading and (a.bearing() - b.bearing()).floor_mod(16) != 0
+    }
+  }
+}
+
+// Whoever returns had gone before, and had gone to the building that they return from.
+pub proof fn nobody_returns_without_going(mystery: Mystery, back: Trail) {
+  require mystery.night.trails.has(back) and back.crossing.leg == :returning
+  claim any out in mystery.night.trails {
+    out.crossing == Crossing { ..back.crossing, leg: :going }
+      and out.destination() == back.origin()
+      and mystery.night.order.is_before(:crossing(out.crossing), :crossing(back.crossing))
+  }
 }
 
 // No spot has three prints.

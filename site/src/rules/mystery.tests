@@ -1,5 +1,5 @@
 import ./cast { once }
-import ./night { sample_night }
+import ./night { hard_night, sample_night, walked }
 import ./trail { Step, Trail, straight, winding }
 
 // A case's trails have to bend. This takes a straight one over the same patches to the next door.
@@ -76,4 +76,38 @@ test "a night is refused if two trails cross at a slant" {
   // This goes southeast over the heiress's trail at E5.
   slanting = winding(:colonel, 3, -1, :south, [0, 0, 0, -1])
   expect slanting.is_fair() and not is_dealt_with(slanting)
+}
+
+pub fn hard_mystery() -> Mystery {
+  certify(hard_night()) else panic("each trail crosses the next")
+}
+
+test "a hard night has its answer, and a chain that needs six patches" {
+  expect hard_mystery().answer == returning(:groom)
+  expect hard_mystery().chain.map(link => link.patch.label())
+    == ["A5", "A5", "E5", "E5", "F3", "C3", "C2", "H2"]
+}
+
+test "a night is refused if someone returns before going" {
+  night = hard_night()
+
+  // The same trails still cross in the opposite order, so only the returns are amiss there.
+  var swapped = copy night.order.events
+  swapped.swap(4, 6)
+  order =
+    Timeline.from_events(each(swapped, night.order.events.reversed())) else panic("it's whole")
+  expect certify(Night { ..night, order }) is none
+    and not has_fair_returns(Night { ..night, order })
+}
+
+test "a night is refused if someone returns to the wrong building" {
+  var night = hard_night()
+  night.trails[5] = walked(returning(:groom), :greenhouse, :kitchen, "C C1 C2 C3 B4 A5 6")
+  expect certify(night) is none and not has_fair_returns(night)
+}
+
+test "a night is refused if someone goes and never returns" {
+  var night = hard_night()
+  _ = night.trails.pop()
+  expect certify(night) is none
 }

@@ -5,6 +5,7 @@ import ./trail { Step, Trail }
 import ./yard { Spot }
 
 pub data Night { order: Timeline, trails: List<Trail> }
+  where trails.all(trail => order.has(:crossing(trail.crossing)))
 
 // All that one crossing left to be seen at one spot.
 pub data Print { crossing: Crossing, step: Step, has_raindrops: Bool }

@@ -1,8 +1,9 @@
 // What a player may take for granted about a case's trails. These are for claims alone, and are
 // kept apart from the checks in trail.stet, so that one slip can't change both.
 import ./cast { Crossing }
-import ./timeline { Event }
+import ./timeline { Event, Timeline }
 import ./trail { Step, Trail }
+import ./yard { Building }
 
 pub spec fn has_one_trail_each(events: [Event], trails: [Trail]) -> Bool {
   every crossing: Crossing {
@@ -62,5 +63,40 @@ pub spec fn meets_one_at_a_time(trail: Trail, trails: [Trail]) -> Bool {
   every step in trail.steps {
     trails.count(other => other.crossing != trail.crossing and other.step_at(step.spot) is not none)
       <= 1
+  }
+}
+
+pub spec fn returners_come_back(order: Timeline, trails: [Trail]) -> Bool {
+  every out in trails {
+    every back in trails {
+      if out.crossing.person == back.crossing.person
+          and out.crossing.leg == :going
+          and back.crossing.leg == :returning {
+        order.is_before(:crossing(out.crossing), :crossing(back.crossing))
+          and is_round_trip(out.steps, back.steps)
+      }
+    }
+  }
+}
+
+// The second trail joins the same two buildings the other way, and keeps off the first. Every step
+// out takes its maker further from home, and every step back brings them nearer.
+pub spec fn is_round_trip(out: [Step], back: [Step]) -> Bool {
+  out.first()?.spot.building() is some(home)
+    and back.last()?.spot.building() == home
+    and back.first()?.spot.building() == out.last()?.spot.building()
+    and (every step in out { distance_gained(step, home) > 0 })
+    and (every step in back { distance_gained(step, home) < 0 })
+    and every a in out {
+      every b in back { a.spot != b.spot }
+    }
+}
+
+spec fn distance_gained(step: Step, home: Building) -> Int {
+  match home {
+    :greenhouse => step.heading.down
+    :house => -step.heading.down
+    :kitchen => step.heading.across
+    :stables => -step.heading.across
   }
 }

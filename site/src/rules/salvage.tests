@@ -1,7 +1,7 @@
 import random
 import ./cast { Person }
 import ./inquiry { Inquiry }
-import ./timeline { Timeline, all_events, event_count }
+import ./timeline { Timeline, all_events }
 import ./yard { all_patches }
 
 // Each row spoils an entry by replacing a piece of its text, in which N stands for its number.
@@ -26,7 +26,7 @@ data Draft { seed: u8, accused: Person?, damage: Damage? }
 fn Draft.inquiry(self) -> Inquiry {
   var rng = random.new(@seed), inquiry = Inquiry()
   for patch in rng.sample(all_patches(), 1 + rng.below(12)) { _ = inquiry.sweep(patch) }
-  events = rng.sample(all_events(), event_count)
+  events = rng.sample(all_events(), 7)
   inquiry.arrange(Timeline.from_events(events) else panic("it has every event"))
   if @accused is some(person) { inquiry.accuse(person) }
   inquiry

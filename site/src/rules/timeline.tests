@@ -27,3 +27,20 @@ test "a saved timeline that repeats someone isn't read" {
   expect json.try_decode<Timeline>(saved) == Timeline()
   expect json.try_decode<Timeline>(saved.replace("cook", "groom")) is none
 }
+
+test "a hard timeline starts in the usual order, with each returning just after its going" {
+  expect Timeline(returners: [:groom, :heiress]).events == [
+    :crossing(once(:cook)), :crossing(once(:gardener)), :crossing(once(:colonel)), :shower,
+    :crossing(going(:heiress)), :crossing(returning(:heiress)), :crossing(going(:groom)),
+    :crossing(returning(:groom)), :crossing(once(:painter)),
+  ]
+}
+
+test "two people both go and return, or nobody does" {
+  expect Timeline.from_events(all_events(returners: [:groom])) is none
+  expect Timeline.from_events(all_events(returners: [:cook, :groom, :painter])) is none
+  var events = all_events(returners: [:cook, :groom])
+  expect Timeline.from_events(events.reversed()) is not none
+  events[1] = :crossing(each(once(:cook), going(:cook), returning(:painter)))
+  expect Timeline.from_events(events) is none
+}

@@ -13,7 +13,7 @@ pub proof fn can_bring_forward(timeline: Timeline, front: [Event]) {
 
 spec fn rank(event: Event, timeline: Timeline, front: [Event]) -> Int {
   opaque
-  timeline.position(event) + if front.has(event) { 0 } else { event_count }
+  (timeline.events.find(event) else most_events) + if front.has(event) { 0 } else { most_events }
 }
 
 spec fn by_rank(timeline: Timeline, front: [Event]) -> [Event] {
@@ -26,13 +26,14 @@ proof fn any_shuffle_is_a_timeline(timeline: Timeline, events: [Event]) {
   require is_permutation(events, timeline.events)
   claim has_each_event_once(events)
 
-  prove every later in 0..event_count {
+  prove every later in 0..events.size {
     every earlier in 0..later { events[earlier] != events[later] }
   }
 }
 
 proof fn ranks_decide(moved: Timeline, timeline: Timeline, front: [Event]) {
-  require every later in 0..event_count {
+  require moved.has_events_of(timeline) and timeline.has_events_of(moved)
+  require every later in 0..moved.events.size {
     every earlier in 0..later {
       rank(moved.events[earlier], timeline, front) <= rank(moved.events[later], timeline, front)
     }
@@ -42,17 +43,17 @@ proof fn ranks_decide(moved: Timeline, timeline: Timeline, front: [Event]) {
 }
 
 pub spec fn is_brought_forward(moved: Timeline, timeline: Timeline, front: [Event]) -> Bool {
-  every a: Event {
-    every b: Event {
+  moved.has_events_of(timeline) and every a in timeline.events {
+    every b in timeline.events {
       moved.is_before(a, b)
         == if front.has(a) == front.has(b) { timeline.is_before(a, b) } else { front.has(a) }
     }
   }
 }
 
-// Seven rising positions out of seven leave no choice.
+// As many rising positions as there are events leave no choice.
 pub proof fn neighbors_fix_the_order(order: Timeline, other: Timeline) {
-  spec keeps_neighbors = every i in 1..event_count {
+  spec keeps_neighbors = every i in 1..order.events.size {
     other.is_before(order.events[i - 1], order.events[i])
   }
 

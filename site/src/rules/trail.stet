@@ -2,7 +2,7 @@
 import random { Rng }
 import ./cast { Crossing }
 import ./promises {
-  bends_once_or_twice, crosses_squarely, follows, is_unbroken, joins_two_buildings,
+  bends_once_or_twice, crosses_squarely, follows, is_round_trip, is_unbroken, joins_two_buildings,
   meets_one_at_a_time,
 }
 import ./yard { Building, Heading, Spot, walk_along }
@@ -62,6 +62,23 @@ fn Step.leads_to(self, next: Step) -> Bool {
   claim result == follows(next, self)
 
   next.heading == @onward() and next.spot == @spot.next(next.heading)
+}
+
+// Whether every step has this heading, or one that's next to it.
+pub fn Trail.keeps_heading(self, heading: Heading) -> Bool {
+  @steps.all(step => (Int(step.heading) - Int(heading)).floor_mod(8) is 7 | 0 | 1)
+}
+
+// Whether this leads home from where `out` ended, with no print that could be taken for one of its.
+pub fn Trail.is_return_from(self, out: Trail) -> Bool {
+  claim if result { is_round_trip(out.steps, @steps) }
+
+  home = out.origin() else return false
+  @destination() == home
+    and @origin() == out.destination()
+    and out.keeps_heading(home.outward)
+    and @keeps_heading(home.outward.turned(4))
+    and @steps.all(step => out.step_at(step.spot) is none)
 }
 
 // Two trails may only meet on a patch, and at a wide angle, so that the lower print sticks out on

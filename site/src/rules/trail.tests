@@ -1,4 +1,5 @@
-import ./cast { Person, once }
+import ./cast { Person, going, once, returning }
+import ./night { walked }
 
 // A trail that never turns, from this spot on the walk to wherever it meets the walk again.
 pub fn straight(person: Person, column: Int, row: Int, heading: Heading) -> Trail {
@@ -58,4 +59,19 @@ test "a trail joins two buildings, and each shoe points to the next" (seed: u32,
 test "a trail back to the same building isn't fair" {
   expect not winding(:cook, 1, -1, :southeast, [-1, -1]).is_fair()
   expect winding(:cook, 1, -1, :southeast, [-1]).is_fair()
+}
+
+// Whether this is a fair way back for someone who went from the greenhouse to the stables.
+fn leads_back(from: Building, to: Building, way: Str, out: Str = "D D1 E2 F3 G4 H5 6") -> Bool {
+  walked(returning(:cook), from, to, way)
+    .is_return_from(walked(going(:cook), :greenhouse, :stables, out))
+}
+
+test "a return joins the same two buildings, keeps off the trail out, and never heads sideways" {
+  expect leads_back(:stables, :greenhouse, "5 H4 G3 G2 G1 G")
+  expect not leads_back(:house, :greenhouse, "A A6 A5 A4 A3 A2 A1 B")
+  expect not leads_back(:stables, :kitchen, "5 H4 G3 F2 E1 D1 C1 B1 A1 1")
+  expect not leads_back(:stables, :greenhouse, "4 H4 G3 G2 G1 G")
+  expect not leads_back(:stables, :greenhouse, "5 H4 G3 G2 G1 G", out: "D D1 E2 F3 G4 H5 5")
+  expect not leads_back(:stables, :greenhouse, "5 H4 G3 F2 F1 F", out: "E F1 G2 H3 4")
 }
