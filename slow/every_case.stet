@@ -13,7 +13,7 @@ const first_published = "04bb2f73c4fadc977c2673bfec133c92bb542405e5dcf50914a37e0
 
 fn fingerprint(number: CaseNumber) -> [u8; 32] {
   mystery = deal(number)
-  if Set.of(mystery.chain.map(link => link.patch)).size > 4 {
+  if Set.of(mystery.chain.filter_map(link => link.patch)).size > 4 {
     panic("case {number} needs more than four sweeps")
   }
 

@@ -13,7 +13,7 @@ test "a case looks just like one in the opposite order, until a print is swept" 
 
   var inquiry = Inquiry()
   expect painted(one, inquiry) == painted(other, inquiry)
-  expect inquiry.sweep(one.chain[0].patch)
+  expect inquiry.sweep(one.key_patches()[0])
   expect painted(one, inquiry) != painted(other, inquiry)
 }
 

@@ -5,7 +5,7 @@ import ./rules/night { Print }
 import ./rules/timeline { Event }
 import ./rules/trail { Route }
 import ./rules/yard { Spot, column_letter }
-import ./rules/cast { Person }
+import ./rules/cast { Crossing, Person }
 
 pub fn place(spot: Spot) -> Text {
   if spot.is_patch() { return "Patch {spot.label()}" }
@@ -71,15 +71,26 @@ pub fn route(doors: Route) -> Text {
   "{from.title} → {to.title}"
 }
 
-// A clue in a word or two, for the row of the person whose print it's about.
+// A clue in a word or two, for the row of the crossing whose print it's about.
 pub fn note(clue: Clue) -> Text {
+  if clue.patch is none { return "after going" }
   if clue.later == :shower { return "rain-pitted" }
   if clue.earlier == :shower { return "smooth" }
   "over {short_name(clue.earlier)}"
 }
 
+table pronoun(person: Person) -> Str {
+  :cook or :heiress or :painter   => "she"
+  :gardener or :colonel or :groom => "he"
+}
+
 pub fn explain(clue: Clue) -> Text {
-  (earlier, later, patch) = (short_name(clue.earlier), short_name(clue.later), clue.patch.label())
+  patch = clue.patch?.label() else {
+    :crossing(Crossing { person, .. }) = clue.later else panic("only a return needs no patch")
+    return "{person.surname} went before {pronoun(person)} returned."
+  }
+
+  (earlier, later) = (short_name(clue.earlier), short_name(clue.later))
   if clue.later == :shower {
     "{earlier} came before the shower: {earlier}’s print at {patch} has raindrops in it."
   } else if clue.earlier == :shower {

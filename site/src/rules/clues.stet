@@ -2,16 +2,37 @@
 import ./night { Night, Print }
 import ./timeline { Event, Timeline }
 import ./yard { Spot }
-import ./cast { Crossing }
+import ./cast { Crossing, Person, going, returning }
 
-// This patch shows that one event came before another.
-pub data Clue { earlier: Event, later: Event, patch: Spot }
+// One event came before another. The patch shows it, or is none if it's known from the start.
+pub data Clue { earlier: Event, later: Event, patch: Spot? }
 
-pub fn Clue.is_overlap(self) -> Bool { @earlier != :shower and @later != :shower }
+pub fn Clue.is_overlap(self) -> Bool {
+  @patch is not none and @earlier != :shower and @later != :shower
+}
 
 pub fn Clue.fits(self, timeline: Timeline) -> Bool { timeline.is_before(@earlier, @later) }
 
 pub fn all_fit(clues: [Clue], timeline: Timeline) -> Bool { clues.all(clue => clue.fits(timeline)) }
+
+// Going comes before returning. This asks the timeline only who crosses twice.
+pub fn known_from_the_start(timeline: Timeline) -> List<Clue> {
+  claim every other: Timeline {
+    if other.has_events_of(timeline) { all_fit(result, other) == goes_before_returning(other) }
+  }
+
+  Person.all.filter(person => timeline.has(:crossing(going(person)))).map(person => Clue {
+    earlier: :crossing(going(person)),
+    later: :crossing(returning(person)),
+    patch: none,
+  })
+}
+
+pub spec fn goes_before_returning(timeline: Timeline) -> Bool {
+  every person: Person {
+    not timeline.is_before(:crossing(returning(person)), :crossing(going(person)))
+  }
+}
 
 // What someone who cleared this spot would learn.
 pub fn clues_at(night: Night, spot: Spot) -> List<Clue> {

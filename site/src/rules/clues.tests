@@ -1,4 +1,4 @@
-import ./cast { once }
+import ./cast { going, once, returning }
 import ./night { at, sample_night }
 
 fn read(spot: Spot) -> List<(Event, Event)> {
@@ -16,4 +16,14 @@ test "a crossing gives its overlap, and each print's side of the shower" {
 test "bare mud and the covered walk give no clues" {
   expect read(at("A1")) == []
   expect read(Spot { column: 5, row: -1 }) == []
+}
+
+test "nothing is known from the start but that each going comes before its returning" {
+  expect known_from_the_start(Timeline()) == []
+  expect known_from_the_start(Timeline(returners: [:groom, :cook]))
+      .map(it => (it.earlier, it.later))
+    == [
+      (:crossing(going(:cook)), :crossing(returning(:cook))),
+      (:crossing(going(:groom)), :crossing(returning(:groom))),
+    ]
 }

@@ -1,7 +1,7 @@
 // Invents nights until one makes a good case. It's `certify` that decides whether one is fair.
 import random { Rng }
 import ./cast { Crossing, Person, once }
-import ./clues { clues_at, clues_in }
+import ./clues { clues_at, clues_in, known_from_the_start }
 import ./deduction { rivals }
 import ./mystery { Mystery, certify }
 import ./night { Night }
@@ -72,6 +72,8 @@ fn draw_order(edit rng: Rng) -> Timeline {
 fn is_worth_solving(mystery: Mystery) -> Bool {
   (night, answer, suspects) = (mystery.night, mystery.answer, mystery.night.departures())
   rain = clues_in(night, all_patches()).filter(clue => not clue.is_overlap())
-  not rivals(answer, suspects, rain).is_empty()
-    and all_patches().all(patch => not rivals(answer, suspects, clues_at(night, patch)).is_empty())
+  known = known_from_the_start(night.order)
+  not rivals(answer, suspects, known + rain).is_empty()
+    and all_patches()
+      .all(patch => not rivals(answer, suspects, known + clues_at(night, patch)).is_empty())
 }

@@ -72,7 +72,11 @@ pub fn rivals(accused: Crossing, suspects: [Crossing], clues: [Clue]) -> List<Cr
   claim every rival in result { suspects.has(rival) }
   claim every fitting: Timeline {
     if all_fit(clues, fitting) {
-      every rival in result { could_follow(rival, accused, clues) }
+      every rival in result {
+        if fitting.has(:crossing(accused)) and fitting.has(:crossing(rival)) {
+          could_follow(rival, accused, clues, fitting)
+        }
+      }
     }
   }
 
@@ -81,8 +85,12 @@ pub fn rivals(accused: Crossing, suspects: [Crossing], clues: [Clue]) -> List<Cr
   // With the accused as early as the clues allow, everyone who isn't ruled out comes later.
   prove every fitting: Timeline {
     every rival: Crossing {
-      if all_fit(clues, fitting) and rival != accused and not earlier.has(:crossing(rival)) {
-        could_follow(rival, accused, clues)
+      if all_fit(clues, fitting)
+          and fitting.has(:crossing(accused))
+          and fitting.has(:crossing(rival))
+          and rival != accused
+          and not earlier.has(:crossing(rival)) {
+        could_follow(rival, accused, clues, fitting)
       }
     }
   } by {
@@ -92,10 +100,17 @@ pub fn rivals(accused: Crossing, suspects: [Crossing], clues: [Clue]) -> List<Cr
   suspects.filter(suspect => suspect != accused and not earlier.has(:crossing(suspect)))
 }
 
-// Some order of events fits the clues, and has the suspect crossing after the accused.
-pub spec fn could_follow(suspect: Crossing, accused: Crossing, clues: [Clue]) -> Bool {
+// Some order of this night's events fits the clues, and has the suspect crossing after the accused.
+pub spec fn could_follow(
+  suspect: Crossing,
+  accused: Crossing,
+  clues: [Clue],
+  night: Timeline,
+) -> Bool {
   any timeline: Timeline {
-    all_fit(clues, timeline) and timeline.is_before(:crossing(accused), :crossing(suspect))
+    timeline.has_events_of(night)
+      and all_fit(clues, timeline)
+      and timeline.is_before(:crossing(accused), :crossing(suspect))
   }
 }
 
@@ -108,7 +123,8 @@ proof fn can_be_put_later(
 ) {
   require all_fit(clues, fitting) and is_closed(earlier, :crossing(accused), clues)
   require rival != accused and not earlier.has(:crossing(rival))
-  claim could_follow(rival, accused, clues)
+  require fitting.has(:crossing(accused)) and fitting.has(:crossing(rival))
+  claim could_follow(rival, accused, clues, fitting)
 
   can_bring_forward(fitting, earlier + [Event.crossing(accused)])
 }

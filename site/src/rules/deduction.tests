@@ -6,12 +6,16 @@ import ./timeline { all_events }
 import ./yard { all_patches }
 
 // Finds every order that the clues allow, by trying each event in each place.
-pub fn fitting_timelines(clues: [Clue], start: [Event] = []) -> List<Timeline> {
+pub fn fitting_timelines(
+  clues: [Clue],
+  events: [Event] = all_events(),
+  start: [Event] = [],
+) -> List<Timeline> {
   if Timeline.from_events(start) is some(timeline) { return [timeline] }
-  all_events()
+  events
     .filter(next => not start.has(next))
     .filter(next => clues.all(clue => clue.later != next or start.has(clue.earlier)))
-    .flat_map(next => fitting_timelines(clues, start: start + [next]))
+    .flat_map(next => fitting_timelines(clues, events: events, start: start + [next]))
 }
 
 fn colonels_rivals(labels: [Str]) -> List<Person> {
@@ -34,10 +38,12 @@ test "two people who never met are put in order by a third" {
 }
 
 test "the longest chain is followed, in whichever order it was found" {
-  events = all_events()
-  chain = List.filled_by(6, i => Clue { earlier: events[i], later: events[i + 1], patch: at("A1") })
-  expect known_before(events[6], chain).size == 6
-  expect known_before(events[6], chain.reversed()).size == 6
+  events = each(all_events(), all_events(returners: [:cook, :groom]))
+  last = events.size - 1
+  chain =
+    List.filled_by(last, i => Clue { earlier: events[i], later: events[i + 1], patch: at("A1") })
+  expect known_before(events[last], chain).size == last
+  expect known_before(events[last], chain.reversed()).size == last
 }
 
 test "the rivals are just those whom some order puts later" (seed: u32, person: Person) {

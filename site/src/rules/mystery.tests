@@ -29,7 +29,8 @@ pub fn sample_mystery() -> Mystery {
 test "a fair night has its answer, and a chain that needs only four patches" {
   mystery = sample_mystery()
   expect mystery.answer == once(:colonel)
-  expect mystery.chain.map(link => link.patch.label()) == ["F5", "H5", "H5", "B2", "B2", "D2"]
+  expect mystery.chain.filter_map(link => link.patch?.label())
+    == ["F5", "H5", "H5", "B2", "B2", "D2"]
 }
 
 test "a night is refused if two who crossed one after the other left nothing to say so" {
@@ -84,7 +85,7 @@ pub fn hard_mystery() -> Mystery {
 
 test "a hard night has its answer, and a chain that needs six patches" {
   expect hard_mystery().answer == returning(:groom)
-  expect hard_mystery().chain.map(link => link.patch.label())
+  expect hard_mystery().chain.filter_map(link => link.patch?.label())
     == ["A5", "A5", "E5", "E5", "F3", "C3", "C2", "H2"]
 }
 

@@ -1,7 +1,7 @@
 // How well a closed case was solved.
 import ./cast { Crossing, Person }
-import ./clues { Clue, all_fit }
-import ./deduction { could_follow, rivals }
+import ./clues { Clue, all_fit, goes_before_returning, known_from_the_start }
+import ./deduction { rivals }
 import ./inquiry { Inquiry }
 import ./mystery { Mystery }
 import ./night { Night }
@@ -37,30 +37,22 @@ pub fn judge(mystery: Mystery, inquiry: Inquiry) -> Verdict? {
     verdict.is_right or not verdict.rivals.is_empty()
   }
 
-  // A case counts as proved only if no order that fits the swept patches has a later leaver.
-  claim if result is some(verdict) and verdict.is_proved() {
-    every timeline: Timeline {
-      if all_fit(inquiry.clues(mystery.night), timeline) {
-        timeline.last_of(mystery.night.departures())?.person == verdict.accused
-      }
-    }
+  // A case counts as proved just when every order that's still possible has the accused leaving
+  // last.
+  claim if result is some(verdict) {
+    verdict.is_proved() == is_settled(verdict.accused, mystery.night, inquiry.clues(mystery.night))
   }
 
-  // It does count as proved whenever every order that fits them has the accused leaving last.
-  claim if result is some(verdict)
-      and is_settled(verdict.accused, mystery.night.departures(), inquiry.clues(mystery.night)) {
-    verdict.is_proved()
-  }
-
-  // The report only says that someone wasn't ruled out if an order that fits has them later.
+  // The report only says that someone wasn't ruled out if a possible order has them later.
   claim if result is some(verdict) {
     every rival in verdict.rivals {
-      mystery.night.departures().has(rival)
-        and could_follow(
-          rival,
-          in_question(mystery.night, verdict.accused),
-          inquiry.clues(mystery.night),
-        )
+      mystery.night.departures().has(rival) and any timeline: Timeline {
+        is_possible(timeline, mystery.night, inquiry.clues(mystery.night))
+          and timeline.is_before(
+            :crossing(in_question(mystery.night, verdict.accused)),
+            :crossing(rival),
+          )
+      }
     }
   }
 
@@ -73,13 +65,11 @@ pub fn judge(mystery: Mystery, inquiry: Inquiry) -> Verdict? {
   proof same_order_is_same_timeline(inquiry.timeline, mystery.night.order)
   accused = try inquiry.accused
   night = mystery.night
-  (suspects, clues) = (night.departures(), inquiry.clues(night))
-  named = in_question(night, accused)
-  proof last_has_no_follower(named, suspects, clues)
+  clues = known_from_the_start(night.order) + inquiry.clues(night)
   Verdict {
     accused,
     is_right: accused == mystery.answer.person,
-    rivals: rivals(named, suspects, clues),
+    rivals: rivals(in_question(night, accused), night.departures(), clues),
     has_true_timeline: inquiry.timeline == night.order,
   }
 }
@@ -100,14 +90,17 @@ spec fn is_last_leaver(mystery: Mystery, person: Person) -> Bool {
   }
 }
 
-spec fn is_settled(accused: Person, suspects: [Crossing], clues: [Clue]) -> Bool {
-  every timeline: Timeline {
-    if all_fit(clues, timeline) { timeline.last_of(suspects)?.person == accused }
-  }
+// It's an order for this night's events, which fits the clues and has nobody back before going.
+spec fn is_possible(timeline: Timeline, night: Night, clues: [Clue]) -> Bool {
+  timeline.has_events_of(night.order)
+    and goes_before_returning(timeline)
+    and all_fit(clues, timeline)
 }
 
-proof fn last_has_no_follower(accused: Crossing, suspects: [Crossing], clues: [Clue]) {
-  claim if is_settled(accused.person, suspects, clues) {
-    every suspect in suspects { not could_follow(suspect, accused, clues) }
+spec fn is_settled(accused: Person, night: Night, clues: [Clue]) -> Bool {
+  every timeline: Timeline {
+    if is_possible(timeline, night, clues) {
+      timeline.last_of(night.departures())?.person == accused
+    }
   }
 }

@@ -1,8 +1,8 @@
 import random
-import ./cast { once }
+import ./cast { going, once }
 import ./dealer { CaseNumber, deal }
 import ./deduction { fitting_timelines }
-import ./mystery { sample_mystery }
+import ./mystery { hard_mystery, sample_mystery }
 import ./night { Night, at }
 import ./timeline { Event }
 import ./yard { Spot, all_patches }
@@ -27,7 +27,7 @@ test "a wrong name earns nothing" { expect verdict_after(["B2", "D2", "F1"], :co
 test "four sweeps can earn all three stars in any case" (number: CaseNumber) {
   mystery = deal(number)
   var inquiry = Inquiry()
-  for link in mystery.chain { _ = inquiry.sweep(link.patch) }
+  for patch in mystery.chain.filter_map(link => link.patch) { _ = inquiry.sweep(patch) }
   inquiry.arrange(mystery.night.order)
   inquiry.accuse(mystery.answer.person)
   expect inquiry.swept.size == 4
@@ -76,4 +76,38 @@ test "of all 5040 timelines only the true one earns a star, even beside a wrong 
   })
 
   expect starred == [mystery.night.order]
+}
+
+// In the hard night, Pott, Vane going and Hay returning leave the greenhouse, in that order.
+fn hard_verdict(labels: [Str], accused: Person, is_arranged: Bool = false) -> Verdict {
+  (mystery, start) = (hard_mystery(), Timeline(returners: [:heiress, :groom]))
+  var inquiry = Inquiry()
+  for label in labels { expect inquiry.sweep(at(label)) }
+  inquiry.arrange(if is_arranged { mystery.night.order } else { start })
+  inquiry.accuse(accused)
+  judge(mystery, inquiry) else panic("a name was given")
+}
+
+const six_patches: [Str] = ["A5", "E5", "F3", "C3", "C2", "H2"]
+
+test "six patches allow only a hard night's true order, and earn three stars" {
+  night = hard_mystery().night
+  seen = pairs_shown(night, six_patches.map(at))
+  expect fitting_timelines(seen, events: night.order.events) == [night.order]
+  expect hard_verdict(six_patches, :groom, is_arranged: true).stars() == 3
+}
+
+test "whoever crossed last of all, but into the greenhouse, is the wrong name" {
+  verdict = hard_verdict(six_patches, :heiress, is_arranged: true)
+  expect not verdict.is_right and verdict.has_true_timeline and verdict.stars() == 1
+}
+
+test "that going comes before returning counts toward proving a name" {
+  verdict = hard_verdict(["B1", "E5"], :groom)
+  expect verdict.is_proved() and verdict.stars() == 2
+}
+
+test "two who both left after the shower aren't put in order by it" {
+  verdict = hard_verdict(["B1", "C1"], :groom)
+  expect verdict.is_right and verdict.rivals == [going(:heiress)] and verdict.stars() == 1
 }
