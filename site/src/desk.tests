@@ -1,6 +1,6 @@
 import test_tabs { BrowserTab, css, open_blank_tab }
 import ./helpers { color_in_patch, move_row, open_game, open_lineup, owner }
-import ./rules/dealer { deal }
+import ./rules/dealer { deal, ordinary }
 import ./wording
 
 with test_tabs
@@ -119,7 +119,7 @@ test "a case can be played when the save is damaged and there's no room for anot
 test "the page deals the nights that the dealer's tests pin" {
   set_time_limit(120s)
   case_number = each(2, 300, 999_999)
-  dealt = deal(case_number)
+  dealt = deal(ordinary(case_number))
   tab = open_game(address: "/?case={case_number}")
   helpers.accuse(tab, dealt.answer.person.full_name)
   expect tab.texts(css(".truth small"))[1..] == dealt.chain.map(wording.explain)

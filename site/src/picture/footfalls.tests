@@ -1,6 +1,6 @@
 import random
 import ../rules/cast { once }
-import ../rules/dealer { CaseNumber, deal }
+import ../rules/dealer { CaseId, Series, deal, ordinary }
 import ../rules/night { at, sample_night }
 import ../rules/trail { winding }
 import ../rules/yard { Heading, all_patches }
@@ -12,8 +12,8 @@ test "feet fall left and right in turn, except where they meet another trail" {
   ]
 }
 
-test "at each crossing, the later print is painted right over the earlier" (number: CaseNumber) {
-  night = deal(number).night
+test "at each crossing, the later print is painted right over the earlier" (id: CaseId) {
+  night = deal(id).night
   footfalls = all_footfalls(night)
   for patch in all_patches().filter(it => night.prints_at(it).size == 2) {
     heap = footfalls.filter(it => it.at == middle_of(patch))
@@ -22,8 +22,8 @@ test "at each crossing, the later print is painted right over the earlier" (numb
   }
 }
 
-test "in the open, just the prints from before the shower have raindrops" (number: CaseNumber) {
-  night = deal(number).night
+test "in the open, just the prints from before the shower have raindrops" (id: CaseId) {
+  night = deal(id).night
   for footfall in all_footfalls(night).filter(it => it.from.is_patch() or it.to.is_patch()) {
     expect footfall.has_raindrops == night.order.is_before(:crossing(footfall.crossing), :shower)
   }
@@ -37,8 +37,8 @@ fn do_touch(a: Footfall, b: Footfall) -> Bool {
   }))
 }
 
-fn check_touching_prints(number: CaseNumber) {
-  night = deal(number).night
+fn check_touching_prints(id: CaseId) {
+  night = deal(id).night
   footfalls = all_footfalls(night)
   for index, upper in footfalls {
     for lower in footfalls[..index] {
@@ -49,12 +49,12 @@ fn check_touching_prints(number: CaseNumber) {
   }
 }
 
-test "wherever two people's prints touch, the later is painted last" (number: CaseNumber) {
-  check_touching_prints(number)
+test "wherever two people's prints touch, the later is painted last" (id: CaseId) {
+  check_touching_prints(id)
 }
 
 test "that holds in case 256, where two prints touch beside a crossing" {
-  check_touching_prints(256)
+  check_touching_prints(ordinary(256))
 }
 
 fn cooks_footfalls(turns: [Int]) -> List<Footfall> {
@@ -98,12 +98,9 @@ test "a print at the field's edge has no raindrops until its own patch is swept"
   expect is_pitted_at_the_edge([at("F1")]) == true
 }
 
-test "a swept patch has the night's own footfalls, whatever else is swept" (
-  number: CaseNumber,
-  seed: u32,
-) {
+test "a swept patch has the night's own footfalls, whatever else is swept" (id: CaseId, seed: u32) {
   var rng = random.new(seed)
-  (night, swept) = (deal(number).night, rng.sample(all_patches(), rng.between(1, 12)))
+  (night, swept) = (deal(id).night, rng.sample(all_patches(), rng.between(1, 12)))
   (bare, all) = (bare_footfalls(night, after_sweeping(swept)), all_footfalls(night))
   for patch in swept {
     expected = all.filter(it => it.from == patch or it.to == patch)
@@ -143,7 +140,7 @@ fn points_under_both(a: Footfall, b: Footfall) -> List<Point> {
 
 // So the order of painting can't be seen without sweeping a patch that gives it as a clue.
 test "two people's prints overlap only inside a patch where both trod" {
-  night = deal(each(1..=40)).night
+  night = deal(CaseId { series: each(Series.all), number: each(1..=40) }).night
   footfalls = all_footfalls(night)
   for index, upper in footfalls {
     for lower in footfalls[..index].filter(it => it.crossing != upper.crossing) {

@@ -1,4 +1,4 @@
-import ../rules/dealer { CaseNumber, deal }
+import ../rules/dealer { CaseId, CaseNumber, deal }
 import ../rules/yard { all_patches }
 import ./footfalls { Footfall, after_sweeping, all_footfalls, bare_footfalls }
 
@@ -17,11 +17,11 @@ fn shows_in(footfall: Footfall, patch: Spot) -> Bool {
 }
 
 test "a clearing shows what the night left in it, in order, whatever else is swept" (
-  number: CaseNumber,
+  id: CaseId,
   seed: u32,
 ) {
   var rng = random.new(seed)
-  (night, swept) = (deal(number).night, rng.sample(all_patches(), rng.between(1, 12)))
+  (night, swept) = (deal(id).night, rng.sample(all_patches(), rng.between(1, 12)))
   (bare, all) = (bare_footfalls(night, after_sweeping(swept)), all_footfalls(night))
   for patch in swept {
     expect bare.filter(it => shows_in(it, patch)) == all.filter(it => shows_in(it, patch))
@@ -29,8 +29,8 @@ test "a clearing shows what the night left in it, in order, whatever else is swe
 }
 
 // So the order of painting can't be seen in a clearing that doesn't give it as a clue.
-test "a clearing shows the prints of those who trod there, and nobody else's" (number: CaseNumber) {
-  night = deal(number).night
+test "a clearing shows the prints of those who trod there, and nobody else's" (id: CaseId) {
+  night = deal(id).night
   footfalls = all_footfalls(night)
   for patch in all_patches() {
     shown = footfalls.filter(it => shows_in(it, patch))

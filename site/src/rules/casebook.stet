@@ -1,6 +1,6 @@
 // Everything that's saved in the browser.
 import json { Json }
-import ./dealer { CaseNumber, deal, last_case }
+import ./dealer { CaseNumber, deal, last_case, ordinary }
 import ./inquiry { Inquiry }
 import ./verdict { Verdict, judge }
 
@@ -27,7 +27,7 @@ pub fn Casebook.verdict_on(self, number: CaseNumber) -> Verdict? {
 
   // Dealing takes a moment, so it's only done for a case that has a verdict.
   inquiry = @inquiry_into(number)
-  if inquiry.is_open() { none } else { judge(deal(number), inquiry) }
+  if inquiry.is_open() { none } else { judge(deal(ordinary(number)), inquiry) }
 }
 
 // The first case after this one that's still open. The first case follows the last.

@@ -1,29 +1,55 @@
 // Invents nights until one makes a good case. It's `certify` that decides whether one is fair.
 import random { Rng }
-import ./cast { Crossing, Person, once }
+import ./cast { Crossing, Person, going, once, returning }
 import ./clues { clues_at, clues_in, known_from_the_start }
 import ./deduction { rivals }
 import ./mystery { Mystery, certify }
 import ./night { Night }
+import ./pathfinder { Errand, find_trail }
 import ./timeline { Event, Timeline }
 import ./trail { Trail, wander }
 import ./yard { Building, all_patches }
+
+part hard_dealer
 
 // A case's number stays short enough to read out to a friend.
 pub const last_case = 999_999
 pub type CaseNumber = Int where 1 <= it <= last_case
 
+pub type Series = ordinary | hard
+
+pub data CaseId { series: Series, number: CaseNumber }
+
+pub fn ordinary(number: CaseNumber) -> CaseId { CaseId { series: :ordinary, number } }
+pub fn hard(number: CaseNumber) -> CaseId { CaseId { series: :hard, number } }
+
 const tries_for_a_trail = 40
 const orders_for_a_layout = 12
 
 // A number always gives the same case. Saved games and shared links rely on that, so any change to
-// the random draws, here or in `wander`, would spoil them.
-pub fn deal(number: CaseNumber) -> Mystery {
+// the random draws, here, in hard_dealer.stet or in `wander`, would spoil them.
+pub fn deal(id: CaseId) -> Mystery {
   // Stet promises the same results in every release only for draws such as `below` and `float`.
   claim never uses Rng.between
   claim never uses Rng.chance
   claim never uses Rng.choice
 
+  match id.series {
+    :ordinary => deal_ordinary(id.number)
+    :hard => deal_hard(id.number)
+  }
+}
+
+// This has the case's events, and tells no more than its doors do. It's quick, since it deals
+// nothing.
+pub fn starting_timeline(id: CaseId) -> Timeline {
+  match id.series {
+    :ordinary => Timeline()
+    :hard => Timeline(returners: returners_in(id.number))
+  }
+}
+
+fn deal_ordinary(number: CaseNumber) -> Mystery {
   var rng = random.new(number)
   loop {
     trails = lay_trails(edit rng) else continue
@@ -37,19 +63,19 @@ pub fn deal(number: CaseNumber) -> Mystery {
 // Three or four people leave the greenhouse. Returns none if the courtyard gets too crowded.
 fn lay_trails(edit rng: Rng) -> List<Trail>? {
   leaver_count = 3 + rng.below(2)
-  elsewhere = Building.all.filter(building => building != :greenhouse)
   var trails = List<Trail>()
   for index, person in rng.sample(Person.all, Person.all.size) {
-    from = if index < leaver_count {
-      Building.greenhouse
-    } else {
-      elsewhere[rng.below(elsewhere.size)]
-    }
-
+    from = draw_start(index < leaver_count, edit rng)
     trails.push(try fit_trail(once(person), from, trails, edit rng))
   }
 
   trails
+}
+
+fn draw_start(is_leaver: Bool, edit rng: Rng) -> Building {
+  if is_leaver { return :greenhouse }
+  elsewhere = Building.all.filter(building => building != :greenhouse)
+  elsewhere[rng.below(elsewhere.size)]
 }
 
 fn fit_trail(crossing: Crossing, from: Building, others: [Trail], edit rng: Rng) -> Trail? {
@@ -75,5 +101,5 @@ fn is_worth_solving(mystery: Mystery) -> Bool {
   known = known_from_the_start(night.order)
   not rivals(answer, suspects, known + rain).is_empty()
     and all_patches()
-      .all(patch => not rivals(answer, suspects, known + clues_at(night, patch)).is_empty())
+      .all(patch => not rivals(answer, suspects, clues_at(night, patch) + copy known).is_empty())
 }

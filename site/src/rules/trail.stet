@@ -8,9 +8,9 @@ import ./promises {
 import ./yard { Building, Heading, Spot, walk_along }
 
 // A trail is long enough to meet others, and bends just enough that its middle takes some guessing.
-const fewest_patches = 5
-const most_turns = 2
-const chance_of_turn = 0.3
+pub const fewest_patches = 5
+pub const most_turns = 2
+pub const chance_of_turn = 0.3
 
 // Someone arrives at a spot with this heading, and turns there by so many eighths of a circle.
 pub data Step { spot: Spot, heading: Heading, turn: Int = 0 }
@@ -64,9 +64,12 @@ fn Step.leads_to(self, next: Step) -> Bool {
   next.heading == @onward() and next.spot == @spot.next(next.heading)
 }
 
-// Whether every step has this heading, or one that's next to it.
-pub fn Trail.keeps_heading(self, heading: Heading) -> Bool {
-  @steps.all(step => (Int(step.heading) - Int(heading)).floor_mod(8) is 7 | 0 | 1)
+pub fn Trail.meets(self, other: Trail) -> Bool {
+  @steps.any(step => other.step_at(step.spot) is not none)
+}
+
+fn Trail.keeps_heading(self, heading: Heading) -> Bool {
+  @steps.all(step => step.heading.is_near(heading))
 }
 
 // Whether this leads home from where `out` ended, with no print that could be taken for one of its.
@@ -78,12 +81,12 @@ pub fn Trail.is_return_from(self, out: Trail) -> Bool {
     and @origin() == out.destination()
     and out.keeps_heading(home.outward)
     and @keeps_heading(home.outward.turned(4))
-    and @steps.all(step => out.step_at(step.spot) is none)
+    and not @meets(out)
 }
 
 // Two trails may only meet on a patch, and at a wide angle, so that the lower print sticks out on
 // both sides of the upper one.
-fn cross_clearly(a: Step, b: Step) -> Bool {
+pub fn cross_clearly(a: Step, b: Step) -> Bool {
   a.spot.is_patch() and 3 <= (a.bearing() - b.bearing()).floor_mod(8) <= 5
 }
 

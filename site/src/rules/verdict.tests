@@ -1,6 +1,6 @@
 import random
 import ./cast { going, once }
-import ./dealer { CaseNumber, deal }
+import ./dealer { CaseId, CaseNumber, deal, hard, ordinary }
 import ./deduction { fitting_timelines }
 import ./mystery { hard_mystery, sample_mystery }
 import ./night { Night, at }
@@ -24,13 +24,13 @@ test "the right name is only a guess until every other leaver is ruled out" {
 
 test "a wrong name earns nothing" { expect verdict_after(["B2", "D2", "F1"], :cook).stars() == 0 }
 
-test "four sweeps can earn all three stars in any case" (number: CaseNumber) {
-  mystery = deal(number)
+test "four sweeps can earn all three stars in any case, or six in a hard one" (id: CaseId) {
+  mystery = deal(id)
   var inquiry = Inquiry()
   for patch in mystery.chain.filter_map(link => link.patch) { _ = inquiry.sweep(patch) }
   inquiry.arrange(mystery.night.order)
   inquiry.accuse(mystery.answer.person)
-  expect inquiry.swept.size == 4
+  expect inquiry.swept.size == if id.series == :hard { 6 } else { 4 }
   expect judge(mystery, inquiry)?.stars() == 3
 }
 
@@ -50,7 +50,7 @@ fn pairs_shown(night: Night, patches: [Spot]) -> List<Clue> {
 }
 
 test "a dealt case's stars agree with a search of every order" (number: CaseNumber, seed: u32) {
-  mystery = deal(number)
+  mystery = deal(ordinary(number))
   (night, leavers) = (mystery.night, mystery.night.departures())
   var rng = random.new(seed), open = Inquiry()
   trodden = all_patches().filter(patch => not night.prints_at(patch).is_empty())
@@ -110,4 +110,27 @@ test "that going comes before returning counts toward proving a name" {
 test "two who both left after the shower aren't put in order by it" {
   verdict = hard_verdict(["B1", "C1"], :groom)
   expect verdict.is_right and verdict.rivals == [going(:heiress)] and verdict.stars() == 1
+}
+
+// With fewer than three patches, there would be too many orders to search.
+test "a hard case's stars agree with a search of every order" (number: CaseNumber, seed: u32) {
+  mystery = deal(hard(number))
+  night = mystery.night
+  var rng = random.new(seed), open = Inquiry()
+  trodden = all_patches().filter(patch => not night.prints_at(patch).is_empty())
+  for patch in rng.sample(trodden, rng.between(3, 12)) { expect open.sweep(patch) }
+  returns = night.crossings()
+    .filter(it => it.leg == :returning)
+    .map(it => Clue { earlier: :crossing(going(it.person)), later: :crossing(it), patch: none })
+
+  leavings = night.trails.filter(it => it.steps[0].spot.row == -1).map(it => it.crossing)
+  possible = fitting_timelines(pairs_shown(night, open.swept) + returns, events: night.order.events)
+    .map(it => it.last_of(leavings)?.person)
+  for accused in Person.all {
+    var closed = copy open
+    closed.accuse(accused)
+    expect judge(mystery, closed)?.stars()
+      == Int(night.order.last_of(leavings)?.person == accused)
+        + Int(possible.all(it => it == accused))
+  }
 }

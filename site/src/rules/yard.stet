@@ -28,6 +28,11 @@ pub fn Heading.turned(self, eighths: Int) -> Heading {
   Heading.all[(Int(self) + eighths).floor_mod(8)]
 }
 
+// Whether this is that heading, or next to it.
+pub fn Heading.is_near(self, other: Heading) -> Bool {
+  (Int(self) - Int(other)).floor_mod(8) is 7 | 0 | 1
+}
+
 pub data Spot { column: Int, row: Int }
 Spot is Json
 
