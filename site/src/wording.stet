@@ -20,15 +20,34 @@ pub fn place(spot: Spot) -> Text {
 pub fn finding(prints: [Print], spot: Spot) -> Text {
   if spot.building() is some(building) and prints.first() is some(print) {
     verb = if spot.next(print.step.heading).is_patch() { "left" } else { "entered" }
-    return "{print.crossing.person.surname} {verb} the {building.name} here."
+    return "{name_of(print.crossing)} {verb} the {building.name} here."
   }
 
   match prints {
     [] => "Only mud. Nobody came this way."
-    [only] if only.has_raindrops => "{only.crossing.person.surname} passed before the shower."
-    [only] => "{only.crossing.person.surname} passed after the shower."
-    [lower, upper, ..] =>
-      "{upper.crossing.person.surname}’s print covers {lower.crossing.person.surname}’s."
+    [only] if only.has_raindrops => "{name_of(only.crossing)} passed before the shower."
+    [only] => "{name_of(only.crossing)} passed after the shower."
+    [lower, upper, ..] => covering(upper.crossing, lower.crossing)
+  }
+}
+
+fn covering(upper: Crossing, lower: Crossing) -> Text {
+  above = if upper.leg == :only { print_of(upper) } else { "The print of {name_of(upper)}" }
+  below = if lower.leg == :only { "{name_of(lower)}’s" } else { "that of {name_of(lower)}" }
+  "{above} covers {below}."
+}
+
+// Such as "Pott" or "Hay returning".
+pub fn name_of(crossing: Crossing) -> Text {
+  Crossing { person, leg } = crossing
+  if leg == :only { person.surname } else { "{person.surname} {leg.name}" }
+}
+
+fn print_of(crossing: Crossing) -> Text {
+  if crossing.leg == :only {
+    "{name_of(crossing)}’s print"
+  } else {
+    "the print of {name_of(crossing)}"
   }
 }
 
@@ -48,19 +67,22 @@ pub fn describe(print: Print) -> Text {
     "turning from {step.heading.name} to {step.onward().name}"
   }
 
-  "{print.crossing.person.surname}’s {print.crossing.person.shoe}, {surface}, {way}."
+  Crossing { person, leg } = print.crossing
+  which = if leg == :only { "" } else { " {leg.name}," }
+  "{person.surname}’s {person.shoe},{which} {surface}, {way}."
 }
 
 pub fn title(event: Event) -> Text {
   match event {
-    :crossing(crossing) => crossing.person.full_name
+    :crossing(Crossing { person, leg: :only }) => person.full_name
+    :crossing(Crossing { person, leg }) => "{person.full_name}, {leg.name}"
     :shower => "The midnight shower"
   }
 }
 
-fn short_name(event: Event) -> Str {
+fn short_name(event: Event) -> Text {
   match event {
-    :crossing(crossing) => crossing.person.surname
+    :crossing(crossing) => name_of(crossing)
     :shower => "the shower"
   }
 }
@@ -85,18 +107,19 @@ table pronoun(person: Person) -> Str {
 }
 
 pub fn explain(clue: Clue) -> Text {
-  patch = clue.patch?.label() else {
-    :crossing(Crossing { person, .. }) = clue.later else panic("only a return needs no patch")
-    return "{person.surname} went before {pronoun(person)} returned."
-  }
-
-  (earlier, later) = (short_name(clue.earlier), short_name(clue.later))
-  if clue.later == :shower {
-    "{earlier} came before the shower: {earlier}’s print at {patch} has raindrops in it."
-  } else if clue.earlier == :shower {
-    "{later} came after the shower: {later}’s print at {patch} is smooth."
+  if clue.patch?.label() is some(patch) {
+    match (clue.earlier, clue.later) {
+      (:crossing(it), :shower) =>
+        "{name_of(it)} came before the shower: {print_of(it)} at {patch} has raindrops in it."
+      (:shower, :crossing(it)) =>
+        "{name_of(it)} came after the shower: {print_of(it)} at {patch} is smooth."
+      (earlier, :crossing(it)) =>
+        "{name_of(it)} came after {short_name(earlier)}: {print_of(it)} is on top at {patch}."
+      else => panic("there's only one shower")
+    }
   } else {
-    "{later} came after {earlier}: {later}’s print is on top at {patch}."
+    :crossing(Crossing { person, .. }) = clue.later else panic("only a return needs no patch")
+    "{person.surname} went before {pronoun(person)} returned."
   }
 }
 

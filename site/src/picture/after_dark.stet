@@ -4,6 +4,7 @@ import math { tau }
 import random
 import ../rules/cast { Crossing }
 import ../rules/night { Night }
+import ../wording
 import ./footfalls { footfalls_of }
 import ./pen { Pen, draw_line, enter, fill_circle, ink, paint_tag, set_line, stroke_circle }
 import ./plan { Point, field }
@@ -41,7 +42,7 @@ fn paint_crossing(pen: Pen, night: Night, crossing: Crossing, progress: F64) {
   paint_lantern_light(pen, at, presence(progress))
   pen.global_alpha = presence(progress)
   paint_figure(pen, at, angle + 0.16 * (paces * tau / 2.0).sin(), color_of(crossing.person))
-  paint_tag(pen, crossing.person.surname, at.moved(0.0, 52.0), color_of(crossing.person))
+  paint_tag(pen, wording.name_of(crossing), at.moved(0.0, 52.0), color_of(crossing.person))
   pen.global_alpha = 1
 }
 

@@ -76,8 +76,9 @@ pub fn write(pen: Pen, text: Str, at: Point, size: Int, color: Str) {
 
 // A name on a colored label.
 pub fn paint_tag(pen: Pen, text: Str, at: Point, color: Str) {
+  width = max(92.0, F64(text.size) * 9.0 + 14.0)
   pen.begin_path()
-  pen.round_rect(at.x - 46.0, at.y - 12.0, 92, 24, 12)
+  pen.round_rect(at.x - width / 2.0, at.y - 12.0, width, 24, 12)
   pen.fill_style = color
   pen.fill()
   set_line(pen, ink, 1.5)
