@@ -29,10 +29,10 @@ view Page() {
     <Losses/>
     <div class="scene">
       if desk.solution is some(mystery) { <Rings mystery={mystery}/> } else { <Sweeps/> }
-      <Courtyard key={desk.number}/>
+      <Courtyard key={desk.id}/>
     </div>
     // The key drops whatever was half done here, such as a chosen name, when the case changes.
-    <aside key={desk.number} class="notebook light" aria-label="Notebook">
+    <aside key={desk.id} class="notebook light" aria-label="Notebook">
       if desk.outcome is some(verdict) and desk.solution is some(mystery) {
         <Report verdict={verdict} mystery={mystery}/>
         <Afterword/>
@@ -52,7 +52,7 @@ view Masthead() {
   <header>
     <h1 id="title" tabindex="-1">"Who Crossed the Courtyard Last"</h1>
     <button class="ghost" on.click={@shows_shelf = true}>
-      <Icon name={icons.book_open}/>"Case no. {desk.number}"
+      <Icon name={icons.book_open}/>"Case no. {desk.id.number}"
     </button>
     <button class="ghost" on.click={@shows_help = true}>
       <Icon name={icons.footprints}/>"How to play"

@@ -14,7 +14,14 @@ fn sharp_width(canvas: HTMLCanvasElement) -> Int {
 }
 
 fn set_stage(canvas: HTMLCanvasElement) -> Stage {
-  Stage(canvas, sharp_width(canvas), desk.routes, desk.number, desk.inquiry.swept, desk.footfalls)
+  Stage(
+    canvas,
+    sharp_width(canvas),
+    desk.routes,
+    desk.id.number,
+    desk.inquiry.swept,
+    desk.footfalls,
+  )
 }
 
 fn current_scene() -> Scene {

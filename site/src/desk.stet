@@ -7,7 +7,7 @@ import ./picture/replay { Replay, from_the_gale }
 import ./rules/casebook { Casebook }
 import ./rules/cast { Crossing, Person }
 import ./rules/clues { Clue }
-import ./rules/dealer { CaseNumber }
+import ./rules/dealer { CaseId, CaseNumber, ordinary, starting_timeline }
 import ./rules/inquiry { Inquiry }
 import ./rules/mystery { Mystery }
 import ./rules/night { Print }
@@ -42,15 +42,15 @@ fn save(change: pure fn(edit Casebook)) {
   @saved.change(change)
 }
 
-live linked = CaseNumber.of(router.query("case")?.to_int() else 0)
+live linked = CaseNumber.of(router.query("case")?.to_int() else 0).map(ordinary)
 
 pub live book = @saved.value
-pub live number = @linked else @book.latest
-pub live inquiry = @book.inquiry_into(@number)
+pub live id = @linked else @book.latest
+pub live inquiry = @book.inquiry_into(@id)
 
 // Only the functions that app.stet lists may open this, so that a view can't show what's under the
 // leaves. secrecy.stet proves that none of them gives anything away.
-live mystery = Envelope(@number)
+live mystery = Envelope(@id)
 
 fn read_routes() -> List<Route> { @mystery.open().routes() }
 fn read_suspects() -> List<Crossing> { @mystery.open().night.departures() }
@@ -69,7 +69,7 @@ pub live clash = @clues.first_where(clue => not clue.fits(@inquiry.timeline))
 pub live outcome = read_outcome()
 pub live solution = read_solution()
 
-pub fn verdict_on(number: CaseNumber) -> Verdict? { @book.verdict_on(number) }
+pub fn verdict_on(id: CaseId) -> Verdict? { @book.verdict_on(id) }
 
 pub fn route_of(crossing: Crossing) -> Route {
   @routes.first_where(route => route.crossing == crossing) else panic("each crossing has a route")
@@ -84,7 +84,7 @@ pub live examined = match @pointed_at {
 }
 
 pub fn open_next_case() {
-  router.push("?case={@book.next_after(@number)}")
+  router.push("?case={@book.next_after(@id).number}")
   Window.scroll("html", 0, 0)
 }
 
@@ -93,10 +93,10 @@ task take_up_case {
   restart on @linked
 
   mend_save()
-  current = @number
+  current = @id
   @pointed_at = none
   stop_replay()
-  if @linked is none { router.replace("?case={current}") }
+  if @linked is none { router.replace("?case={current.number}") }
   if @book.latest != current { save(it => it.latest = current) }
 }
 
@@ -111,8 +111,10 @@ pub fn examine(spot: Spot) {
 
 // This changes the newest saved inquiry, which another tab may have added to.
 fn record(change: pure fn(edit Inquiry)) {
-  current = @number
-  save(it => change(edit it.inquiries.get_or_insert(current, Inquiry())))
+  current = @id
+  save(it => {
+    change(edit it.inquiries.get_or_insert(current, Inquiry(timeline: starting_timeline(current))))
+  })
 }
 
 pub fn sweep(spot: Spot) {

@@ -1,11 +1,11 @@
 // A case that has been dealt and sealed. The compiler can list who may call a function, though not
 // who may read a live value, so the desk keeps its night in one of these.
-import ./rules/dealer { CaseNumber, deal, ordinary }
+import ./rules/dealer { CaseId, deal }
 import ./rules/mystery { Mystery }
 
 pub type Envelope { mystery: Mystery }
 
-pub fn Envelope.new(number: CaseNumber) -> Envelope { Envelope { mystery: deal(ordinary(number)) } }
+pub fn Envelope.new(id: CaseId) -> Envelope { Envelope { mystery: deal(id) } }
 
 // This has to stay the only way in. A claim in app.stet lists those who may call it.
 pub fn Envelope.open(self) -> read Mystery { @mystery }

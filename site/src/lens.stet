@@ -13,7 +13,7 @@ pub view Lens() {
     <div class="glass">
       <canvas
         id="glass"
-        key={(desk.number, @spot)}
+        key={(desk.id, @spot)}
         width="400"
         height="400"
         aria-hidden="true"

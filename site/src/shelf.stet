@@ -2,12 +2,12 @@
 import icons { Icon }
 import widgets/dialog
 import ./desk
-import ./rules/dealer { CaseNumber, last_case }
+import ./rules/dealer { CaseNumber, last_case, ordinary }
 
 const shelf_size = 12
 
 pub view Shelf(on.close) {
-  var first = (desk.number - 1) / shelf_size * shelf_size + 1
+  var first = (desk.id.number - 1) / shelf_size * shelf_size + 1
   live last = min(@first + shelf_size - 1, last_case)
 
   <dialog.Dialog class="light" aria-label="Casebook" on.close={on.close()}>
@@ -39,11 +39,11 @@ pub view Shelf(on.close) {
 }
 
 view CaseFile(number: CaseNumber, on.open) {
-  live inquiry = desk.book.inquiry_into(number)
+  live inquiry = desk.book.inquiry_into(ordinary(number))
 
-  <a href="?case={number}" class.current={number == desk.number} on.click={on.open()}>
+  <a href="?case={number}" class.current={number == desk.id.number} on.click={on.open()}>
     <b>"No. {number} "</b>
-    if desk.verdict_on(number) is some(verdict) {
+    if desk.verdict_on(ordinary(number)) is some(verdict) {
       <span class="stars" role="img" aria-label={verdict.stars().with_noun("star", "stars")}>
         {"★".repeat(verdict.stars()) + "☆".repeat(3 - verdict.stars())}
       </span>

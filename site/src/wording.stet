@@ -1,6 +1,7 @@
 // The sentences that the page builds from the rules' values.
 import ./rules/casebook { Loss }
 import ./rules/clues { Clue }
+import ./rules/dealer { CaseId, Series, hard, ordinary }
 import ./rules/night { Print }
 import ./rules/timeline { Event }
 import ./rules/trail { Route }
@@ -135,49 +136,64 @@ expect either([:cook]) == "Pott"
 expect either([:cook, :gardener, :groom]) == "Pott, Moss or Hay"
 
 pub fn lost_work(losses: [Loss]) -> Text {
-  var numbers = Set<Int>(), unnumbered = 0, sentences = List<Text>()
+  var ids = Set<CaseId>(), unnumbered = 0, sentences = List<Text>()
   for loss in losses {
     match loss {
-      :numbered_case(number) => numbers.add(number)
+      :numbered_case(id) => ids.add(id)
       :unnumbered_case => unnumbered += 1
       :every_case =>
         sentences = ["None of the saved work could be read, so every case starts afresh."]
     }
   }
 
-  count = numbers.size + unnumbered
+  count = ids.size + unnumbered
   if count > 0 {
     outcome = if count == 1 { "that case starts" } else { "those cases start" }
     sentences.push(
-      "The work on {lost_cases(numbers.keys().sorted(), unnumbered)} couldn’t be read, so {outcome} afresh."
+      "The work on {lost_cases(ids.keys(), unnumbered)} couldn’t be read, so {outcome} afresh."
     )
   }
 
   "Your saved game was damaged. {sentences.join(" ")}"
 }
 
-// Such as "cases 5, 9 and one other".
-fn lost_cases(numbers: [Int], unnumbered: Int) -> Text {
-  if numbers.is_empty() {
+// Such as "cases 5, 9, hard case 7 and one other".
+fn lost_cases(ids: [CaseId], unnumbered: Int) -> Text {
+  if ids.is_empty() {
     return if unnumbered == 1 { "one case" } else { "{unnumbered} cases" }
   }
 
-  var names = numbers.map(number => "{number}")
+  var names = List<Text>()
+  for series in Series.all {
+    numbers = ids.filter(id => id.series == series).map(id => id.number).sorted()
+    noun = if series == :hard { "hard case" } else { "case" }
+    lead = if numbers.size == 1 { "{noun} " } else { "{noun}s " }
+    for index, number in numbers {
+      names.push(if index == 0 { "{lead}{number}" } else { "{number}" })
+    }
+  }
+
   if unnumbered > 0 {
     names.push(if unnumbered == 1 { "one other" } else { "{unnumbered} others" })
   }
 
-  "{if numbers.size == 1 { "case" } else { "cases" }} {listed(names, "and")}"
+  listed(names, "and")
 }
 
 test lost_cases {
-  [], 3     => "3 cases"
-  [5], 1    => "case 5 and one other"
-  [5, 9], 0 => "cases 5 and 9"
-  [5, 9], 2 => "cases 5, 9 and 2 others"
+  [], 3                              => "3 cases"
+  [ordinary(5)], 1                   => "case 5 and one other"
+  [ordinary(5), ordinary(9)], 0      => "cases 5 and 9"
+  [ordinary(5), ordinary(9)], 2      => "cases 5, 9 and 2 others"
+  [hard(7)], 0                       => "hard case 7"
+  [hard(7), ordinary(7)], 0          => "case 7 and hard case 7"
+  [hard(8), ordinary(9), hard(7)], 1 => "case 9, hard cases 7, 8 and one other"
 }
 
-expect lost_work([:numbered_case(9), :every_case, :numbered_case(5), :numbered_case(9)])
+expect lost_work([
+  :numbered_case(ordinary(9)), :every_case, :numbered_case(ordinary(5)),
+  :numbered_case(ordinary(9)),
+])
   == "Your saved game was damaged. "
     + "None of the saved work could be read, so every case starts afresh. "
     + "The work on cases 5 and 9 couldn’t be read, so those cases start afresh."

@@ -23,6 +23,18 @@ pub data CaseId { series: Series, number: CaseNumber }
 pub fn ordinary(number: CaseNumber) -> CaseId { CaseId { series: :ordinary, number } }
 pub fn hard(number: CaseNumber) -> CaseId { CaseId { series: :hard, number } }
 
+// A save has 7 for case 7, as it always has, and -7 for hard case 7. So both series share one list,
+// and are salvaged alike.
+pub CaseId is StandIn {
+  fn stand_in(self) -> Int {
+    if @series == :hard { -@number } else { @number }
+  }
+
+  fn from_stand_in(take saved: Int) -> CaseId? {
+    if -last_case <= saved < 0 { hard(-saved) } else { CaseNumber.of(saved).map(ordinary) }
+  }
+}
+
 const tries_for_a_trail = 40
 const orders_for_a_layout = 12
 

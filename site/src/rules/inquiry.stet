@@ -18,7 +18,9 @@ pub type Inquiry {
 
 pub Inquiry is Json
 
-pub fn Inquiry.new() -> Inquiry { Inquiry { swept: [], timeline: Timeline(), accused: none } }
+pub fn Inquiry.new(take timeline: Timeline = Timeline()) -> Inquiry {
+  Inquiry { swept: [], timeline, accused: none }
+}
 
 pub fn Inquiry.is_open(self) -> Bool { @accused is none }
 
