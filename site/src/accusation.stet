@@ -35,8 +35,14 @@ view Lineup(on.close) {
           </label>
         }
       </div>
-      if desk.clash is not none {
-        <p class="doubt">"Your timeline still goes against a clue that you’ve found."</p>
+      if desk.clash is some(clue) {
+        <p class="doubt">
+          if clue.patch is none {
+            "Your timeline still has someone returning before going."
+          } else {
+            "Your timeline still goes against a clue that you’ve found."
+          }
+        </p>
       }
       <p>"This closes the case, and your timeline is judged as it stands."</p>
       <footer>

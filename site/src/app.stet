@@ -12,6 +12,7 @@ import ./rules/dealer
 import ./rules/mystery { Mystery, sweep_limit }
 import ./shelf { Shelf }
 import ./timetable { Timetable }
+import ./wording
 
 // No view deals a case for itself, or has a made-up inquiry judged, to see what the desk keeps from
 // it.
@@ -52,7 +53,7 @@ view Masthead() {
   <header>
     <h1 id="title" tabindex="-1">"Who Crossed the Courtyard Last"</h1>
     <button class="ghost" on.click={@shows_shelf = true}>
-      <Icon name={icons.book_open}/>"Case no. {desk.id.number}"
+      <Icon name={icons.book_open}/>{wording.case_title(desk.id)}
     </button>
     <button class="ghost" on.click={@shows_help = true}>
       <Icon name={icons.footprints}/>"How to play"
@@ -107,6 +108,8 @@ view Afterword() {
     >
       if desk.playing is none { "Replay the night" } else { "Skip to morning" }
     </button>
-    <button class="primary" on.click={desk.open_next_case()}>"Next case"</button>
+    <button class="primary" on.click={desk.open_case(desk.book.next_after(desk.id))}>
+      "Next case"
+    </button>
   </footer>
 }

@@ -63,6 +63,8 @@ canvas {
     margin-inline: calc(var(--overhang) - 0.4rem);
   }
 
+  .hard { --door-lines: 3 }
+
   /* At this size, a label would hide the prints. */
   .swept span { display: none }
 }

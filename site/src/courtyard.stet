@@ -64,7 +64,7 @@ pub view Courtyard() {
     Window.focus("spot_{next.column.clamp(-1, columns)}_{next.row.clamp(-1, rows)}")
   }
 
-  <div class="grounds">
+  <div class="grounds" class.hard={desk.id.series == :hard}>
     <div class="courtyard" role="group" aria-label="The courtyard" on.keydown={move_cursor(event)}>
       <canvas id="yard" aria-hidden="true" on.mount={await animate(element)}></canvas>
       for row in -1..=rows {

@@ -6,8 +6,8 @@ import ./picture/footfalls { Footfall, bare_footfalls }
 import ./picture/replay { Replay, from_the_gale }
 import ./rules/casebook { Casebook }
 import ./rules/cast { Crossing, Person }
-import ./rules/clues { Clue }
-import ./rules/dealer { CaseId, CaseNumber, ordinary, starting_timeline }
+import ./rules/clues { Clue, known_from_the_start }
+import ./rules/dealer { CaseId, CaseNumber, hard, ordinary, starting_timeline }
 import ./rules/inquiry { Inquiry }
 import ./rules/mystery { Mystery }
 import ./rules/night { Print }
@@ -42,7 +42,12 @@ fn save(change: pure fn(edit Casebook)) {
   @saved.change(change)
 }
 
-live linked = CaseNumber.of(router.query("case")?.to_int() else 0).map(ordinary)
+fn number_in(parameter: Str) -> CaseNumber? { CaseNumber.of(try router.query(parameter)?.to_int()) }
+
+live linked: CaseId? = match number_in("case") {
+  some(number) => ordinary(number)
+  none => number_in("hard").map(hard)
+}
 
 pub live book = @saved.value
 pub live id = @linked else @book.latest
@@ -63,7 +68,7 @@ pub fn look_at(spot: Spot) -> List<Print>? { @inquiry.look_at(@mystery.open().ni
 
 pub live routes = read_routes()
 pub live suspects = read_suspects()
-pub live clues = read_clues()
+pub live clues = known_from_the_start(@inquiry.timeline) + read_clues()
 pub live footfalls = read_footfalls()
 pub live clash = @clues.first_where(clue => not clue.fits(@inquiry.timeline))
 pub live outcome = read_outcome()
@@ -83,8 +88,15 @@ pub live examined = match @pointed_at {
   else => route_of(@suspects[0]).start
 }
 
-pub fn open_next_case() {
-  router.push("?case={@book.next_after(@id).number}")
+pub fn address_of(id: CaseId) -> Href {
+  match id.series {
+    :ordinary => "?case={id.number}"
+    :hard => "?hard={id.number}"
+  }
+}
+
+pub fn open_case(id: CaseId) {
+  router.push(address_of(id))
   Window.scroll("html", 0, 0)
 }
 
@@ -96,7 +108,7 @@ task take_up_case {
   current = @id
   @pointed_at = none
   stop_replay()
-  if @linked is none { router.replace("?case={current.number}") }
+  if @linked is none { router.replace(address_of(current)) }
   if @book.latest != current { save(it => it.latest = current) }
 }
 

@@ -1,6 +1,6 @@
 import test_tabs { BrowserTab, css, open_blank_tab }
 import ./helpers { color_in_patch, move_row, open_game, open_lineup, owner }
-import ./rules/dealer { deal, ordinary }
+import ./rules/dealer { deal }
 import ./wording
 
 with test_tabs
@@ -118,9 +118,9 @@ test "a case can be played when the save is damaged and there's no room for anot
 // The rules' own tests run as native code, and the page runs as JavaScript.
 test "the page deals the nights that the dealer's tests pin" {
   set_time_limit(120s)
-  case_number = each(2, 300, 999_999)
-  dealt = deal(ordinary(case_number))
-  tab = open_game(address: "/?case={case_number}")
+  case_id = each(ordinary(2), ordinary(300), ordinary(999_999), hard(2), hard(999_999))
+  dealt = deal(case_id)
+  tab = open_game(address: "/{address_of(case_id)}")
   helpers.accuse(tab, dealt.answer.person.full_name)
   expect tab.texts(css(".truth small"))[1..] == dealt.chain.map(wording.explain)
 }
@@ -317,4 +317,56 @@ test "on a phone, a message about many cases fits above the courtyard, and play 
   // The courtyard moves up to where the button was.
   tab.double_click("Dismiss")
   expect tab.is_visible("11 sweeps left") and message(tab) == []
+}
+
+// This sweeps A1 in case 7, and then A1 and A2 in hard case 7.
+fn work_on_both_sevens() -> BrowserTab {
+  tab = open_game(address: "/?case=7")
+  helpers.sweep(tab, ["A1"])
+  tab.visit("/?hard=7")
+  expect tab.is_visible("Hard case no. 7") and tab.is_visible("12 sweeps left")
+  expect helpers.timeline(tab).size == 9
+  helpers.sweep(tab, ["A1", "A2"])
+  tab
+}
+
+test "hard case 7 and case 7 have separate work, and an address picks between them" {
+  set_time_limit(120s)
+  tab = work_on_both_sevens()
+  for address in ["/?hard=0", "/", "/?hard=1000000", "/?hard=-7", "/?case=-7"] {
+    tab.visit(address)
+    expect tab.address() == "/?hard=7" and tab.is_visible("10 sweeps left")
+  }
+
+  tab.visit("/?case=7&hard=7")
+  expect tab.is_visible("Case no. 7") and tab.is_visible("11 sweeps left")
+  tab.visit("/?hard=mud")
+  expect tab.address() == "/?case=7"
+  tab.visit("/?case=0&hard=7")
+  expect tab.is_visible("Hard case no. 7") and tab.is_visible("10 sweeps left")
+}
+
+test "damage to hard case 7 starts it afresh, names it, and spares case 7" {
+  set_time_limit(120s)
+  tab = work_on_both_sevens()
+  text = tab.stored(:local, "casebook") else panic("the work was saved")
+  tab.store(:local, "casebook", text.replace(`"row":1`, `"row":99`), is_heard: false)
+  tab.reload()
+  expect tab.is_visible("12 sweeps left") and helpers.timeline(tab).size == 9
+  expect message(tab)
+    == [damaged + "The work on hard case 7 couldn’t be read, so that case starts afresh."]
+  tab.visit("/?case=7")
+  expect tab.is_visible("11 sweeps left")
+}
+
+test "two tabs share a hard case's work, while a third plays the case with its number" {
+  set_time_limit(120s)
+  (first, second) = (open_game(address: "/?hard=7"), open_game(address: "/?hard=7"))
+  third = open_game(address: "/?case=7")
+  helpers.sweep(first, ["A1"])
+  helpers.sweep(third, ["A3"])
+  helpers.sweep(second, ["A2"])
+  move_row(second, "Tom Hay, going", -6)
+  expect first.is_visible("10 sweeps left") and helpers.timeline(first)[0] == "Tom Hay, going"
+  expect third.is_visible("11 sweeps left") and helpers.timeline(third)[0] == "Mrs. Pott"
 }

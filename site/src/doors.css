@@ -42,6 +42,12 @@
 
 b { font-weight: inherit }
 
+i {
+  flex-basis: 100%;
+  font-weight: 400;
+  text-align: center;
+}
+
 .kitchen { rotate: -90deg }
 .stables { rotate: 90deg }
 
@@ -60,8 +66,18 @@ b { font-weight: inherit }
 
   b {
     font-weight: 700;
-    scale: 0.9 1;
+    scale: 0.85 1;
   }
+
+  i {
+    flex-basis: auto;
+    font-style: normal;
+    font-weight: inherit;
+  }
+
+  .returning { scale: 0.76 1 }
+
+  span { order: 1 }
 
   .sign {
     top: calc(8cqw - var(--door-depth) - 0.7em);

@@ -29,5 +29,6 @@ view Door(crossing: Crossing, doorstep: Spot, way: Str) {
   >
     <b>"{crossing.person.surname} "</b>
     <span>{way}</span>
+    if crossing.leg != :only { <i class={crossing.leg.name}>" {crossing.leg.name}"</i> }
   </div>
 }

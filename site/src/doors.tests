@@ -22,6 +22,13 @@ test "someone comes out of a trail's first door, and goes in at its last" {
   }
 }
 
+test "in a hard case, a door says which crossing it belongs to" {
+  set_time_limit(120s)
+  tab = open_game(address: "/?hard=7")
+  expect labels(tab, "greenhouse") == ["Pott out", "Moss out", "Hay in going", "Hay out returning"]
+  expect labels(tab, "kitchen") == ["Moss in", "Vane out going", "Vane in returning"]
+}
+
 fn is_within(inner: BoundingBox, outer: BoundingBox) -> Bool {
   outer.x <= inner.x
     and inner.x + inner.width <= outer.x + outer.width
@@ -31,7 +38,7 @@ fn is_within(inner: BoundingBox, outer: BoundingBox) -> Bool {
 
 test "on a phone, the doors' lettering is 10 pixels high or more, and covers nothing" {
   set_time_limit(120s)
-  tab = open_game(address: each("/?case=1", "/?case=232605"))
+  tab = open_game(address: each("/?case=1", "/?case=232605", "/?hard=29"))
   for width in [360, 390] {
     tab.resize(width, 800)
     doors = tab.bounding_boxes(css(".door"))

@@ -7,6 +7,18 @@
 //   The shower
 //   Old Moss        Stables to House       H2 G3 F4 F5 F6
 //   Mrs. Pott       House to Stables       D6 E6 F6 G6 H6
+//
+// Those of hard cases mostly play hard case 7:
+//
+//   Tom Hay, going        House to Greenhouse    H6 H5 H4 H3 H2 H1
+//   Miss Lake             House to Stables       F6 F5 F4 F3 G2 H1
+//   Colonel Brandt        House to Stables       A6 B5 C4 D4 E4 F4 G4 H4
+//   Mrs. Pott             Greenhouse to House    D1 D2 D3 D4 D5 D6
+//   The shower
+//   Old Moss              Greenhouse to Kitchen  E1 D2 C2 B2 A3
+//   Lady Vane, going      Kitchen to Stables     A1 B2 C3 D3 E3 F3 G3 H3
+//   Tom Hay, returning    Greenhouse to House    B1 C2 C3 C4 C5 C6
+//   Lady Vane, returning  Stables to Kitchen     H6 G6 F6 E6 D6 C6 B6 A6
 import test_tabs { BrowserTab, TestColor, css, open_tab, role }
 
 with test_tabs

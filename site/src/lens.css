@@ -8,6 +8,12 @@
   min-height: 10.25rem;
 }
 
+/* A hard case's captions are longer. */
+.long {
+  grid-template-columns: 7.5rem 1fr;
+  min-height: 11rem;
+}
+
 .glass {
   position: relative;
   isolation: isolate;

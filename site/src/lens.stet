@@ -9,7 +9,7 @@ pub view Lens() {
 
   prints = desk.look_at(@spot) else return
 
-  <section class="lens" aria-label="Magnifying glass">
+  <section class="lens" class.long={desk.id.series == :hard} aria-label="Magnifying glass">
     <div class="glass">
       <canvas
         id="glass"

@@ -80,3 +80,5 @@ em {
 }
 
 .truth [aria-current] { background: #f8d98a }
+
+.long li { min-height: 0 }

@@ -7,7 +7,13 @@ import ./rules/verdict { Verdict }
 import ./shoe { Shoe }
 import ./wording
 
-const ordinals: [Str] = ["first", "second", "third", "fourth", "fifth", "sixth", "last"]
+const ordinals: [Str] = [
+  "first", "second", "third", "fourth", "fifth", "sixth", "seventh", "eighth",
+]
+
+fn ordinal(position: Int, event_count: Int) -> Str {
+  if position == event_count - 1 { "last" } else { ordinals[position] }
+}
 
 table headline(is_right: Bool, is_proved: Bool, has_true_timeline: Bool) -> Str {
   false | _     | _     => "The wrong name"
@@ -26,7 +32,11 @@ pub view Report(verdict: Verdict, mystery: Mystery) {
     <h2 id="verdict" tabindex="-1">
       {headline(verdict.is_right, verdict.is_proved(), verdict.has_true_timeline)}
     </h2>
-    <p><b>{mystery.answer.person.full_name}</b>" was the last to leave the greenhouse."</p>
+    <p>
+      <b>{mystery.answer.person.full_name}</b>
+      if mystery.answer.leg != :only { ", {mystery.answer.leg.name}," }
+      " was the last to leave the greenhouse."
+    </p>
     <ul>
       <Mark is_earned={verdict.is_right}>"You named {verdict.accused.full_name}."</Mark>
       <Mark is_earned={verdict.is_proved()}>{proof_remark(verdict)}</Mark>
@@ -39,7 +49,7 @@ pub view Report(verdict: Verdict, mystery: Mystery) {
       </Mark>
     </ul>
   </section>
-  <section class="truth" aria-label="What really happened">
+  <section class="truth" class.long={desk.id.series == :hard} aria-label="What really happened">
     <h2>"What really happened"</h2>
     <ol>
       for position, entry in mystery.night.order.events key position {
@@ -71,7 +81,9 @@ view Happening(mystery: Mystery, position: Int, entry: Event) {
     }
     <div>
       <b>{wording.title(entry)}</b>
-      if @guessed != position { <em>" you said {ordinals[@guessed]}"</em> }
+      if @guessed != position {
+        <em>" you said {ordinal(@guessed, mystery.night.order.events.size)}"</em>
+      }
       <small>
         if position == 0 {
           "First across the courtyard."

@@ -1,4 +1,4 @@
-import test_tabs { BrowserTab, css, role }
+import test_tabs { BrowserTab, css, role, wait }
 import ./helpers { accuse, move_row, open_game, open_lineup, sweep }
 
 with test_tabs
@@ -105,4 +105,55 @@ test "a lucky guess wins two stars in a case whose starting timeline is the true
   tab = open_game(address: "/?case=1726")
   accuse(tab, "Tom Hay")
   expect tab.is_visible("Right, but not proved") and tab.count(css(".earned")) == 2
+}
+
+test "six sweeps and the true order make a flawless hard case" {
+  set_time_limit(120s)
+  tab = open_game(address: "/?hard=7")
+  sweep(tab, ["H1", "F4", "D4", "B2", "C3", "C6"])
+  move_row(tab, "Tom Hay, going", -6)
+  move_row(tab, "Miss Lake", -7)
+  move_row(tab, "Colonel Brandt", -2)
+  move_row(tab, "Old Moss", 1)
+  move_row(tab, "Tom Hay, returning", -1)
+  open_lineup(tab)
+  expect tab.texts(css(".lineup b")) == ["Mrs. Pott", "Old Moss", "Tom Hay"]
+  tab.click("Name Tom Hay")
+  expect verdict(tab)[0] == "A flawless case" and tab.count(css(".earned")) == 3
+  expect tab.texts(css(".verdict p"))
+    == ["Tom Hay, returning, was the last to leave the greenhouse."]
+  expect tab.texts(css(".answer b")) == ["Tom Hay, returning"]
+}
+
+test "the lineup's favorite goes by the crossing that left the greenhouse" {
+  set_time_limit(120s)
+  tab = open_game(address: "/?hard=1")
+
+  // Vane left it on her only crossing, and Moss and Lake on returning.
+  move_row(tab, "Miss Lake, returning", -4)
+  open_lineup(tab)
+  expect tab.texts(css(".lineup b")) == ["Old Moss", "Lady Vane", "Miss Lake"]
+  expect tab.is_visible("Name Lady Vane")
+}
+
+test "a hard case's report and replay go through all nine events" {
+  set_time_limit(120s)
+  tab = open_game(address: "/?hard=7")
+  sweep(tab, ["D1", "B1"])
+  accuse(tab, "Tom Hay")
+  expect verdict(tab)[..3]
+    == ["Right, but not proved", "You named Tom Hay.", "Your clues didn’t rule out Moss."]
+  expect tab.texts(css(".truth b")) == [
+    "Tom Hay, going", "Miss Lake", "Colonel Brandt", "Mrs. Pott", "The midnight shower", "Old Moss",
+    "Lady Vane, going", "Tom Hay, returning", "Lady Vane, returning",
+  ]
+  expect tab.texts(css(".truth em"))
+    == ["seventh", "last", "first", "fourth", "second", "fifth", "sixth"].map(it => "you said {it}")
+
+  // The ninth event runs from 20.5 to 22.8 seconds in.
+  wait(21.5s)
+  expect tab.texts(css("[aria-current] b")) == ["Lady Vane, returning"]
+  wait(3s)
+  expect tab.is_visible("The 6 ringed patches settle the night. You swept 0 of them.")
+  expect tab.is_visible("Patch D1, swept") and tab.is_visible("Patch B1, swept")
 }

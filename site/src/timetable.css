@@ -89,3 +89,11 @@ b { font: 700 1rem / 1.2 var(--font-heading) }
 }
 
 .clashing { color: var(--red-ink) }
+
+/* Nine rows have to fit where seven did. */
+.long :global(ul) { gap: 2px }
+.long :global(li) { padding-block: 1px }
+.long .who { min-height: 0 }
+.long b { font-size: 0.94rem }
+.long :global(.shoe) { height: 1.9rem }
+.long .note { white-space: normal }

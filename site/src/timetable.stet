@@ -15,7 +15,7 @@ fn move_event(move: sortable.Move<Event>) {
 }
 
 pub view Timetable() {
-  <section class="timetable" aria-label="Your timeline">
+  <section class="timetable" class.long={desk.id.series == :hard} aria-label="Your timeline">
     <h2>"Your timeline " <small>"Drag into order, earliest first"</small></h2>
     <Sortable
       items={desk.inquiry.timeline.events}
@@ -65,7 +65,7 @@ view Objection() {
   <p class="objection" class.clashing={desk.clash is not none} role="status">
     if desk.clash is some(clue) {
       "This order can’t be right. {wording.explain(clue)}"
-    } else if desk.clues.is_empty() {
+    } else if desk.clues.all(clue => clue.patch is none) {
       "No clues yet. Follow the shoes, and pick a patch of leaves where you think two trails cross."
     } else {
       "This order fits every clue you’ve found. Is it the only one that does?"

@@ -1,5 +1,5 @@
 import test_tabs { BrowserTab, css, in_row }
-import ./helpers { move_row, open_game, sweep, timeline }
+import ./helpers { move_row, open_game, open_lineup, sweep, timeline }
 
 with test_tabs
 
@@ -52,4 +52,43 @@ test "a row can be dragged, and Escape puts a lifted one back" {
   tab.press("down")
   tab.press("escape")
   expect timeline(tab) == dragged
+}
+
+test "a hard case has nine rows, and objects from the start to a returning above its going" {
+  set_time_limit(120s)
+  tab = open_game(address: "/?hard=7")
+  expect timeline(tab) == [
+    "Mrs. Pott", "Old Moss", "Colonel Brandt", "The midnight shower", "Lady Vane, going",
+    "Lady Vane, returning", "Tom Hay, going", "Tom Hay, returning", "Miss Lake",
+  ]
+  expect tab.texts(css(".who small"))[3..7]
+    == ["Kitchen → Stables", "Stables → Kitchen", "House → Greenhouse", "Greenhouse → House"]
+  expect objection(tab).starts_with("No clues yet.") and tab.count(css(".clash")) == 0
+  move_row(tab, "Tom Hay, returning", -1)
+  expect objection(tab) == "This order can’t be right. Hay went before he returned."
+  expect tab.texts(in_row("Tom Hay, returning", css(".clash"))) == ["after going"]
+  open_lineup(tab)
+  expect tab.texts(css(".doubt")) == ["Your timeline still has someone returning before going."]
+}
+
+test "a note is beside the crossing whose print shows it, and names the crossing below" {
+  set_time_limit(120s)
+  tab = open_game(address: "/?hard=7")
+  sweep(tab, ["H1", "C3"])
+  expect tab.texts(in_row("Tom Hay, going", css(".note"))) == ["rain-pitted"]
+  expect tab.texts(in_row("Miss Lake", css(".note"))) == ["rain-pitted", "over Hay going"]
+  expect tab.texts(in_row("Tom Hay, returning", css(".note")))
+    == ["after going", "smooth", "over Vane going"]
+  expect tab.texts(css(".finding")) == ["The print of Hay returning covers that of Vane going."]
+}
+
+test "the longest name and its notes fit a phone" {
+  set_time_limit(120s)
+  tab = open_game(address: "/?hard=29")
+  tab.resize(360, 740)
+  sweep(tab, ["H4"])
+  expect tab.texts(in_row("Colonel Brandt, returning", css(".note"))).has("over Moss returning")
+  list = tab.bounding_box(css(".timetable ul"))
+  expect tab.bounding_boxes(css(".note")).all(note => note.x + note.width <= list.x + list.width)
+  expect not tab.overflows_horizontally(css("html"))
 }

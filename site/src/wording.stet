@@ -8,6 +8,13 @@ import ./rules/trail { Route }
 import ./rules/yard { Spot, column_letter }
 import ./rules/cast { Crossing, Person }
 
+pub fn case_title(id: CaseId) -> Text {
+  match id.series {
+    :ordinary => "Case no. {id.number}"
+    :hard => "Hard case no. {id.number}"
+  }
+}
+
 pub fn place(spot: Spot) -> Text {
   if spot.is_patch() { return "Patch {spot.label()}" }
   building = spot.building() else return "A corner of the covered walk"

@@ -115,9 +115,10 @@ fn paint_sign(pen: Pen, building: Building, doors: [Spot]) {
   pen.restore()
 }
 
-// Six doors can fill a side wall, and then the sign goes in the corner beyond them.
+// The doors can fill a wall, and then the sign goes in the corner beyond them.
 fn sign_spot(building: Building, doors: [Spot]) -> Spot {
   walk = walk_along(building)
   doorless = walk.filter(spot => not doors.has(spot))
-  doorless.get(doorless.size / 2) else walk[walk.size - 1].next(:south)
+  doorless.get(doorless.size / 2)
+    else walk[walk.size - 1].next(if building == :house { :east } else { :south })
 }

@@ -1,5 +1,8 @@
 test "a building has a place for its sign, however many of its doors are in use" {
-  building = each(Building.all)
-  doors = walk_along(building)[..each(0..=6)]
-  expect not doors.has(sign_spot(building, doors))
+  building = each(Building.stables, Building.house, Building.kitchen)
+  for count in 0..=walk_along(building).size {
+    doors = walk_along(building)[..count]
+    sign = door_of(building, sign_spot(building, doors))
+    expect doors.all(door => door_of(building, door).distance_to(sign) >= 100.0)
+  }
 }
