@@ -1,21 +1,49 @@
 // The list of cases, a dozen at a time, with how each one went.
 import icons { Icon }
 import widgets/dialog
+import widgets/tabs
 import ./desk
-import ./rules/dealer { CaseNumber, last_case, ordinary }
+import ./rules/dealer { CaseId, Series, last_case }
 
 const shelf_size = 12
 
+table title_of(series: Series) -> Str {
+  :ordinary => "Ordinary cases"
+  :hard     => "Hard cases"
+}
+
+// A series opens at the case that's being played, or else at its start.
+fn first_shown(series: Series) -> Int {
+  if series == desk.id.series { (desk.id.number - 1) / shelf_size * shelf_size + 1 } else { 1 }
+}
+
 pub view Shelf(on.close) {
-  var first = (desk.id.number - 1) / shelf_size * shelf_size + 1
+  var series = desk.id.series
+  var first = first_shown(desk.id.series)
   live last = min(@first + shelf_size - 1, last_case)
 
   <dialog.Dialog class="light" aria-label="Casebook" on.close={on.close()}>
     <h2>"Casebook"</h2>
     <p>"A case is the same for everyone, so you can send its address to a friend."</p>
-    <nav>
-      for number in @first..=@last { <CaseFile number={number} on.open={on.close()}/> }
-    </nav>
+    <tabs.Tabs
+      id="series"
+      aria-label="Series"
+      items={Series.all}
+      selected={@series}
+      on.select={
+        @series = value
+        @first = first_shown(value)
+      }
+    >
+      view label(tab) { {title_of(tab)} }
+    </tabs.Tabs>
+    <tabs.Panel id="series">
+      <nav>
+        for number in @first..=@last {
+          <CaseFile id={CaseId { series: @series, number }} on.open={on.close()}/>
+        }
+      </nav>
+    </tabs.Panel>
     <footer>
       <button
         class="icon"
@@ -38,12 +66,12 @@ pub view Shelf(on.close) {
   </dialog.Dialog>
 }
 
-view CaseFile(number: CaseNumber, on.open) {
-  live inquiry = desk.book.inquiry_into(ordinary(number))
+view CaseFile(id: CaseId, on.open) {
+  live inquiry = desk.book.inquiry_into(id)
 
-  <a href="?case={number}" class.current={number == desk.id.number} on.click={on.open()}>
-    <b>"No. {number} "</b>
-    if desk.verdict_on(ordinary(number)) is some(verdict) {
+  <a href={desk.address_of(id)} class.current={id == desk.id} on.click={on.open()}>
+    <b>"No. {id.number} "</b>
+    if desk.verdict_on(id) is some(verdict) {
       <span class="stars" role="img" aria-label={verdict.stars().with_noun("star", "stars")}>
         {"★".repeat(verdict.stars()) + "☆".repeat(3 - verdict.stars())}
       </span>
