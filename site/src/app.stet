@@ -10,6 +10,7 @@ import ./picture/replay { from_nightfall }
 import ./report { Report }
 import ./rules/dealer
 import ./rules/mystery { Mystery, sweep_limit }
+import ./rules/verdict { Verdict }
 import ./shelf { Shelf }
 import ./timetable { Timetable }
 import ./wording
@@ -36,7 +37,7 @@ view Page() {
     <aside key={desk.id} class="notebook light" aria-label="Notebook">
       if desk.outcome is some(verdict) and desk.solution is some(mystery) {
         <Report verdict={verdict} mystery={mystery}/>
-        <Afterword/>
+        <Afterword verdict={verdict}/>
       } else {
         <Lens/>
         <Timetable/>
@@ -99,7 +100,7 @@ view Rings(mystery: Mystery) {
   </p>
 }
 
-view Afterword() {
+view Afterword(verdict: Verdict) {
   <footer>
     <button
       on.click={
@@ -112,4 +113,7 @@ view Afterword() {
       "Next case"
     </button>
   </footer>
+  if desk.id.series == :ordinary and verdict.stars() == 3 {
+    <button on.click={desk.open_case(desk.book.first_open_hard_case())}>"Try a hard case"</button>
+  }
 }

@@ -178,8 +178,17 @@ test "the help opens and closes without spending a sweep" {
   tab = open_game()
   tab.click("How to play")
   expect tab.has_text(css("dialog"), "You may sweep 12 patches.")
+  expect tab.has_text(css("dialog"), "Two of the six cross twice")
   tab.click("To the courtyard")
   expect tab.count(css("dialog")) == 0 and tab.is_visible("12 sweeps left")
+}
+
+test "on a phone, the help opens at its top" {
+  set_time_limit(120s)
+  tab = open_game()
+  tab.resize(360, 640)
+  tab.click("How to play")
+  expect tab.bounding_box(css("dialog h2")).y > 0.0
 }
 
 test "on a phone the page fits, a tap sweeps, and an interrupted touch doesn't" {
@@ -209,6 +218,7 @@ test "a double click that closes a dialog doesn't sweep the patch behind it" {
   set_time_limit(120s)
   tab = open_game()
   tab.click("How to play")
+  tab.focus("To the courtyard")
   tab.point_at("To the courtyard", 6.0, 6.0)
   tab.double_click("To the courtyard")
   expect tab.is_visible("12 sweeps left")
@@ -224,5 +234,5 @@ test "pressing Enter twice doesn't name anyone" {
 
 test "nothing panics when the page is used at random" {
   set_time_limit(240s)
-  open_game().run_random_steps(40)
+  open_game(address: each("/", "/?hard=7")).run_random_steps(40)
 }

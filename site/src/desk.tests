@@ -370,3 +370,17 @@ test "two tabs share a hard case's work, while a third plays the case with its n
   expect first.is_visible("10 sweeps left") and helpers.timeline(first)[0] == "Tom Hay, going"
   expect third.is_visible("11 sweeps left") and helpers.timeline(third)[0] == "Mrs. Pott"
 }
+
+test "a flawless case in an old save offers the first hard case that isn't closed" {
+  set_time_limit(120s)
+  tab = open_save(first_versions_save.replace("]]}", `]],"losses":[]}`))
+  expect tab.is_visible("A flawless case") and message(tab) == []
+  tab.click("Try a hard case")
+  expect tab.is_visible("Hard case no. 1")
+  helpers.accuse(tab, "Miss Lake")
+  tab.click("Next case")
+  expect tab.address() == "/?hard=2"
+  tab.visit("/?case=77")
+  tab.click("Try a hard case")
+  expect tab.address() == "/?hard=2" and tab.is_visible("Hard case no. 2")
+}

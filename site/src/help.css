@@ -12,3 +12,10 @@ canvas {
   border-radius: 50%;
   box-shadow: 0 0 0 2px #d3a94f;
 }
+
+h3 {
+  margin: 1rem 0 0.25rem;
+  font: 700 1.1rem / 1.25 var(--font-heading);
+}
+
+h2 { outline: none }

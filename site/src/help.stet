@@ -23,10 +23,11 @@ fn specimen(person: Person, angle: F64, has_raindrops: Bool = false) -> Footfall
 
 pub view Help(on.close) {
   <dialog.Dialog class="light" aria-label="How to play" on.close={on.close()}>
-    <h2>"How to play"</h2>
+    // The focus starts here, or the help would open scrolled to its button.
+    <h2 tabindex="-1" autofocus>"How to play"</h2>
     <p>
-      "Six people each crossed the courtyard once last night. It rained at midnight, and at dawn the "
-      "leaves fell. You may sweep {sweep_limit} patches."
+      "Six people crossed the courtyard last night, once each in an ordinary case. It rained at "
+      "midnight, and at dawn the leaves fell. You may sweep {sweep_limit} patches."
     </p>
     <Lesson prints={[specimen(:colonel, 0.8)]}>
       <b>"Follow the shoes. "</b>
@@ -42,7 +43,22 @@ pub view Help(on.close) {
     </Lesson>
     <p>
       "There’s a star for naming the last to leave the greenhouse, one if your patches prove it, and "
-      "one for the whole timeline. Four well-chosen patches can always settle it all."
+      "one for the whole timeline. Four well-chosen patches can always settle an ordinary case."
+    </p>
+    <h3>"Hard cases"</h3>
+    <p>
+      "Two of the six cross twice: they go to another building, and later return from it. You know "
+      "from the start that going comes before returning. Leaving the greenhouse counts on either "
+      "crossing, and coming back to it doesn’t."
+    </p>
+    <Lesson prints={[specimen(:heiress, 2.75)]}>
+      <b>"The shoe tells which crossing. "</b>
+      "Someone who starts at the greenhouse goes south, southeast or southwest, and returns north, "
+      "northeast or northwest. It’s likewise from the other buildings."
+    </Lesson>
+    <p>
+      "You still have {sweep_limit} sweeps, and six well-chosen patches can always settle it all. "
+      "The hard cases are in the casebook, behind the case’s number."
     </p>
     <footer><button class="primary" on.click={on.close()}>"To the courtyard"</button></footer>
   </dialog.Dialog>

@@ -30,7 +30,7 @@ test "a proved name with a wrong timeline earns two stars, and the true order is
   tab = open_game()
   sweep(tab, ["B1", "E1"])
   accuse(tab, "Lady Vane")
-  expect verdict(tab)[0] == "Case proved"
+  expect verdict(tab)[0] == "Case proved" and not tab.is_visible("Try a hard case")
   expect tab.texts(css(".earned")) == ["You named Lady Vane.", "The patches you swept prove it."]
   expect tab.texts(css(".truth b")) == [
     "Colonel Brandt",
@@ -123,6 +123,7 @@ test "six sweeps and the true order make a flawless hard case" {
   expect tab.texts(css(".verdict p"))
     == ["Tom Hay, returning, was the last to leave the greenhouse."]
   expect tab.texts(css(".answer b")) == ["Tom Hay, returning"]
+  expect not tab.is_visible("Try a hard case")
 }
 
 test "the lineup's favorite goes by the crossing that left the greenhouse" {
