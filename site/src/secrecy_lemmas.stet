@@ -71,10 +71,40 @@ proof fn same_routes(one: Mystery, other: Mystery) {
   require have_the_same_doorsteps(one.night, other.night)
   claim one.routes() == other.routes()
 
-  prove every crossing: Crossing {
+  same_crossings(one, other)
+  prove every crossing in one.night.crossings() {
     one.night.trail_of(crossing).route() == other.night.trail_of(crossing).route()
   } by {
     same_route(one, other, crossing)
+  }
+}
+
+spec fn has_trail(mystery: Mystery, crossing: Crossing) -> Bool {
+  mystery.night.trails.any(it => it.crossing == crossing)
+}
+
+// So the doorsteps tell who crossed twice.
+proof fn same_crossings(one: Mystery, other: Mystery) {
+  require have_the_same_doorsteps(one.night, other.night)
+  claim every crossing: Crossing { has_trail(one, crossing) == has_trail(other, crossing) }
+  claim one.night.crossings() == other.night.crossings()
+
+  prove every crossing: Crossing { has_trail(one, crossing) == has_trail(other, crossing) } by {
+    shows_on_a_doorstep(one, other, crossing)
+    shows_on_a_doorstep(other, one, crossing)
+  }
+
+  filter_same(all_crossings(), it => has_trail(one, it), it => has_trail(other, it))
+}
+
+proof fn shows_on_a_doorstep(one: Mystery, other: Mystery, crossing: Crossing) {
+  require have_the_same_doorsteps(one.night, other.night)
+  claim if has_trail(one, crossing) { has_trail(other, crossing) }
+
+  if one.night.trails.first_where(it => it.crossing == crossing) is some(trail) {
+    spec door = trail.first_step().spot
+    prove not door.is_patch() and one.night.has_trodden(crossing, door)
+    prove other.night.step_of(crossing, door) is not none
   }
 }
 
@@ -82,12 +112,15 @@ proof fn same_departures(one: Mystery, other: Mystery) {
   require have_the_same_doorsteps(one.night, other.night)
   claim one.night.departures() == other.night.departures()
 
+  same_crossings(one, other)
   prove every crossing: Crossing {
     is_departure(one, crossing) == is_departure(other, crossing)
   } by {
-    same_route(one, other, crossing)
-    route_tells_a_departure(one, crossing)
-    route_tells_a_departure(other, crossing)  // The same door makes a departure in both cases.
+    if has_trail(one, crossing) {
+      same_route(one, other, crossing)
+      route_tells_a_departure(one, crossing)
+      route_tells_a_departure(other, crossing)  // The same door makes a departure in both cases.
+    }
   }
 
   filter_same(
@@ -102,11 +135,13 @@ spec fn is_departure(mystery: Mystery, crossing: Crossing) -> Bool {
 }
 
 proof fn route_tells_a_departure(mystery: Mystery, crossing: Crossing) {
+  require has_trail(mystery, crossing)
   claim is_departure(mystery, crossing)
     == (mystery.night.trail_of(crossing).route().start.building() == :greenhouse)
 }
 
 proof fn same_route(one: Mystery, other: Mystery, crossing: Crossing) {
+  require has_trail(one, crossing) and has_trail(other, crossing)
   require have_the_same_doorsteps(one.night, other.night)
   claim one.night.trail_of(crossing).route() == other.night.trail_of(crossing).route()
 
@@ -124,6 +159,8 @@ spec fn faces_the_field(step: Step) -> Bool {
 
 // A crossing treads on just two doorsteps, and only on the first does the shoe face the field.
 proof fn doorsteps_tell_the_route(mystery: Mystery, crossing: Crossing, spot: Spot) {
+  require has_trail(mystery, crossing)
+
   spec route = mystery.night.trail_of(crossing).route()
   spec found = mystery.night.step_of(crossing, spot)
   claim (spot == route.start)

@@ -1,6 +1,6 @@
 // What can be read from the mud.
 import ./night { Night, Print }
-import ./timeline { Event, Timeline }
+import ./timeline { Event, Timeline, crosses_once_or_twice, has_no_other_events }
 import ./yard { Spot }
 import ./cast { Crossing, Person, going, returning }
 
@@ -21,11 +21,30 @@ pub fn known_from_the_start(timeline: Timeline) -> List<Clue> {
     if other.has_events_of(timeline) { all_fit(result, other) == goes_before_returning(other) }
   }
 
-  Person.all.filter(person => timeline.has(:crossing(going(person)))).map(person => Clue {
-    earlier: :crossing(going(person)),
-    later: :crossing(returning(person)),
-    patch: none,
-  })
+  known = Person.all.filter(person => timeline.has(:crossing(going(person)))).map(return_of)
+  prove every person: Person {
+    known.has(return_of(person)) == timeline.has(:crossing(going(person)))
+  }
+
+  prove every other: Timeline {
+    if other.has_events_of(timeline) { all_fit(known, other) == goes_before_returning(other) }
+  } by {
+    has_no_other_events(other, timeline)
+    prove every person: Person {
+      if timeline.has(:crossing(going(person))) {
+        return_of(person).fits(other)
+          != other.is_before(:crossing(returning(person)), :crossing(going(person)))
+      }
+    } by {
+      crosses_once_or_twice(other, person)
+    }
+  }
+
+  known
+}
+
+fn return_of(person: Person) -> Clue {
+  Clue { earlier: :crossing(going(person)), later: :crossing(returning(person)), patch: none }
 }
 
 pub spec fn goes_before_returning(timeline: Timeline) -> Bool {
@@ -87,17 +106,22 @@ pub spec fn overlap(lower: Crossing, upper: Crossing, patch: Spot) -> Clue {
 
 // Both trod here, and nobody else did in between.
 pub spec fn lies_right_on(night: Night, upper: Crossing, lower: Crossing, patch: Spot) -> Bool {
-  (from, to) = (night.order.position(:crossing(lower)), night.order.position(:crossing(upper)))
   night.has_trodden(lower, patch)
     and night.has_trodden(upper, patch)
-    and from < to
+    and night.order.is_before(:crossing(lower), :crossing(upper))
     and every other: Crossing {
-      not (night.has_trodden(other, patch) and from < night.order.position(:crossing(other)) < to)
+      not (night.has_trodden(other, patch)
+        and night.order.is_before(:crossing(lower), :crossing(other))
+        and night.order.is_before(:crossing(other), :crossing(upper)))
     }
 }
 
 pub fn clues_in(night: Night, patches: [Spot]) -> List<Clue> {
   claim all_fit(result, night.order)
+  claim every clue in result {
+    clue.patch is some(patch) and patch.is_patch() and clues_at(night, patch).has(clue)
+  }
+
   claim every patch in patches {
     every clue in clues_at(night, patch) { result.has(clue) }
   }

@@ -1,12 +1,12 @@
 // A night that's fair to hand to a detective. Only `certify` can make one.
-import ./cast { Crossing, all_crossings, returning }
-import ./clues { Clue, all_fit, clues_at, clues_in }
+import ./cast { Crossing, Person, all_crossings, going, returning }
+import ./clues { Clue, all_fit, clues_at, clues_in, goes_before_returning }
 import ./night { Night }
 import ./promises {
-  bends_once_or_twice, has_one_trail_each, is_unbroken, joins_two_buildings, meet_only_squarely,
-  meets_one_at_a_time, returners_come_back,
+  bends_once_or_twice, has_one_trail_each, is_round_trip, is_unbroken, joins_two_buildings,
+  meet_only_squarely, meets_one_at_a_time, returners_come_back,
 }
-import ./timeline { Timeline, neighbors_fix_the_order }
+import ./timeline { Timeline, crosses_once_or_twice, neighbors_fix_the_order }
 import ./trail { Route, Trail }
 import ./yard { Spot, all_patches }
 
@@ -50,7 +50,10 @@ pub fn Mystery.key_patches(self) -> List<Spot> {
 // These are in the cast's order, which says nothing about the night.
 pub fn Mystery.routes(self) -> List<Route> {
   claim never panics
-  claim result == @night.crossings().map(crossing => @night.trail_of(crossing).route())
+  claim result.size == @night.crossings().size
+  claim every index, crossing in @night.crossings() {
+    result[index] == @night.trail_of(crossing).route()
+  }
 
   @night.crossings().map(crossing => @night.trail_of(crossing).route())
 }
@@ -66,6 +69,8 @@ pub fn certify(night: Night) -> Mystery? {
   events = night.order.events
   var chain = List<Clue>()
   for index in 1..events.size {
+    invariant every link in chain { clues.has(link) }
+
     (earlier, later) = (events[index - 1], events[index])
     chain.push(try clues.first_where(clue => clue.earlier == earlier and clue.later == later))
   }
@@ -128,15 +133,86 @@ pub proof fn the_shoe_tells_the_crossing(mystery: Mystery, one: Trail, other: Tr
       a.heading != b.heading and (a.bearing() - b.bearing()).floor_mod(16) != 0
     }
   }
+
+  are_a_round_trip(mystery, one, other)
+  if one.crossing.leg == :going { point_apart(one, other) } else { point_apart(other, one) }
+}
+
+proof fn are_a_round_trip(mystery: Mystery, one: Trail, other: Trail) {
+  require mystery.night.trails.has(one) and mystery.night.trails.has(other)
+  require one.crossing.person == other.crossing.person and one.crossing != other.crossing
+  claim if one.crossing.leg == :going {
+    is_round_trip(one.steps, other.steps)
+  } else {
+    is_round_trip(other.steps, one.steps)
+  }
+
+  crosses_once_or_twice(mystery.night.order, one.crossing.person)
+  prove mystery.night.order.has(:crossing(one.crossing))
+    and mystery.night.order.has(:crossing(other.crossing))
+  prove one.crossing.leg != :only and other.crossing.leg != :only
+}
+
+proof fn point_apart(out: Trail, back: Trail) {
+  require is_round_trip(out.steps, back.steps)
+    and bends_once_or_twice(out.steps)
+    and bends_once_or_twice(back.steps)
+  claim every a in out.steps {
+    every b in back.steps {
+      a.heading != b.heading
+        and (a.bearing() - b.bearing()).floor_mod(16) != 0
+        and (b.bearing() - a.bearing()).floor_mod(16) != 0
+    }
+  }
+}
+
+// So the lineup has each suspect once.
+pub proof fn nobody_leaves_twice(mystery: Mystery, one: Crossing, other: Crossing) {
+  require mystery.night.departures().has(one) and mystery.night.departures().has(other)
+  claim one.person != other.person or one == other
+
+  spec trails = mystery.night.trails
+  if one.person == other.person
+      and one != other
+      and trails.first_where(it => it.crossing == one and it.origin() == :greenhouse) is some(a)
+      and trails.first_where(it => it.crossing == other and it.origin() == :greenhouse) is some(b) {
+    are_a_round_trip(mystery, a, b)
+    prove joins_two_buildings(a.steps) and joins_two_buildings(b.steps)
+  }
+}
+
+pub proof fn nobody_returns_first(mystery: Mystery) {
+  claim goes_before_returning(mystery.night.order)
+
+  prove every person: Person {
+    not mystery.night.order.is_before(:crossing(returning(person)), :crossing(going(person)))
+  } by {
+    prove if mystery.night.order.has(:crossing(returning(person))) {
+      mystery.night.trails.count(it => it.crossing == returning(person)) == 1
+    }
+
+    if mystery.night.trails.first_where(it => it.crossing == returning(person)) is some(back) {
+      nobody_returns_without_going(mystery, back)
+    }
+  }
 }
 
 // Whoever returns had gone before, and had gone to the building that they return from.
 pub proof fn nobody_returns_without_going(mystery: Mystery, back: Trail) {
   require mystery.night.trails.has(back) and back.crossing.leg == :returning
   claim any out in mystery.night.trails {
-    out.crossing == Crossing { ..back.crossing, leg: :going }
+    out.crossing == going(back.crossing.person)
       and out.destination() == back.origin()
       and mystery.night.order.is_before(:crossing(out.crossing), :crossing(back.crossing))
+  }
+
+  spec went = going(back.crossing.person)
+  crosses_once_or_twice(mystery.night.order, went.person)
+  prove mystery.night.order.has(:crossing(back.crossing))
+  prove mystery.night.trails.count(it => it.crossing == went) == 1
+  if mystery.night.trails.first_where(it => it.crossing == went) is some(out) {
+    prove is_round_trip(out.steps, back.steps)
+    prove out.destination() == back.origin()
   }
 }
 

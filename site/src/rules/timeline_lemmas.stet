@@ -26,6 +26,9 @@ proof fn any_shuffle_is_a_timeline(timeline: Timeline, events: [Event]) {
   require is_permutation(events, timeline.events)
   claim has_each_event_once(events)
 
+  prove every event: Event { events.has(event) == timeline.events.has(event) }
+
+  same_returners(events, timeline.events)
   prove every later in 0..events.size {
     every earlier in 0..later { events[earlier] != events[later] }
   }
@@ -51,13 +54,78 @@ pub spec fn is_brought_forward(moved: Timeline, timeline: Timeline, front: [Even
   }
 }
 
-// As many rising positions as there are events leave no choice.
-pub proof fn neighbors_fix_the_order(order: Timeline, other: Timeline) {
-  spec keeps_neighbors = every i in 1..order.events.size {
-    other.is_before(order.events[i - 1], order.events[i])
+proof fn same_returners(events: [Event], others: [Event]) {
+  require every person: Person {
+    events.has(:crossing(going(person))) == others.has(:crossing(going(person)))
   }
 
-  claim if keeps_neighbors { other == order }
+  claim Person.all.count(person => events.has(:crossing(going(person))))
+    == Person.all.count(person => others.has(:crossing(going(person))))
+}
+
+pub proof fn crosses_once_or_twice(timeline: Timeline, person: Person) {
+  claim timeline.has(:crossing(returning(person))) == timeline.has(:crossing(going(person)))
+  claim timeline.has(:crossing(once(person))) != timeline.has(:crossing(going(person)))
+}
+
+// A timeline that has all of a night's events has no room for any other.
+pub proof fn has_no_other_events(timeline: Timeline, order: Timeline) {
+  require every event in order.events { timeline.has(event) }
+  claim timeline.events.size == order.events.size
+  claim every event: Event { timeline.has(event) == order.has(event) }
+
+  prove every crossing: Crossing {
+    timeline.has(:crossing(crossing)) == order.has(:crossing(crossing))
+  } by {
+    crosses_once_or_twice(timeline, crossing.person)
+    crosses_once_or_twice(order, crossing.person)
+  }
+
+  same_returners(timeline.events, order.events)
+}
+
+// As many rising positions as there are events leave no choice.
+pub proof fn neighbors_fix_the_order(order: Timeline, other: Timeline) {
+  claim if keeps_neighbors(other, order) { other == order }
+
+  if keeps_neighbors(other, order) {
+    prove every i, event in order.events { other.has(event) } by {
+      prove other.is_before(order.events[max(i, 1) - 1], order.events[max(i, 1)])
+    }
+
+    has_no_other_events(other, order)
+    prove every i, event in order.events { other.position(event) == i } by {
+      is_no_earlier(order, other, i)
+      is_no_later(order, other, i)
+    }
+
+    prove every i, event in order.events { other.events[i] == event }
+  }
+}
+
+pub spec fn keeps_neighbors(other: Timeline, order: Timeline) -> Bool {
+  every i in 1..order.events.size { other.is_before(order.events[i - 1], order.events[i]) }
+}
+
+proof fn is_no_earlier(order: Timeline, other: Timeline, i: Int) {
+  require keeps_neighbors(other, order)
+    and 0 <= i < order.events.size
+    and other.has(order.events[i])
+  claim other.position(order.events[i]) >= i
+
+  if i > 0 { is_no_earlier(order, other, i - 1) }
+}
+
+proof fn is_no_later(order: Timeline, other: Timeline, i: Int) {
+  require keeps_neighbors(other, order)
+    and 0 <= i < order.events.size
+    and other.has(order.events[i])
+  claim other.events.size - other.position(order.events[i]) >= order.events.size - i
+
+  if i + 1 < order.events.size {
+    prove other.is_before(order.events[i], order.events[i + 1])
+    is_no_later(order, other, i + 1)
+  }
 }
 
 pub spec fn agrees_with(guess: Timeline, order: Timeline) -> Bool {

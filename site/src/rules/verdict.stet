@@ -3,7 +3,7 @@ import ./cast { Crossing, Person }
 import ./clues { Clue, all_fit, goes_before_returning, known_from_the_start }
 import ./deduction { rivals }
 import ./inquiry { Inquiry }
-import ./mystery { Mystery }
+import ./mystery { Mystery, nobody_leaves_twice, nobody_returns_first }
 import ./night { Night }
 import ./timeline { Timeline, agrees_with, same_order_is_same_timeline }
 
@@ -46,13 +46,13 @@ pub fn judge(mystery: Mystery, inquiry: Inquiry) -> Verdict? {
   // The report only says that someone wasn't ruled out if a possible order has them later.
   claim if result is some(verdict) {
     every rival in verdict.rivals {
-      mystery.night.departures().has(rival) and any timeline: Timeline {
-        is_possible(timeline, mystery.night, inquiry.clues(mystery.night))
-          and timeline.is_before(
-            :crossing(in_question(mystery.night, verdict.accused)),
-            :crossing(rival),
-          )
-      }
+      mystery.night.departures().has(rival)
+        and could_be_later(
+          rival,
+          in_question(mystery.night, verdict.accused),
+          mystery.night,
+          inquiry.clues(mystery.night),
+        )
     }
   }
 
@@ -65,17 +65,59 @@ pub fn judge(mystery: Mystery, inquiry: Inquiry) -> Verdict? {
   proof same_order_is_same_timeline(inquiry.timeline, mystery.night.order)
   accused = try inquiry.accused
   night = mystery.night
-  clues = known_from_the_start(night.order) + inquiry.clues(night)
+  (named, found) = (in_question(night, accused), inquiry.clues(night))
+  later = not_ruled_out(named, night, found)
+  proof true_order_is_possible(mystery, found)
+  proof settled_when_no_rival_is_left(mystery, named, found, later)
   Verdict {
     accused,
     is_right: accused == mystery.answer.person,
-    rivals: rivals(in_question(night, accused), night.departures(), clues),
+    rivals: later,
     has_true_timeline: inquiry.timeline == night.order,
+  }
+}
+
+// The departures that could have come after this crossing.
+fn not_ruled_out(named: Crossing, night: Night, found: [Clue]) -> List<Crossing> {
+  claim if night.order.has(:crossing(named)) and is_possible(night.order, night, found) {
+    are_the_rivals(result, named, night, found)
+  }
+
+  clues = known_from_the_start(night.order) + found
+  prove every timeline: Timeline {
+    is_possible(timeline, night, found)
+      == (timeline.has_events_of(night.order) and all_fit(clues, timeline))
+  }
+
+  prove every it in night.departures() { night.order.has(:crossing(it)) }
+  rivals(named, night.departures(), clues)
+}
+
+spec fn are_the_rivals(later: [Crossing], named: Crossing, night: Night, found: [Clue]) -> Bool {
+  (every timeline: Timeline {
+    every other in night.departures() {
+      if is_possible(timeline, night, found)
+          and timeline.is_before(:crossing(named), :crossing(other)) {
+        later.has(other)
+      }
+    }
+  })
+    and every rival in later {
+      night.departures().has(rival) and could_be_later(rival, named, night, found)
+    }
+}
+
+spec fn could_be_later(rival: Crossing, named: Crossing, night: Night, found: [Clue]) -> Bool {
+  any timeline: Timeline {
+    is_possible(timeline, night, found) and timeline.is_before(:crossing(named), :crossing(rival))
   }
 }
 
 // The crossing on which this person left the greenhouse, or their first if they never did.
 fn in_question(night: Night, person: Person) -> Crossing {
+  claim result.person == person and night.order.has(:crossing(result))
+  claim if night.departures().any(it => it.person == person) { night.departures().has(result) }
+
   night.departures().first_where(it => it.person == person)
     else night.crossings().first_where(it => it.person == person)
     else panic("everybody crossed")
@@ -103,4 +145,55 @@ spec fn is_settled(accused: Person, night: Night, clues: [Clue]) -> Bool {
       timeline.last_of(night.departures())?.person == accused
     }
   }
+}
+
+proof fn true_order_is_possible(mystery: Mystery, found: [Clue]) {
+  require all_fit(found, mystery.night.order)
+  claim is_possible(mystery.night.order, mystery.night, found)
+
+  nobody_returns_first(mystery)
+}
+
+proof fn settled_when_no_rival_is_left(
+  mystery: Mystery,
+  named: Crossing,
+  found: [Clue],
+  later: [Crossing],
+) {
+  spec night = mystery.night
+
+  require is_possible(night.order, night, found) and are_the_rivals(later, named, night, found)
+  require if night.departures().any(it => it.person == named.person) {
+    night.departures().has(named)
+  }
+
+  claim is_settled(named.person, night, found)
+    == (named.person == mystery.answer.person and later.is_empty())
+  claim if night.departures().has(named) and later.is_empty() { named == mystery.answer }
+
+  prove every it in night.departures() { night.order.has(:crossing(it)) }
+  prove night.departures().has(mystery.answer)
+  prove if night.departures().has(named) and later.is_empty() {
+    every timeline: Timeline {
+      if is_possible(timeline, night, found) { timeline.last_of(night.departures()) == named }
+    }
+  }
+
+  prove if is_settled(named.person, night, found) { named.person == mystery.answer.person }
+  prove every timeline: Timeline {
+    if is_possible(timeline, night, found) and is_settled(named.person, night, found) {
+      timeline.last_of(night.departures()) == named
+    }
+  } by {
+    prove every it in night.departures() { timeline.has(:crossing(it)) }
+    if timeline.last_of(night.departures()) is some(last) {
+      nobody_leaves_twice(mystery, last, named)
+    }
+  }
+
+  prove if is_settled(named.person, night, found) {
+    every rival in night.departures() { not could_be_later(rival, named, night, found) }
+  }
+
+  prove if later.first() is some(rival) { could_be_later(rival, named, night, found) }
 }
