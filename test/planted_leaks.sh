@@ -40,6 +40,7 @@ expect_refused 'pub var hint = Person.cook
 task peek { @hint = @mystery.open().answer.person }' desk.hint "$opened"
 expect_refused 'pub live hint = @mystery.mystery.answer.person' desk.hint private-field
 expect_refused 'pub live hint = dealer.deal(@id).answer.person' desk.hint 'claim never uses deal'
+expect_refused 'pub live hint = dealer.deal_hard(@id.number).answer.person' desk.hint private
 
 # The claims see only the functions that the page calls, so the desk may have no others.
 uncalled() { stet check --unused 2>&1 | grep '^site/src/desk.stet'; }
