@@ -133,7 +133,12 @@ pub fn footfalls_of(night: Night, crossing: Crossing) -> List<Footfall> {
     }
   }
 
-  own.flat_map(print => footfalls_near(print, seen))
+  footfalls = own.flat_map(print => footfalls_near(print, seen))
+  prove every print in own {
+    any it in footfalls { depicts(it, print) }
+  }
+
+  footfalls
 }
 
 // The footfall on a print's own spot, and those on the way there and on. From here down, nothing is

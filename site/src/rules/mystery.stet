@@ -135,7 +135,6 @@ pub proof fn the_shoe_tells_the_crossing(mystery: Mystery, one: Trail, other: Tr
   }
 
   are_a_round_trip(mystery, one, other)
-  if one.crossing.leg == :going { point_apart(one, other) } else { point_apart(other, one) }
 }
 
 proof fn are_a_round_trip(mystery: Mystery, one: Trail, other: Trail) {
@@ -145,24 +144,6 @@ proof fn are_a_round_trip(mystery: Mystery, one: Trail, other: Trail) {
     is_round_trip(one.steps, other.steps)
   } else {
     is_round_trip(other.steps, one.steps)
-  }
-
-  crosses_once_or_twice(mystery.night.order, one.crossing.person)
-  prove mystery.night.order.has(:crossing(one.crossing))
-    and mystery.night.order.has(:crossing(other.crossing))
-  prove one.crossing.leg != :only and other.crossing.leg != :only
-}
-
-proof fn point_apart(out: Trail, back: Trail) {
-  require is_round_trip(out.steps, back.steps)
-    and bends_once_or_twice(out.steps)
-    and bends_once_or_twice(back.steps)
-  claim every a in out.steps {
-    every b in back.steps {
-      a.heading != b.heading
-        and (a.bearing() - b.bearing()).floor_mod(16) != 0
-        and (b.bearing() - a.bearing()).floor_mod(16) != 0
-    }
   }
 }
 
@@ -177,7 +158,6 @@ pub proof fn nobody_leaves_twice(mystery: Mystery, one: Crossing, other: Crossin
       and trails.first_where(it => it.crossing == one and it.origin() == :greenhouse) is some(a)
       and trails.first_where(it => it.crossing == other and it.origin() == :greenhouse) is some(b) {
     are_a_round_trip(mystery, a, b)
-    prove joins_two_buildings(a.steps) and joins_two_buildings(b.steps)
   }
 }
 
@@ -187,10 +167,6 @@ pub proof fn nobody_returns_first(mystery: Mystery) {
   prove every person: Person {
     not mystery.night.order.is_before(:crossing(returning(person)), :crossing(going(person)))
   } by {
-    prove if mystery.night.order.has(:crossing(returning(person))) {
-      mystery.night.trails.count(it => it.crossing == returning(person)) == 1
-    }
-
     if mystery.night.trails.first_where(it => it.crossing == returning(person)) is some(back) {
       nobody_returns_without_going(mystery, back)
     }
@@ -207,12 +183,9 @@ pub proof fn nobody_returns_without_going(mystery: Mystery, back: Trail) {
   }
 
   spec went = going(back.crossing.person)
-  crosses_once_or_twice(mystery.night.order, went.person)
-  prove mystery.night.order.has(:crossing(back.crossing))
   prove mystery.night.trails.count(it => it.crossing == went) == 1
   if mystery.night.trails.first_where(it => it.crossing == went) is some(out) {
     prove is_round_trip(out.steps, back.steps)
-    prove out.destination() == back.origin()
   }
 }
 

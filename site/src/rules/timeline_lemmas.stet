@@ -77,7 +77,7 @@ pub proof fn has_no_other_events(timeline: Timeline, order: Timeline) {
   prove every crossing: Crossing {
     timeline.has(:crossing(crossing)) == order.has(:crossing(crossing))
   } by {
-    crosses_once_or_twice(timeline, crossing.person)
+    crosses_once_or_twice(timeline, crossing.person)  // Going rules out crossing once, in either.
     crosses_once_or_twice(order, crossing.person)
   }
 
@@ -89,17 +89,13 @@ pub proof fn neighbors_fix_the_order(order: Timeline, other: Timeline) {
   claim if keeps_neighbors(other, order) { other == order }
 
   if keeps_neighbors(other, order) {
-    prove every i, event in order.events { other.has(event) } by {
-      prove other.is_before(order.events[max(i, 1) - 1], order.events[max(i, 1)])
-    }
+    prove every i, event in order.events { other.has(event) }
 
     has_no_other_events(other, order)
     prove every i, event in order.events { other.position(event) == i } by {
       is_no_earlier(order, other, i)
-      is_no_later(order, other, i)
+      is_no_later(order, other, i)  // The events after it need room too.
     }
-
-    prove every i, event in order.events { other.events[i] == event }
   }
 }
 

@@ -83,14 +83,7 @@ fn not_ruled_out(named: Crossing, night: Night, found: [Clue]) -> List<Crossing>
     are_the_rivals(result, named, night, found)
   }
 
-  clues = known_from_the_start(night.order) + found
-  prove every timeline: Timeline {
-    is_possible(timeline, night, found)
-      == (timeline.has_events_of(night.order) and all_fit(clues, timeline))
-  }
-
-  prove every it in night.departures() { night.order.has(:crossing(it)) }
-  rivals(named, night.departures(), clues)
+  rivals(named, night.departures(), known_from_the_start(night.order) + found)
 }
 
 spec fn are_the_rivals(later: [Crossing], named: Crossing, night: Night, found: [Clue]) -> Bool {
