@@ -96,4 +96,9 @@ b { font: 700 1rem / 1.2 var(--font-heading) }
 .long .who { min-height: 0 }
 .long b { font-size: 0.94rem }
 .long :global(.shoe) { height: 1.9rem }
-.long .note { white-space: normal }
+
+/* On a phone, a long note goes under a long name. */
+.long .entry {
+  flex-wrap: wrap;
+  row-gap: 2px;
+}
