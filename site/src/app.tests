@@ -179,6 +179,7 @@ test "the help opens and closes without spending a sweep" {
   tab.click("How to play")
   expect tab.has_text(css("dialog"), "You may sweep 12 patches.")
   expect tab.has_text(css("dialog"), "Two of the six cross twice")
+  expect tab.has_text(css("dialog"), "A green tick on a row of your timeline means")
   tab.click("To the courtyard")
   expect tab.count(css("dialog")) == 0 and tab.is_visible("12 sweeps left")
 }

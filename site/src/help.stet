@@ -42,6 +42,10 @@ pub view Help(on.close) {
       "A smooth print came after, unless it’s on the covered walk round the edge."
     </Lesson>
     <p>
+      "A green tick on a row of your timeline means that it’s in its right place, and that the clues "
+      "you’ve found prove it."
+    </p>
+    <p>
       "There’s a star for naming the last to leave the greenhouse, one if your patches prove it, and "
       "one for the whole timeline. Four well-chosen patches can always settle an ordinary case."
     </p>

@@ -8,6 +8,7 @@
 h2 {
   display: flex;
   flex-wrap: wrap;
+  column-gap: 0.5rem;
   align-items: baseline;
   justify-content: space-between;
 }
@@ -18,9 +19,15 @@ small {
   letter-spacing: 0;
 }
 
+.count {
+  color: #276428;
+  font-weight: 700;
+}
+
 .timetable :global(ul) { gap: 4px }
 
 .timetable :global(li) {
+  position: relative;
   gap: 0.15rem;
   padding: 3px 0.5rem 3px 0.15rem;
   border: 1px solid var(--rule);
@@ -79,6 +86,26 @@ b { font: 700 1rem / 1.2 var(--font-heading) }
 .clash {
   background: var(--red-ink);
   color: #fff;
+}
+
+/* It sits on the row's edge, so that nothing has to make room as it comes and goes. */
+.tick {
+  position: absolute;
+  top: 50%;
+  left: 0;
+  display: flex;
+  padding: 0.15rem;
+  border-radius: 50%;
+  background: #2e7d32;
+  color: #fff;
+  pointer-events: none;
+  translate: -50% -50%;
+}
+
+.tick :global(svg) {
+  width: 0.8rem;
+  height: 0.8rem;
+  stroke-width: 4;
 }
 
 .objection {

@@ -4,6 +4,7 @@ import extra/sortable { Sortable }
 import ./desk
 import ./rules/cast { Crossing }
 import ./rules/clues { notes_on }
+import ./rules/ticks { rows_in_place }
 import ./rules/timeline { Event, Timeline }
 import ./shoe { Shoe }
 import ./wording
@@ -15,8 +16,15 @@ fn move_event(move: sortable.Move<Event>) {
 }
 
 pub view Timetable() {
+  live row_count = desk.inquiry.timeline.events.size
+  live ticked = rows_in_place(desk.inquiry.timeline, desk.clues)
+
   <section class="timetable" class.long={desk.id.series == :hard} aria-label="Your timeline">
-    <h2>"Your timeline " <small>"Drag into order, earliest first"</small></h2>
+    <h2>
+      "Your timeline "
+      <small class="count" role="status">"{@ticked.size} of {@row_count} in place"</small>
+      <small>" Drag into order, earliest first"</small>
+    </h2>
     <Sortable
       items={desk.inquiry.timeline.events}
       id={it => it}
@@ -31,9 +39,12 @@ pub view Timetable() {
             <Icon name={icons.cloud_rain}/><b>{wording.title(entry)}</b>
           </div>
         }
+        if @ticked.has(entry) {
+          <span class="tick" role="img" aria-label="in place"><Icon name={icons.check}/></span>
+        }
       }
     </Sortable>
-    <Objection/>
+    <Objection is_all_ticked={@ticked.size == @row_count}/>
   </section>
 }
 
@@ -61,9 +72,11 @@ view Entry(crossing: Crossing) {
 }
 
 // This goes only by the clues that have been found, so it gives nothing away.
-view Objection() {
+view Objection(is_all_ticked: Bool) {
   <p class="objection" class.clashing={desk.clash is not none} role="status">
-    if desk.clash is some(clue) {
+    if is_all_ticked {
+      "Every row is in its place."
+    } else if desk.clash is some(clue) {
       "This order can’t be right. {wording.explain(clue)}"
     } else if desk.clues.all(clue => clue.patch is none) {
       "No clues yet. Follow the shoes, and pick a patch of leaves where you think two trails cross."
