@@ -1,6 +1,6 @@
 // The timeline that the detective arranges, with what the mud has said about each crossing.
 import icons { Icon }
-import extra/sortable { Sortable }
+import extra/sortable
 import ./desk
 import ./rules/cast { Crossing }
 import ./rules/clues { notes_on }
@@ -9,15 +9,24 @@ import ./rules/timeline { Event, Timeline }
 import ./shoe { Shoe }
 import ./wording
 
-fn move_event(move: sortable.Move<Event>) {
+fn timeline_after(move: sortable.Move<Event>) -> Timeline {
   var events = copy desk.inquiry.timeline.events
   move.apply(edit events, it => it)
-  desk.arrange(Timeline.from_events(events) else panic("a move keeps every event"))
+  Timeline.from_events(events) else panic("a move keeps every event")
 }
 
 pub view Timetable() {
-  live row_count = desk.inquiry.timeline.events.size
-  live ticked = rows_in_place(desk.inquiry.timeline, desk.clues)
+  live board = sortable.board(
+    [desk.inquiry.timeline.events],
+    it => it,
+    it => wording.title(it),
+    on.move: desk.arrange(timeline_after(value)),
+  )
+
+  // A row that's being carried pushes others along before it's dropped, so the ticks go by this.
+  live shown = @board.planned.map(move => timeline_after(move)) else desk.inquiry.timeline
+  live ticked = rows_in_place(@shown, desk.clues)
+  live row_count = @shown.events.size
 
   <section class="timetable" class.long={desk.id.series == :hard} aria-label="Your timeline">
     <h2>
@@ -25,13 +34,7 @@ pub view Timetable() {
       <small class="count" role="status">"{@ticked.size} of {@row_count} in place"</small>
       <small>" Drag into order, earliest first"</small>
     </h2>
-    <Sortable
-      items={desk.inquiry.timeline.events}
-      id={it => it}
-      name={it => wording.title(it)}
-      label="Events"
-      on.move={move_event(value)}
-    >
+    <sortable.Column board={@board} index={0} label="Events">
       view row(entry) {
         match entry {
           :crossing(crossing) => <Entry crossing={crossing}/>
@@ -43,7 +46,7 @@ pub view Timetable() {
           <span class="tick" role="img" aria-label="in place"><Icon name={icons.check}/></span>
         }
       }
-    </Sortable>
+    </sortable.Column>
     <Objection is_all_ticked={@ticked.size == @row_count}/>
   </section>
 }

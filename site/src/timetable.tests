@@ -1,4 +1,4 @@
-import test_tabs { BrowserTab, css, in_row, role }
+import test_tabs { BrowserTab, css, in_row, role, wait }
 import ./helpers { accuse, move_row, open_game, open_lineup, sweep, timeline }
 import ./rules/dealer { deal, hard, ordinary }
 
@@ -154,6 +154,30 @@ test "the true order is all ticked, and a row that's moved or pushed along loses
   move_row(tab, "Colonel Brandt", -5)
   accuse(tab, "Lady Vane")
   expect tab.count(css(".earned")) == 3 and tab.count(css(".tick, .count")) == 0
+}
+
+test "the ticks follow the rows while one is being carried" {
+  set_time_limit(120s)
+  tab = open_game()
+  sweep(tab, ["D4", "B1", "E1", "F6"])
+  move_row(tab, "Colonel Brandt", -2)
+  tab.press_in("Move Mrs. Pott", "space")
+  tab.press("up")
+  wait(1s)
+  expect tab.bounding_box("Move Mrs. Pott").y < tab.bounding_box("Move Colonel Brandt").y
+  expect ticked(tab) == [] and tally(tab) == "0 of 7 in place"
+  tab.press("escape")
+  expect ticked(tab) == ["Colonel Brandt"] and tally(tab) == "1 of 7 in place"
+
+  // Carrying Brandt past Vane pushes her up into her place.
+  tab.point_at("Move Colonel Brandt", 15.0, 5.0)
+  tab.pointer_down()
+  tab.point_at("Move Colonel Brandt", 15.0, 25.0)
+  tab.point_at("Move Lady Vane", 15.0, 25.0)
+  wait(1s)
+  expect ticked(tab) == ["Lady Vane"] and tally(tab) == "1 of 7 in place"
+  tab.pointer_up()
+  expect timeline(tab)[3..5] == ["Lady Vane", "Colonel Brandt"] and ticked(tab) == ["Lady Vane"]
 }
 
 test "two rows that the clues leave open aren't ticked, whichever way round they are" {
