@@ -19,8 +19,12 @@ test "the kitchen has its sign even when all six of its doors are in use" {
   set_time_limit(120s)
   tab = open_game(address: "/?case=232605")
 
-  // The sign is a dark board on the red tiles, here just past the last door.
-  expect [780.0, 800.0, 820.0].all(y => color_in_yard(tab, 29.0, y).r < 50)
+  // The sign is on the kitchen's roof, here just past the last door.
+  (yard, sign) = (tab.bounding_box(css("#yard")), tab.bounding_box(css(".sign", text: "Kitchen")))
+  unit = yard.width / 1028.0
+  expect yard.x <= sign.x and sign.x + sign.width <= yard.x + 36.0 * unit
+  expect yard.y + 760.0 * unit <= sign.y <= yard.y + 780.0 * unit
+  expect yard.y + 820.0 * unit <= sign.y + sign.height <= yard.y + yard.height
 }
 
 test "sweeping a crossing shows the later print on top" {

@@ -19,12 +19,22 @@
 }
 
 .sign {
-  top: 2.14cqw;
-  left: 50%;
   padding: 0.45cqw 1.2cqw;
   background: rgb(20 14 10 / 0.82);
   color: #f7eedb;
   font-size: 1.85cqw;
+}
+
+.on-glass {
+  top: 2.14cqw;
+  left: 50%;
+}
+
+/* This takes the place of a door, and may have one on either side. */
+.on-roof {
+  display: flex;
+  justify-content: center;
+  max-width: 9.3cqw;
 }
 
 .door {
@@ -53,10 +63,11 @@ i {
 
 /* On a phone each word has a line, and the label grows outward, so that it hides no print. */
 @media (max-width: 40rem) {
-  .door {
+  .door, .on-roof {
     flex-flow: column;
     align-items: center;
     width: 9.6cqw;
+    max-width: none;
     font: 500 var(--lettering) / 1 var(--font-sans);
     letter-spacing: -0.03em;
     transform: translateY(calc(1.75cqw - 50%));
@@ -79,7 +90,10 @@ i {
 
   span { order: 1 }
 
-  .sign {
+  .on-roof { padding: 2px 0 }
+  .on-roof b { scale: 0.8 1 }
+
+  .on-glass {
     top: calc(8cqw - var(--door-depth) - 0.7em);
     font-size: var(--lettering);
   }

@@ -1,19 +1,34 @@
-// The names on the doors. They're text over the canvas, so that on a phone they can be larger than
-// the picture's walls.
+// The names on the buildings and their doors. They're text over the canvas, so that on a phone they
+// can be larger than the picture's walls.
 import ./desk
+import ./picture/buildings { sign_spot }
 import ./picture/plan { door_of }
 import ./picture/soles { color_of }
 import ./rules/cast { Crossing }
-import ./rules/yard { Spot }
+import ./rules/yard { Building, Spot }
 
 // A screen reader has the same from the doorsteps and the glass.
 pub view Doors() {
   <div class="doors" aria-hidden="true" class.dim={desk.playing is not none}>
-    <div class="sign">"Greenhouse"</div>
+    <div class="sign on-glass">"Greenhouse"</div>
+    for building in [Building.stables, :house, :kitchen] { <Sign building={building}/> }
     for route in desk.routes key route.crossing {
       <Door crossing={route.crossing} doorstep={route.start} way="out"/>
       <Door crossing={route.crossing} doorstep={route.end} way="in"/>
     }
+  </div>
+}
+
+view Sign(building: Building) {
+  live doorsteps = desk.routes.flat_map(route => [route.start, route.end])
+  live at = door_of(building, sign_spot(building, @doorsteps))
+
+  <div
+    class="sign on-roof {building.name}"
+    style.left="{100.0 * @at.x / plan.width}%"
+    style.top="{100.0 * @at.y / plan.height}%"
+  >
+    <b>{building.title}</b>
   </div>
 }
 

@@ -36,6 +36,18 @@ fn is_within(inner: BoundingBox, outer: BoundingBox) -> Bool {
     and inner.y + inner.height <= outer.y + outer.height
 }
 
+// The prints lie inside the walls, which are 36 of the picture's 1028 units deep, or 82.
+fn ground(tab: BrowserTab) -> BoundingBox {
+  yard = tab.bounding_box(css("#yard"))
+  unit = yard.width / 1028.0
+  BoundingBox {
+    x: yard.x + 37.0 * unit,
+    y: yard.y + 83.0 * unit,
+    width: 954.0 * unit,
+    height: 754.0 * unit,
+  }
+}
+
 test "on a phone, the doors' lettering is 10 pixels high or more, and covers nothing" {
   set_time_limit(120s)
   tab = open_game(address: each("/?case=1", "/?case=232605", "/?hard=29"))
@@ -49,20 +61,27 @@ test "on a phone, the doors' lettering is 10 pixels high or more, and covers not
       expect doors.count(door => is_within(word, door)) == 1
     }
 
-    // The prints lie inside the walls, which are 36 of the picture's 1028 units deep, or 82.
-    yard = tab.bounding_box(css("#yard"))
-    unit = yard.width / 1028.0
-    ground = BoundingBox {
-      x: yard.x + 37.0 * unit,
-      y: yard.y + 83.0 * unit,
-      width: 954.0 * unit,
-      height: 754.0 * unit,
-    }
-
-    others = tab.bounding_boxes(css(".sign, .caption, .notebook")) + [ground]
+    others = tab.bounding_boxes(css(".sign, .caption, .notebook")) + [ground(tab)]
     screen = BoundingBox { x: 0.0, y: 0.0, width: F64(width), height: 800.0 }
     for door in doors {
       expect is_within(door, screen) and (doors + others).count(it => it.overlaps(door)) == 1
+    }
+  }
+}
+
+test "on a phone, each building's sign is lettered as high as the doors, and covers no print" {
+  set_time_limit(120s)
+  tab = open_game(address: each("/?case=1", "/?case=232605", "/?hard=7"))
+  expect tab.texts(css(".sign")) == ["Greenhouse", "Stables", "House", "Kitchen"]
+  for width in [360, 390] {
+    tab.resize(width, 800)
+    door_lettering = tab.bounding_boxes(css(".door.greenhouse b"))[0].height
+    for wall in ["stables", "house", "kitchen"] {
+      (sign, word) =
+        (tab.bounding_box(css(".sign.{wall}")), tab.bounding_box(css(".sign.{wall} b")))
+      expect (if wall == "house" { word.height } else { word.width }) >= door_lettering - 0.01
+      expect is_within(word, sign) and not sign.overlaps(ground(tab))
+      expect is_within(sign, BoundingBox { x: 0.0, y: 0.0, width: F64(width), height: 800.0 })
     }
   }
 }

@@ -1,10 +1,10 @@
-// Paints the four buildings, with a door at each end of each trail. doors.stet labels them.
+// Paints the four buildings, with a door at each end of each trail. doors.stet labels both.
 import browser
 import math { tau }
 import random
 import ../rules/trail { Route }
 import ../rules/yard { Building, Spot, walk_along }
-import ./pen { Pen, between, chalk, draw_line, enter, fill_area, fill_circle, ink, set_line, write }
+import ./pen { Pen, between, draw_line, enter, fill_area, fill_circle, ink, set_line }
 import ./plan { Area, Point, door_of, greenhouse_depth, wall_depth }
 
 const blooms: [Str] = ["#f4a6c0", "#f6d365", "#f08a5d", "#fff4e0"]
@@ -15,9 +15,7 @@ pub fn paint_buildings(pen: Pen, routes: [Route]) {
   paint_roof(pen, Point { x: plan.width, y: 0.0 }, tau / 4.0, "36 26%")
   paint_roof(pen, Point { x: plan.width, y: plan.height }, tau / 2.0, "215 13%")
   paint_greenhouse(pen)
-  doors = routes.flat_map(route => [route.start, route.end])
-  for building in [Building.stables, :house, :kitchen] { paint_sign(pen, building, doors) }
-  for spot in doors { paint_door(pen, spot) }
+  for spot in routes.flat_map(route => [route.start, route.end]) { paint_door(pen, spot) }
 }
 
 // The tiles run from a corner, along the side of the picture that `angle` turns to the top.
@@ -84,7 +82,7 @@ fn paint_plant(pen: Pen, edit rng: random.Rng) {
   if rng.chance(0.4) { fill_circle(pen, at, 3.5, blooms[rng.below(blooms.size)]) }
 }
 
-// Moves the pen onto the wall behind a spot of the walk, and turns it to write along that wall.
+// Moves the pen onto the wall behind a spot of the walk, and turns it to lie along that wall.
 fn enter_wall(pen: Pen, building: Building, spot: Spot) {
   angle = match building {
     :greenhouse | :house => 0.0
@@ -102,21 +100,8 @@ fn paint_door(pen: Pen, spot: Spot) {
   pen.restore()
 }
 
-// The greenhouse's sign is with the doors' labels, which it has to make room for.
-fn paint_sign(pen: Pen, building: Building, doors: [Spot]) {
-  enter_wall(pen, building, sign_spot(building, doors))
-  width = F64(building.title.size) * 11.0 + 14.0
-  fill_area(
-    pen,
-    Area { left: -width / 2.0, top: -14.0, width, height: 28.0 },
-    "rgb(20 14 10 / 0.82)",
-  )
-  write(pen, building.title, Point { x: 0.0, y: 0.0 }, 19, chalk)
-  pen.restore()
-}
-
 // The doors can fill a wall, and then the sign goes in the corner beyond them.
-fn sign_spot(building: Building, doors: [Spot]) -> Spot {
+pub fn sign_spot(building: Building, doors: [Spot]) -> Spot {
   walk = walk_along(building)
   doorless = walk.filter(spot => not doors.has(spot))
   doorless.get(doorless.size / 2)

@@ -66,7 +66,7 @@ pub fn draw_line(pen: Pen, from: Point, to: Point) {
   pen.stroke()
 }
 
-pub fn write(pen: Pen, text: Str, at: Point, size: Int, color: Str) {
+fn write(pen: Pen, text: Str, at: Point, size: Int, color: Str) {
   pen.font = "bold {size}px {typeface}"
   pen.text_align = :center
   pen.text_baseline = :middle
