@@ -2,12 +2,13 @@
 // the night has a claim here, so if you list another there, add it here too.
 import ./picture/footfalls { bare_footfalls }
 import ./rules/cast { Crossing, all_crossings }
-import ./rules/clues { clues_at }
+import ./rules/clues { Clue, clues_at, known_from_the_start }
 import ./rules/inquiry { Inquiry }
 import ./rules/mystery { Mystery }
 import ./rules/night { Night }
 import ./rules/promises { bends_once_or_twice, follows, is_unbroken, joins_two_buildings }
-import ./rules/timeline { Event }
+import ./rules/ticks { rows_in_place }
+import ./rules/timeline { Event, Timeline }
 import ./rules/trail { Step, Trail }
 import ./rules/verdict { judge }
 import ./rules/yard { Spot, all_spots, columns, rows }
@@ -66,4 +67,21 @@ pub proof fn an_open_case_gives_nothing_away(
   same_clues(one.night, other.night, inquiry)
   same_routes(one, other)
   same_departures(one, other)
+}
+
+// However the rows are shuffled, the ticks are the same whatever is under the leaves.
+pub proof fn ticks_give_nothing_away(
+  one: Night,
+  other: Night,
+  inquiry: Inquiry,
+  ours: [Clue],
+  theirs: [Clue],
+  shown: Timeline,
+) {
+  require differ_only_under_leaves(one, other, inquiry)
+  require ours == known_from_the_start(inquiry.timeline) + inquiry.clues(one)
+  require theirs == known_from_the_start(inquiry.timeline) + inquiry.clues(other)
+  claim if rows_in_place(shown, ours) returns ticked { rows_in_place(shown, theirs) == ticked }
+
+  same_clues(one, other, inquiry)
 }

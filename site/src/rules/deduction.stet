@@ -53,7 +53,7 @@ spec fn is_followed(clue: Clue, known: [Event], event: Event) -> Bool {
   if clue.later == event or known.has(clue.later) { known.has(clue.earlier) }
 }
 
-spec fn is_closed(known: [Event], event: Event, clues: [Clue]) -> Bool {
+pub spec fn is_closed(known: [Event], event: Event, clues: [Clue]) -> Bool {
   every clue in clues { is_followed(clue, known, event) }
 }
 

@@ -135,3 +135,23 @@ pub proof fn same_order_is_same_timeline(guess: Timeline, order: Timeline) {
 
   neighbors_fix_the_order(order, guess)
 }
+
+// An event's position is the number of events before it, in whichever order they're counted.
+pub proof fn position_counts_the_earlier(order: Timeline, timeline: Timeline, event: Event) {
+  require order.has_events_of(timeline) and order.has(event)
+  claim order.position(event) == timeline.events.count(it => order.is_before(it, event))
+  decreases order.position(event)
+
+  has_no_other_events(order, timeline)
+  spec position = order.position(event)
+  if position > 0 {
+    spec previous = order.events[position - 1]
+    position_counts_the_earlier(order, timeline, previous)
+    count_differs_at(
+      timeline.events,
+      timeline.position(previous),
+      it => order.is_before(it, event),
+      it => order.is_before(it, previous),
+    )
+  }
+}
