@@ -96,5 +96,4 @@ pub proof fn a_tick_is_never_wrong(
   }
 
   nobody_returns_first(mystery)
-  prove is_possible(order, shown, clues)
 }

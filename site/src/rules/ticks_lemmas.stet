@@ -7,10 +7,9 @@ proof fn comes_right_after(event: Event, earlier: [Event], order: Timeline, time
   claim order.position(event) == timeline.events.count(it => earlier.has(it))
 
   position_counts_the_earlier(order, timeline, event)
-  count_same(timeline.events, it => order.is_before(it, event), it => earlier.has(it))
 }
 
-// The clues put exactly these before the event.
+// Every order that fits the clues has these before the event, and no chain of clues leads to more.
 spec fn are_forerunners(earlier: [Event], event: Event, clues: [Clue]) -> Bool {
   is_closed(earlier, event, clues) and every order: Timeline {
     if all_fit(clues, order) {
@@ -44,7 +43,7 @@ proof fn has_two_places(
       }
     }
   } by {
-    prove all_fit(clues, late)
+    // The later order has one more event before this one, and all that the sooner has.
     prove late.is_before(other, event)
     prove every it in timeline.events {
       if soon.is_before(it, event) { late.is_before(it, event) }
@@ -52,7 +51,6 @@ proof fn has_two_places(
 
     position_counts_the_earlier(soon, timeline, event)
     position_counts_the_earlier(late, timeline, event)
-    counts_more(timeline.events, it => soon.is_before(it, event), it => late.is_before(it, event))
   }
 }
 
@@ -92,16 +90,5 @@ proof fn can_come_first(
       prove clue.fits(fitting)
       prove if front.has(clue.later) { front.has(clue.earlier) }
     }
-  }
-}
-
-proof fn counts_more(events: [Event], fewer: fn(Event) -> Bool, more: fn(Event) -> Bool) {
-  require every it in events {
-    if fewer(it) { more(it) }
-  }
-
-  claim events.count(fewer) <= events.count(more)
-  claim if any it in events { more(it) and not fewer(it) } {
-    events.count(fewer) < events.count(more)
   }
 }
