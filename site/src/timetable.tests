@@ -1,4 +1,4 @@
-import test_tabs { BrowserTab, css, in_row, role, wait }
+import test_tabs { BoundingBox, BrowserTab, css, in_row, open_blank_tab, role, wait }
 import ./helpers { accuse, move_row, open_game, open_lineup, sweep, timeline }
 import ./rules/dealer { deal, hard, ordinary }
 
@@ -233,4 +233,77 @@ test "on a narrow phone, a tick covers no name or note" {
   expect ticks.size == mystery.night.order.events.size
   expect ticks.all(tick => tick.x >= 0.0 and not words.any(word => word.overlaps(tick)))
   expect not tab.overflows_horizontally(css("html"))
+}
+
+fn open_on_screen(address: Str, width: Int, height: Int, has_touch: Bool) -> BrowserTab {
+  tab = open_blank_tab()
+  if has_touch { tab.add_touch_screen() }
+  tab.set_frame_rate(4)
+  tab.resize(width, height)
+  tab.visit(address)
+  tab
+}
+
+fn scroll_to_bottom(tab: BrowserTab) {
+  tab.scroll_by(css(".objection"), 0.0, 5000.0)
+  expect tab.bounding_box(css("main")).y < 0.0
+}
+
+fn row_box(tab: BrowserTab, title: Str) -> BoundingBox {
+  tab.bounding_box(css(".timetable li", showing: title))
+}
+
+fn is_near(a: F64, b: F64) -> Bool { (a - b).abs() <= 2.0 }
+
+test "on a phone that's scrolled to the bottom, a dragged row stays under the finger" {
+  set_time_limit(120s)
+  tab = open_on_screen("/?case=1", 390, 844, has_touch: true)
+  scroll_to_bottom(tab)
+  (start, list) = (row_box(tab, "Old Moss"), tab.bounding_box(css(".timetable ul")))
+  tab.finger_down(css(".timetable ul"), 20.0, start.y - list.y + 20.0)
+  wait(1s)
+  tab.finger_move(css(".timetable ul"), 20.0, start.y - list.y + 76.0)
+  wait(1s)
+  held = row_box(tab, "Old Moss")
+  expect is_near(held.y, start.y + 56.0)
+  expect not held.overlaps(tab.bounding_box(css("#glass")))
+  expect not held.overlaps(tab.bounding_box(css("#yard")))
+  tab.finger_up()
+  expect timeline(tab) == [
+    "Mrs. Pott",
+    "Colonel Brandt",
+    "Old Moss",
+    "The midnight shower",
+    "Lady Vane",
+    "Tom Hay",
+    "Miss Lake",
+  ]
+}
+
+test "on a scrolled page, a row that's lifted by a tap or the keys stays where it was" {
+  set_time_limit(120s)
+  tab = open_on_screen("/?hard=7", 360, 740, has_touch: true)
+  scroll_to_bottom(tab)
+  if each(true, false) {
+    tab.tap("Move Mrs. Pott")
+  } else {
+    tab.press_in("Move Mrs. Pott", "space")
+  }
+
+  wait(1s)
+  expect tab.attribute("Move Mrs. Pott", "aria-pressed") == "true"
+  held = row_box(tab, "Mrs. Pott")
+  expect held.y >= 0.0 and is_near(held.y, tab.bounding_box(css(".timetable ul")).y)
+}
+
+test "in a short window that's scrolled to the bottom, a dragged row stays under the mouse" {
+  set_time_limit(120s)
+  tab = open_on_screen("/?hard=7", 1280, 600, has_touch: false)
+  scroll_to_bottom(tab)
+  start = row_box(tab, "Mrs. Pott")
+  tab.point_at(css(".timetable ul"), 100.0, 10.0)
+  tab.pointer_down()
+  for y in [20.0, 90.0] { tab.point_at(css(".timetable ul"), 100.0, y) }
+  wait(1s)
+  expect is_near(row_box(tab, "Mrs. Pott").y, start.y + 80.0)
 }
