@@ -1,3 +1,4 @@
+import random
 import test_tabs { BoundingBox, BrowserTab, css, in_row, open_blank_tab, role, wait }
 import ./helpers { accuse, move_row, open_game, open_lineup, sweep, timeline }
 import ./rules/dealer { deal, hard, ordinary }
@@ -306,4 +307,76 @@ test "in a short window that's scrolled to the bottom, a dragged row stays under
   for y in [20.0, 90.0] { tab.point_at(css(".timetable ul"), 100.0, y) }
   wait(1s)
   expect is_near(row_box(tab, "Mrs. Pott").y, start.y + 80.0)
+}
+
+type Grip = finger | mouse | tap | keys
+
+// A finger or the mouse also carries the row this far down. Returns how far it went.
+fn lift(tab: BrowserTab, title: Str, grip: Grip, distance: F64 = 8.0) -> F64 {
+  handle = "Move {title}"
+  match grip {
+    :finger => {
+      tab.finger_down(handle, 15.0, 10.0)
+      wait(1s)
+      tab.finger_move(handle, 15.0, 10.0 + distance)
+    }
+    :mouse => {
+      tab.point_at(handle, 15.0, 10.0)
+      tab.pointer_down()
+      tab.point_at(handle, 15.0, 10.0 + distance)
+    }
+    :tap => tab.tap(handle)
+    :keys => tab.press_in(handle, "space")
+  }
+
+  wait(1s)
+  expect tab.attribute(handle, "aria-pressed") == "true"
+  if grip is :finger | :mouse { distance } else { 0.0 }
+}
+
+fn call_off(tab: BrowserTab, grip: Grip) {
+  if grip == :finger { tab.cancel_touch() } else { tab.press("escape") }
+  if grip == :mouse { tab.pointer_up() }
+  wait(1s)
+}
+
+// Measured from the list's corner, which scrolls with the page.
+fn places_in_list(tab: BrowserTab, target: Str) -> List<(F64, F64)> {
+  list = tab.bounding_box(css(".timetable ul"))
+  tab.bounding_boxes(target).map(box => (box.x - list.x, box.y - list.y))
+}
+
+test "a row and all that's on it are drawn where it's held, however it's lifted or scrolled" {
+  set_time_limit(240s)
+  (width, height) = each((360, 740), (844, 390), (1280, 600))
+  tab = open_on_screen("/?hard=7", width, height, has_touch: width < 1000)
+  sweep(tab, ["H1", "F4", "D4", "B2", "C3", "C6"])
+  var rng = random.new(width)
+  for grip in Grip.all {
+    // The first has a tick. The top and bottom rows can start the page scrolling by themselves.
+    for title in ["Colonel Brandt", timeline(tab)[3 + rng.below(3)]] {
+      scroll_to_bottom(tab)
+      tab.scroll_by("Move {title}", 0.0, -F64(rng.below(40)))
+      parts = in_row(title, css("button, b, .shoe, .note, .tick"))
+      before = places_in_list(tab, parts)
+      distance = lift(tab, title, grip)
+      for at, (x, y) in places_in_list(tab, parts) {
+        expect is_near(x, before[at].0) and is_near(y, before[at].1 + distance)
+      }
+
+      call_off(tab, grip)
+    }
+  }
+}
+
+test "a row that's lifted by a tap or the keys keeps to its gap as the page is scrolled" {
+  set_time_limit(120s)
+  tab = open_on_screen("/?hard=7", 360, 740, has_touch: true)
+  scroll_to_bottom(tab)
+  _ = lift(tab, "Old Moss", each(Grip.tap, Grip.keys))
+  for distance in [-150.0, 60.0] {
+    tab.scroll_by(css(".timetable h2"), 0.0, distance)
+    wait(1s)
+    expect is_near(row_box(tab, "Old Moss").y, tab.bounding_box(css(".sortable-gap")).y)
+  }
 }
