@@ -27,7 +27,8 @@ small {
 .timetable :global(ul) { gap: 4px }
 
 .timetable :global(li) {
-  position: relative;
+  /* This anchors the tick. A row's `position` belongs to the list, which sets it to lift one. */
+  contain: layout;
   gap: 0.15rem;
   padding: 3px 0.5rem 3px 0.15rem;
   border: 1px solid var(--rule);
