@@ -380,3 +380,42 @@ test "a row that's lifted by a tap or the keys keeps to its gap as the page is s
     expect is_near(row_box(tab, "Old Moss").y, tab.bounding_box(css(".sortable-gap")).y)
   }
 }
+
+// Lifts a row by the keys, and holds it this many places further down.
+fn carry(tab: BrowserTab, title: Str, places: Int) {
+  tab.press_in("Move {title}", "space")
+  for _ in 0..places.abs() {
+    tab.press(if places < 0 { "up" } else { "down" })
+  }
+}
+
+test "the line and the red notes object to a carried row, and go back if it's called off" {
+  set_time_limit(120s)
+  tab = open_game()
+  sweep(tab, ["D4", "B1", "E1", "F6"])
+  arrange(tab, night_of_case_1)
+  carry(tab, "Colonel Brandt", 5)
+  expect tally(tab) == "1 of 7 in place" and ticked(tab) == ["Mrs. Pott"]
+  expect tab.texts(css(".clashing")) == [
+    "This order can’t be right. Brandt came before the shower: Brandt’s print at D4 has raindrops in it.",
+  ]
+  expect tab.texts(in_row("Tom Hay", css(".clash"))) == ["over Brandt"]
+  expect tab.texts(in_row("Colonel Brandt", css(".clash"))) == ["rain-pitted"]
+  expect tab.count(css(".clash")) == 2
+  tab.press("escape")
+  expect tally(tab) == "7 of 7 in place" and tab.count(css(".clash, .clashing")) == 0
+}
+
+test "nothing is red while a row is carried into the true order, and only a drop is saved" {
+  set_time_limit(120s)
+  tab = open_game()
+  sweep(tab, ["D4", "B1", "E1", "F6"])
+  arrange(tab, night_of_case_1)
+  move_row(tab, "Colonel Brandt", 1)
+  expect tally(tab) == "5 of 7 in place"
+  carry(tab, "Colonel Brandt", -1)
+  expect tally(tab) == "7 of 7 in place" and objection(tab) == "Every row is in its place."
+  expect tab.count(css(".clash, .clashing")) == 0
+  tab.reload()
+  expect timeline(tab)[0] == "Tom Hay"
+}
