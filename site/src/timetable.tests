@@ -1,6 +1,7 @@
 import random
 import test_tabs { BoundingBox, BrowserTab, css, in_row, open_blank_tab, role, wait }
 import ./helpers { accuse, move_row, open_game, open_lineup, sweep, timeline }
+import ./rules/clues { Clue, clues_in, known_from_the_start }
 import ./rules/dealer { deal, hard, ordinary }
 
 with test_tabs
@@ -418,4 +419,84 @@ test "nothing is red while a row is carried into the true order, and only a drop
   expect tab.count(css(".clash, .clashing")) == 0
   tab.reload()
   expect timeline(tab)[0] == "Tom Hay"
+}
+
+// This goes by where things are drawn. A lifted row counts as being in its gap.
+fn order_on_screen(tab: BrowserTab, events: [Event]) -> Timeline {
+  titles = timeline(tab)
+  heights = tab.bounding_boxes(css(".timetable li:has(b)")).map(box => box.y)
+  lifted = tab.texts(css(".lifted b"))
+  sorted = events.sorted_by(event => {
+    title = wording.title(event)
+    y = if lifted.has(title) {
+      tab.bounding_box(css(".sortable-gap")).y
+    } else {
+      heights[titles.find(title) else panic("each event has a row")]
+    }
+
+    y.to_int_clamped(-9999, 9999)
+  })
+
+  Timeline.from_events(sorted) else panic("it has every event")
+}
+
+fn expect_true_of_the_screen(tab: BrowserTab, events: [Event], clues: [Clue]) {
+  wait(500ms)
+  order = order_on_screen(tab, events)
+  in_place = rows_in_place(order, clues).map(wording.title)
+  expect ticked(tab).sorted() == in_place.sorted()
+  expect tally(tab) == "{in_place.size} of {events.size} in place"
+
+  broken = clues.filter(clue => order.position(clue.earlier) > order.position(clue.later))
+  for event in events {
+    :crossing(crossing) = event else continue
+    expect tab.texts(in_row(wording.title(event), css(".clash")))
+      == notes_on(crossing, broken).map(wording.note)
+  }
+
+  expect tab.texts(css(".clashing"))
+    == broken[..min(1, broken.size)].map(it => "This order can’t be right. {wording.explain(it)}")
+  expect (objection(tab) == "Every row is in its place.") == (in_place.size == events.size)
+  expect objection(tab).starts_with("This order fits")
+    == (broken.is_empty() and in_place.size < events.size)
+}
+
+test "the ticks, the count, the notes and the line are true of the screen all through any move" {
+  set_time_limit(240s)
+  (id, patches_left_out) = each((ordinary(1), 0), (ordinary(2), 1), (hard(7), 0))
+  mystery = deal(id)
+  events = mystery.night.order.events
+  tab = open_game(address: "/{desk.address_of(id)}")
+  patches = mystery.key_patches()[patches_left_out..].list()
+  for patch in patches { sweep(tab, [patch.label()]) }
+  found = known_from_the_start(mystery.night.order) + clues_in(mystery.night, patches)
+  for place, event in events { put_row(tab, wording.title(event), place) }
+
+  var rng = random.new(id.number)
+  for is_dropped in [false, true] {
+    for grip in [Grip.keys, :mouse] {
+      _ = lift(tab, wording.title(events[rng.below(events.size)]), grip)
+      for _ in 0..3 {
+        if grip == :keys {
+          tab.press(if rng.below(2) == 0 { "up" } else { "down" })
+        } else {
+          // Some of these points are outside the list.
+          tab.point_at(css(".timetable ul"), F64(rng.below(500) - 200), F64(rng.below(440) - 40))
+        }
+
+        expect_true_of_the_screen(tab, events, found)
+      }
+
+      if not is_dropped {
+        call_off(tab, grip)
+        expect order_on_screen(tab, events) == mystery.night.order
+      } else if grip == :keys {
+        tab.press("space")
+      } else {
+        tab.pointer_up()
+      }
+
+      expect_true_of_the_screen(tab, events, found)
+    }
+  }
 }
