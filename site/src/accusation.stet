@@ -35,7 +35,7 @@ view Lineup(on.close) {
           </label>
         }
       </div>
-      if desk.clash is some(clue) {
+      if desk.clash_with(desk.inquiry.timeline) is some(clue) {
         <p class="doubt">
           if clue.patch is none {
             "Your timeline still has someone returning before going."

@@ -70,9 +70,10 @@ pub live routes = read_routes()
 pub live suspects = read_suspects()
 pub live clues = known_from_the_start(@inquiry.timeline) + read_clues()
 pub live footfalls = read_footfalls()
-pub live clash = @clues.first_where(clue => not clue.fits(@inquiry.timeline))
 pub live outcome = read_outcome()
 pub live solution = read_solution()
+
+pub fn clash_with(order: Timeline) -> Clue? { @clues.first_where(clue => not clue.fits(order)) }
 
 pub fn verdict_on(id: CaseId) -> Verdict? { @book.verdict_on(id) }
 

@@ -23,7 +23,8 @@ pub view Timetable() {
     on.move: desk.arrange(timeline_after(value)),
   )
 
-  // A row that's being carried pushes others along before it's dropped, so the ticks go by this.
+  // A row that's being carried pushes others along before it's dropped. All that's said of the
+  // order goes by this, and never by the saved one.
   live shown = @board.planned.map(move => timeline_after(move)) else desk.inquiry.timeline
   live ticked = rows_in_place(@shown, desk.clues)
   live row_count = @shown.events.size
@@ -37,7 +38,7 @@ pub view Timetable() {
     <sortable.Column board={@board} index={0} label="Events">
       view row(entry) {
         match entry {
-          :crossing(crossing) => <Entry crossing={crossing}/>
+          :crossing(crossing) => <Entry crossing={crossing} order={@shown}/>
           :shower => <div class="entry shower">
             <Icon name={icons.cloud_rain}/><b>{wording.title(entry)}</b>
           </div>
@@ -47,11 +48,11 @@ pub view Timetable() {
         }
       }
     </sortable.Column>
-    <Objection is_all_ticked={@ticked.size == @row_count}/>
+    <Objection order={@shown} is_all_ticked={@ticked.size == @row_count}/>
   </section>
 }
 
-view Entry(crossing: Crossing) {
+view Entry(crossing: Crossing, order: Timeline) {
   live route = desk.route_of(crossing)
 
   <div class="entry">
@@ -62,11 +63,7 @@ view Entry(crossing: Crossing) {
     </div>
     <div class="notes">
       for note in notes_on(crossing, desk.clues) key (note.earlier, note.later) {
-        <span
-          class="note"
-          class.rain={note.later == :shower}
-          class.clash={not note.fits(desk.inquiry.timeline)}
-        >
+        <span class="note" class.rain={note.later == :shower} class.clash={not note.fits(order)}>
           {wording.note(note)}
         </span>
       }
@@ -75,11 +72,13 @@ view Entry(crossing: Crossing) {
 }
 
 // This goes only by the clues that have been found, so it gives nothing away.
-view Objection(is_all_ticked: Bool) {
-  <p class="objection" class.clashing={desk.clash is not none} role="status">
+view Objection(order: Timeline, is_all_ticked: Bool) {
+  live clash = desk.clash_with(order)
+
+  <p class="objection" class.clashing={@clash is not none} role="status">
     if is_all_ticked {
       "Every row is in its place."
-    } else if desk.clash is some(clue) {
+    } else if @clash is some(clue) {
       "This order can’t be right. {wording.explain(clue)}"
     } else if desk.clues.all(clue => clue.patch is none) {
       "No clues yet. Follow the shoes, and pick a patch of leaves where you think two trails cross."
