@@ -2,7 +2,7 @@
 """Looks at the page's pixels with the browser's forced colors on, light and dark."""
 import json
 
-from chromium import FOUR_PATCHES, Tab, run
+from chromium import FOUR_PATCHES, Tab, eventually, run
 
 
 def looks(tab, selector):
@@ -33,19 +33,25 @@ def shapes(tab, selector):
 
 
 def stand_out(tab, selector, mark):
-    """Whether each match changes its shape, by a good part of its width, if it loses its mark."""
+    """Whether each match changes its shape if it loses `mark`, a class or an attribute."""
     marked = shapes(tab, selector)
-    tab.each(selector, f"it => (it.had = it.className, it.classList.remove('{mark}'))")
-    plain = shapes(tab, selector)
-    widths = tab.each(selector, "it => (it.className = it.had, it.offsetWidth)")
+    widths = tab.each(selector, f"""it => {{
+      it.dataset.looked = ""
+      it.classList.remove("{mark}")
+      it.removeAttribute("{mark}")
+      return it.offsetWidth
+    }}""")
+    plain = shapes(tab, "[data-looked]")
+    tab.each("[data-looked]", "it => delete it.dataset.looked")
+
+    # It takes at least as many pixels as a line across it has.
     changes = [sum(a != b for a, b in zip(*pair)) for pair in zip(marked, plain)]
     return [change >= width for change, width in zip(changes, widths)]
 
 
-def case_1_in_each_theme(browser):
+def case_1_in_each_theme(browser, patches=FOUR_PATCHES):
     tab = Tab(browser, "/?case=1")
-    tab.sweep(FOUR_PATCHES)
-    tab.expect(".sweeps [role=status]", ["8 sweeps left"])
+    tab.sweep(patches)
     for theme in ("light", "dark"):
         features = {"forced-colors": "active", "prefers-color-scheme": theme}
         tab.send("Emulation.setEmulatedMedia",
@@ -74,4 +80,39 @@ def every_handle_is_plain_to_see(browser):
         assert len(pixels) == 7 and min(pixels) >= 6 * 4, pixels
 
 
-run(the_notes_that_an_order_goes_against_stand_out, every_handle_is_plain_to_see)
+def all_that_a_color_picks_out_stands_out(browser):
+    found = []
+
+    def look(selector, mark):
+        eventually(lambda: len(tab.texts(selector)), 1)
+        found.append((mark, stand_out(tab, selector, mark) == [True]))
+
+    for tab in case_1_in_each_theme(browser):
+        look(".examined", "examined")
+        tab.visit("/?case=2")
+        tab.click("Case no. 2")
+        tab.run("Promise.all(document.getAnimations().map(it => it.finished))")
+        look("dialog .current", "current")
+
+    tab.visit("/?case=1")
+    tab.accuse("Lady Vane")
+    for tab in case_1_in_each_theme(browser, patches=[]):
+        look(".answer", "answer")
+        tab.click("Replay the night")
+
+        # The replay waits while it gets no frames.
+        eventually(lambda: tab.run("""{
+          const has_begun = document.querySelector(".truth [aria-current]") != null
+          if (has_begun) window.requestAnimationFrame = () => 0
+          has_begun
+        }"""), True)
+        look(".truth [aria-current]", "aria-current")
+
+    assert all(is_seen for _, is_seen in found), found
+
+
+run(
+    the_notes_that_an_order_goes_against_stand_out,
+    every_handle_is_plain_to_see,
+    all_that_a_color_picks_out_stands_out,
+)
