@@ -44,6 +44,14 @@ canvas {
   text-shadow: 0 0 3px #000, 0 1px 2px #000;
 }
 
+/* The mud keeps its color in either theme, so this ring has both a light and a dark line. */
+@media (forced-colors: active) {
+  .examined {
+    box-shadow: inset 0 0 0 2px CanvasText, inset 0 0 0 4px Canvas;
+    forced-color-adjust: none;
+  }
+}
+
 @media (hover: hover) {
   .sweepable:hover {
     background: rgb(255 226 160 / 0.16);

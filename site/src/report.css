@@ -82,3 +82,9 @@ em {
 .truth [aria-current] { background: #f8d98a }
 
 .long li { min-height: 0 }
+
+@media (forced-colors: active) {
+  .answer { outline: 1px solid }
+  .truth [aria-current] { outline: 3px dashed }
+  .truth li { outline-offset: -2px }
+}

@@ -21,3 +21,7 @@ a:hover { border-color: var(--primary) }
 .current { box-shadow: 0 0 0 2px var(--primary) }
 b { font: 700 1.05rem / 1.2 var(--font-heading) }
 .stars { color: #a56c05 }
+
+@media (forced-colors: active) {
+  .current { border-width: 4px }
+}

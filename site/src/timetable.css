@@ -130,3 +130,20 @@ b { font: 700 1rem / 1.2 var(--font-heading) }
   flex-wrap: wrap;
   row-gap: 2px;
 }
+
+@media (forced-colors: active) {
+  /* Neither of these takes up room, so a row keeps its size as it's carried. */
+  .clash {
+    outline: 2px solid;
+    outline-offset: -1px;
+    text-decoration: underline;
+  }
+
+  .notes { gap: 4px }
+
+  /* The browser leaves a handle's colors alone, or its dots would go with the backgrounds. */
+  .timetable :global(li button) {
+    outline-color: Highlight;
+    background-image: radial-gradient(circle, CanvasText 1.5px, transparent 2px);
+  }
+}
