@@ -69,12 +69,13 @@ class Browser:
     def start(self):
         program = os.environ.get("CHROME") or os.environ.get("CHROME_PATH") or "chromium"
 
-        # Chromium takes commands on descriptor 3, and replies on 4.
+        # Chromium takes commands on descriptor 3, and replies on 4. A GPU rounds colors a little
+        # differently from one time to the next, so the canvases don't use one.
         self.process = subprocess.Popen(
             ["sh", "-c", 'exec "$@" 3<&0 4>&1 </dev/null >/dev/null 2>&1', "sh", program,
              "--headless", "--no-sandbox", "--remote-debugging-pipe", "--no-first-run",
              "--disable-background-networking", "--disable-gpu-process-crash-limit",
-             f"--user-data-dir={self.profile}", "about:blank"],
+             "--disable-accelerated-2d-canvas", f"--user-data-dir={self.profile}", "about:blank"],
             stdin=subprocess.PIPE, stdout=subprocess.PIPE, start_new_session=True,
         )
         self.unread, self.last_id = b"", 0
