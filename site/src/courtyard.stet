@@ -3,9 +3,10 @@
 import browser
 import ./desk
 import ./doors { Doors }
+import ./picture/pen { is_lost }
 import ./picture/plan { area_of }
 import ./picture/sight_lines { sight_lines }
-import ./picture/stage { Scene, Stage }
+import ./picture/stage { Canvases, Scene, Stage }
 import ./rules/yard { Heading, Spot, columns, rows }
 import ./wording
 
@@ -13,15 +14,8 @@ fn sharp_width(canvas: HTMLCanvasElement) -> Int {
   (F64(canvas.client_width) * window.device_pixel_ratio).to_int_clamped(200, 2400)
 }
 
-fn set_stage(canvas: HTMLCanvasElement) -> Stage {
-  Stage(
-    canvas,
-    sharp_width(canvas),
-    desk.routes,
-    desk.id.number,
-    desk.inquiry.swept,
-    desk.footfalls,
-  )
+fn set_stage(canvases: Canvases, pixels_wide: Int) -> Stage {
+  Stage(canvases, pixels_wide, desk.routes, desk.id.number, desk.inquiry.swept, desk.footfalls)
 }
 
 fn current_scene() -> Scene {
@@ -29,14 +23,26 @@ fn current_scene() -> Scene {
   if desk.playing is some(replay) { :replaying(mystery.night, replay) } else { :revealed(mystery) }
 }
 
+// Whether the browser has wiped any of the stage's canvases since it was set.
+var is_wiped = false
+
 fn animate(canvas: HTMLCanvasElement) {
-  var stage = set_stage(canvas)
+  canvases = Canvases(canvas)
+  for layer in canvases.all() { layer.on_contextrestored(_ => @is_wiped = true) }
+  var stage = set_stage(canvases, sharp_width(canvas))
   stage.show_scene(current_scene())
   stage.advance(0.0)
   var last_frame = await Window.next_frame()
   loop {
     now = await Window.next_frame()
-    if sharp_width(canvas) != stage.pixels_wide { stage = set_stage(canvas) }
+
+    // With only some of its canvases, the stage could paint the prints without their leaves.
+    if canvases.all().any(is_lost) { continue }
+    if @is_wiped or sharp_width(canvas) != stage.pixels_wide {
+      @is_wiped = false
+      stage = set_stage(canvases, sharp_width(canvas))
+    }
+
     stage.show_swept(desk.inquiry.swept, desk.footfalls, desk.allows_motion())
     stage.show_scene(current_scene())
     stage.advance((now - last_frame) / 1000.0)

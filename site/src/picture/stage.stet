@@ -19,6 +19,23 @@ import ./sight_lines { SightLine, paint_sight_lines }
 // Only a closed case's scenes hold the night.
 pub type Scene = searching(List<SightLine>) | replaying(Night, Replay) | revealed(Mystery)
 
+// The canvas that's on the page, and the two hidden ones that it's painted from.
+pub type Canvases {
+  shown: HTMLCanvasElement,
+  backdrop: HTMLCanvasElement,
+  cover: HTMLCanvasElement,
+}
+
+pub fn Canvases.new(shown: HTMLCanvasElement) -> Canvases {
+  Canvases {
+    shown,
+    backdrop: document.create_element("canvas"),
+    cover: document.create_element("canvas"),
+  }
+}
+
+pub fn Canvases.all(self) -> List<HTMLCanvasElement> { [@shown, @backdrop, @cover] }
+
 // One case, painted at one size.
 pub type Stage {
   pub readonly pixels_wide: Int,
@@ -34,7 +51,7 @@ pub type Stage {
 }
 
 pub fn Stage.new(
-  canvas: HTMLCanvasElement,
+  canvases: Canvases,
   pixels_wide: Int,
   routes: [Route],
   seed: Int,
@@ -43,9 +60,9 @@ pub fn Stage.new(
 ) -> Stage {
   stage = Stage {
     pixels_wide,
-    pen: sized_pen(canvas, pixels_wide),
-    backdrop: sized_pen(document.create_element("canvas"), pixels_wide),
-    cover: sized_pen(document.create_element("canvas"), pixels_wide),
+    pen: sized_pen(canvases.shown, pixels_wide),
+    backdrop: sized_pen(canvases.backdrop, pixels_wide),
+    cover: sized_pen(canvases.cover, pixels_wide),
     leaves: scatter(seed),
     swept,
     bare_footfalls,
@@ -80,14 +97,18 @@ pub fn Stage.show_swept(edit self, swept: [Spot], bare_footfalls: [Footfall], wi
   }
 }
 
-// Painting every leaf again would make the broom stutter.
+// Painting every leaf again would make the broom stutter. Leaves that are painted through a clip
+// get slightly different edges, so these are painted whole and then copied. That's done on the
+// shown canvas, which is painted over before the frame ends.
 fn Stage.repaint_cover_near(self, patch: Spot) {
   middle = plan.middle_of(patch)
+  near = @leaves.filter(leaf => leaf.at.distance_to(middle) < 1.5 * plan.patch_size)
+  @pen.clear_rect(0, 0, plan.width, plan.height)
+  paint_cover(@pen, near, @swept)
   @cover.save()
   clip_to_square(@cover, middle, 0.85 * plan.patch_size)
   @cover.clear_rect(0, 0, plan.width, plan.height)
-  near = @leaves.filter(leaf => leaf.at.distance_to(middle) < 1.5 * plan.patch_size)
-  paint_cover(@cover, near, @swept)
+  @cover.draw_image(@pen.canvas, 0, 0, plan.width, plan.height)
   @cover.restore()
 }
 
