@@ -1,8 +1,9 @@
 #!/usr/bin/env python3
 """Kills Chromium five seconds after the last deed, and expects to find all the work again."""
+import random
 import time
 
-from chromium import FOUR_PATCHES, TRUE_ORDER, Tab, run
+from chromium import FOUR_PATCHES, TRUE_ORDER, Tab, eventually, run, site_address
 
 
 def kill_and_restart(browser):
@@ -14,7 +15,7 @@ def kill_and_restart(browser):
 def open_game(browser, address):
     """Chromium writes a page's first save within seconds, and makes the next ones wait."""
     tab = Tab(browser, address)
-    tab.run("""localStorage.ballast = "x".repeat(100_000)""")
+    tab.run("localStorage.first_save = Date.now()")
     time.sleep(6)
     return tab
 
@@ -43,4 +44,86 @@ def a_verdict_outlasts_a_kill_if_another_case_is_opened(browser):
     tab.expect("dialog a:first-child", ["No. 1 ★★★"])
 
 
-run(a_verdict_outlasts_a_kill, a_verdict_outlasts_a_kill_if_another_case_is_opened)
+CASES = ["/?case=1", "/?case=2", "/?hard=7"]
+
+
+def work_shown(tab):
+    swept = tab.each(".spot.swept", "it => it.id")
+    return swept, tab.timeline(), tab.texts(".verdict, .truth, [role=alert]")
+
+
+def do_something(tab, rng, may_close):
+    names = tab.timeline()
+    if not names:
+        return
+    deed = rng.choice(["sweep", "move", "name"] if may_close else ["sweep", "move"])
+    if deed == "sweep" and (covered := tab.each(".sweepable", "it => it.ariaLabel")):
+        tab.click(rng.choice(covered))
+    elif deed == "move":
+        tab.arrange([rng.choice(names[1:])])
+    elif deed == "name":
+        tab.click("Name the last to leave the greenhouse")
+        tab.click(tab.texts("dialog .primary")[0])
+        eventually(lambda: len(tab.texts("#verdict")), 1)
+
+
+def any_work_outlasts_any_kill_whichever_case_is_opened(browser):
+    rng = random.Random(26)
+    for round_number, first_address in enumerate(["/?case=9", "/", "/?hard=7"]):
+        tabs = [open_game(browser, CASES[0])] + [Tab(browser, address) for address in CASES[1:]]
+        for tab in rng.choices(tabs, k=6) + tabs:
+            tab.send("Page.bringToFront")
+            do_something(tab, rng, may_close=round_number > 0)
+        work = [work_shown(tab) for tab in tabs]
+        kill_and_restart(browser)
+
+        # The page saves as it opens, and the browser is killed again before that's on the disk.
+        opened = "?hard=7" if first_address == "/" else first_address[1:]
+        tab = Tab(browser, first_address)
+        eventually(lambda: tab.run("location.search"), opened)
+        time.sleep(rng.random())
+        browser.kill()
+        browser.start()
+
+        # A browser that restores its session opens them all at once.
+        tabs = [Tab(browser) for _ in CASES]
+        for tab, address in zip(tabs, CASES):
+            tab.send("Page.navigate", url=site_address() + address)
+        eventually(lambda: [work_shown(tab) for tab in tabs], work)
+
+
+# The page hears nothing from IndexedDB until the test calls release().
+HOLD_BACK_THE_DISK = """{
+  const open = indexedDB.open.bind(indexedDB)
+  const released = new Promise(done => window.release = done)
+  indexedDB.open = (...names) => {
+    const request = open(...names)
+    request.addEventListener("success", event => {
+      event.stopImmediatePropagation()
+      released.then(() => request.dispatchEvent(new Event("success")))
+    }, { once: true })
+    return request
+  }
+}"""
+
+
+def what_is_done_before_the_work_comes_back_is_kept_too(browser):
+    tab = open_game(browser, "/?case=1")
+    tab.sweep(["D4", "B1"])
+    tab.arrange(["Tom Hay"])
+    kill_and_restart(browser)
+    tab = Tab(browser)
+    tab.send("Page.addScriptToEvaluateOnNewDocument", source=HOLD_BACK_THE_DISK)
+    tab.visit("/?case=1")
+    tab.sweep(["E1"])
+    tab.run("release()")
+    tab.expect(".spot.swept", ["B1", "E1", "D4"])
+    assert tab.timeline()[0] == "Tom Hay"
+
+
+run(
+    a_verdict_outlasts_a_kill,
+    a_verdict_outlasts_a_kill_if_another_case_is_opened,
+    any_work_outlasts_any_kill_whichever_case_is_opened,
+    what_is_done_before_the_work_comes_back_is_kept_too,
+)

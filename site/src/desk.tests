@@ -1,4 +1,4 @@
-import test_tabs { BrowserTab, css, open_blank_tab }
+import test_tabs { BrowserTab, css, open_blank_tab, role }
 import ./helpers { color_in_patch, move_row, open_game, open_lineup, owner }
 import ./rules/dealer { deal }
 import ./wording
@@ -383,4 +383,23 @@ test "a flawless case in an old save offers the first hard case that isn't close
   tab.visit("/?case=77")
   tab.click("Try a hard case")
   expect tab.address() == "/?hard=2" and tab.is_visible("Hard case no. 2")
+}
+
+// The version before the spare copy wrote this. Case 1 has three stars, and hard case 7 two sweeps.
+const save_without_a_spare = `{"latest":-7,"inquiries":[[1,{"swept":[{"column":3,"row":3},`
+  + `{"column":1,"row":0},{"column":4,"row":0},{"column":5,"row":5}],"timeline":{"events":[`
+  + `{"crossing":"colonel"},{"crossing":"groom"},{"crossing":"painter"},{"crossing":"heiress"},`
+  + `"shower",{"crossing":"gardener"},{"crossing":"cook"}]},"accused":"heiress"}],[-7,{"swept":[`
+  + `{"column":7,"row":0},{"column":5,"row":3}],"timeline":{"events":[{"crossing":"cook"},`
+  + `{"crossing":"gardener"},{"crossing":"colonel"},"shower",{"going":"heiress"},`
+  + `{"returning":"heiress"},{"going":"groom"},{"returning":"groom"},{"crossing":"painter"}]}}]],`
+  + `"losses":[]}`
+
+test "a save from before the spare copy carries over whole" {
+  set_time_limit(120s)
+  tab = open_save(save_without_a_spare)
+  expect tab.address() == "/?hard=7" and tab.is_visible("10 sweeps left")
+  expect tab.count(role(:alert)) == 0 and tab.stored(:local, "casebook") == save_without_a_spare
+  tab.visit("/?case=1")
+  expect tab.is_visible("A flawless case") and tab.count(css(".earned")) == 3
 }
