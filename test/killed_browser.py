@@ -26,6 +26,7 @@ def close_case_1(browser):
     tab.arrange(TRUE_ORDER)
     tab.accuse("Lady Vane")
     tab.expect("#verdict", ["A flawless case"])
+    return tab
 
 
 def a_verdict_outlasts_a_kill(browser):
@@ -121,9 +122,45 @@ def what_is_done_before_the_work_comes_back_is_kept_too(browser):
     assert tab.timeline()[0] == "Tom Hay"
 
 
+WARNING = (
+    "The spare copy of your saved game couldn’t be used. Without it, a crash of the browser can "
+    "undo the last minute of your work."
+)
+
+
+def a_spare_that_is_out_of_reach_is_reported_and_left_alone(browser):
+    close_case_1(browser)
+    kill_and_restart(browser)
+    tab = Tab(browser)
+    tab.send("Page.addScriptToEvaluateOnNewDocument",
+             source="indexedDB.open = () => { throw new DOMException('', 'UnknownError') }")
+    tab.visit("/?case=2")
+    tab.sweep(["A1"])
+    tab.expect("[role=alert]", [WARNING])
+    Tab(browser, "/?case=1").expect("#verdict", ["A flawless case"])
+    Tab(browser, "/?case=2").expect(".spot.swept", ["A1"])
+
+
+def damage_to_one_case_in_the_spare_is_reported_and_costs_no_other(browser):
+    tab = close_case_1(browser)
+    tab.click("Next case")
+    tab.run(r"""window.File = class extends File {
+      constructor([bytes], ...rest) {
+        super([new TextDecoder().decode(bytes).replace('"column":7', '"column":99')], ...rest)
+      }
+    }""")
+    tab.sweep(["H1"])
+    kill_and_restart(browser)
+    tab = Tab(browser, "/?case=1")
+    tab.expect("#verdict", ["A flawless case"])
+    tab.expect("[role=alert]", [WARNING])
+
+
 run(
     a_verdict_outlasts_a_kill,
     a_verdict_outlasts_a_kill_if_another_case_is_opened,
     any_work_outlasts_any_kill_whichever_case_is_opened,
     what_is_done_before_the_work_comes_back_is_kept_too,
+    a_spare_that_is_out_of_reach_is_reported_and_left_alone,
+    damage_to_one_case_in_the_spare_is_reported_and_costs_no_other,
 )

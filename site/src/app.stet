@@ -5,7 +5,7 @@ import ./desk
 import ./envelope { Envelope }
 import ./help { Help }
 import ./lens { Lens }
-import ./losses { Losses }
+import ./losses { Losses, SpareWarning }
 import ./picture/replay { from_nightfall }
 import ./report { Report }
 import ./rules/dealer
@@ -29,6 +29,7 @@ view Page() {
   <main class="dark">
     <Masthead/>
     <Losses/>
+    <SpareWarning/>
     <div class="scene">
       if desk.solution is some(mystery) { <Rings mystery={mystery}/> } else { <Sweeps/> }
       <Courtyard key={desk.id}/>

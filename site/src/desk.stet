@@ -11,11 +11,13 @@ import ./rules/dealer { CaseId, CaseNumber, hard, ordinary, starting_timeline }
 import ./rules/inquiry { Inquiry }
 import ./rules/mystery { Mystery }
 import ./rules/night { Print }
+import ./rules/recovery { recover }
 import ./rules/salvage { read_if_sound, salvage }
 import ./rules/timeline { Timeline }
 import ./rules/trail { Route }
 import ./rules/verdict { Verdict, judge }
 import ./rules/yard { Spot }
+import ./spare
 
 const save_key = "casebook"
 
@@ -40,6 +42,44 @@ fn mend_save() {
 fn save(change: pure fn(edit Casebook)) {
   mend_save()
   @saved.change(change)
+}
+
+// The save as the page found it, which is kept until the spare copy has been read.
+type Recovery = starting | reading(Casebook) | done
+var recovery = Recovery.starting
+pub var has_spare_failed = false
+
+// Nothing is copied until the last copy has been read, since it may have work that the save lacks.
+task keep_spare {
+  restart on @book
+
+  mend_save()
+  if @recovery is :starting { @recovery = :reading(@book) }
+  if @recovery is :reading(opened) { await read_spare(opened) }
+  if @recovery is not :done or @saved.has_failed { return }
+  text = Storage.get(:local, save_key) else return
+  if not await spare.write(text) { @has_spare_failed = true }
+}
+
+fn read_spare(take opened: Casebook) {
+  match await spare.read() {
+    :nothing_newer => {}
+    :newer(text) => {
+      sound = read_if_sound(text)
+      if sound is none { @has_spare_failed = true }
+
+      // A case that a damaged copy has lost doesn't start afresh, since the save still has it.
+      var kept = sound else Casebook { ..salvage(text), losses: [] }
+      kept.latest = @linked else kept.latest
+      save(it => recover(edit it, kept, opened))
+    }
+    :out_of_reach => {
+      @has_spare_failed = true
+      return
+    }
+  }
+
+  @recovery = :done
 }
 
 fn number_in(parameter: Str) -> CaseNumber? { CaseNumber.of(try router.query(parameter)?.to_int()) }
@@ -106,9 +146,12 @@ task take_up_case {
   restart on @linked
 
   mend_save()
-  current = @id
   @pointed_at = none
   stop_replay()
+
+  // After a kill, only the spare copy may know which case is the latest.
+  if @linked is none { await until @recovery is :done or @has_spare_failed }
+  current = @id
   if @linked is none { router.replace(address_of(current)) }
   if @book.latest != current { save(it => it.latest = current) }
 }

@@ -1,4 +1,4 @@
-// Tells the player what work a damaged save has lost.
+// Tells the player what work a damaged save has lost, or a killed browser could.
 import ./desk
 import ./wording
 
@@ -8,5 +8,26 @@ pub view Losses() {
   <div class="losses light">
     <p role="alert">{wording.lost_work(desk.book.losses)}</p>
     <button on.click={desk.dismiss_losses()}>"Dismiss"</button>
+  </div>
+}
+
+pub view SpareWarning() {
+  var is_dismissed = false
+
+  if not desk.has_spare_failed or @is_dismissed { return }
+
+  <div class="losses light">
+    <p role="alert">
+      "The spare copy of your saved game couldn’t be used. Without it, a crash of the browser can "
+      "undo the last minute of your work."
+    </p>
+    <button
+      on.click={
+        @is_dismissed = true
+        Window.focus("title")
+      }
+    >
+      "Dismiss"
+    </button>
   </div>
 }
