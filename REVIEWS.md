@@ -1,5 +1,7 @@
 # Reviews
 
+The four bugs below have been fixed, and so have the forced colors. The owner has decided that the other points stay as they are.
+
 ## 2027-01-08, at 5550e89, after the ticks
 
 ### Bugs, worst first
