@@ -11,6 +11,7 @@ import tempfile
 import threading
 import time
 import traceback
+from concurrent.futures import ThreadPoolExecutor
 
 # This only stops a test that's stuck, so it allows for a very busy machine.
 PATIENCE = 60
@@ -42,16 +43,20 @@ def eventually(read, expected):
         time.sleep(0.1)
 
 
-def run(*tests):
+def run(*tests, at_a_time=1):
     """Gives each test a browser of its own, and ends the script."""
-    failures = []
-    for test in tests:
+
+    def failure_of(test):
         with Browser() as browser:
             try:
                 test(browser)
             except AssertionError:
-                failures.append(f"failed: {test.__name__}\n{traceback.format_exc()}")
-    raise SystemExit("\n".join(failures) or None)
+                return f"failed: {test.__name__}\n{traceback.format_exc()}"
+
+    # The server is started first, so that the tests don't race to start one each.
+    site_address()
+    with ThreadPoolExecutor(at_a_time) as pool:
+        raise SystemExit("\n".join(filter(None, pool.map(failure_of, tests))) or None)
 
 
 class Browser:

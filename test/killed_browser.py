@@ -156,11 +156,13 @@ def damage_to_one_case_in_the_spare_is_reported_and_costs_no_other(browser):
     tab.expect("[role=alert]", [WARNING])
 
 
+# These mostly wait, so they run side by side, with the longest first.
 run(
+    any_work_outlasts_any_kill_whichever_case_is_opened,
     a_verdict_outlasts_a_kill,
     a_verdict_outlasts_a_kill_if_another_case_is_opened,
-    any_work_outlasts_any_kill_whichever_case_is_opened,
     what_is_done_before_the_work_comes_back_is_kept_too,
     a_spare_that_is_out_of_reach_is_reported_and_left_alone,
     damage_to_one_case_in_the_spare_is_reported_and_costs_no_other,
+    at_a_time=3,
 )
