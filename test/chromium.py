@@ -21,6 +21,10 @@ TRUE_ORDER = [
     "Colonel Brandt", "Tom Hay", "Miss Lake", "Lady Vane", "The midnight shower", "Old Moss",
     "Mrs. Pott",
 ]
+SPARE_WARNING = (
+    "The spare copy of your saved game couldn’t be used. Without it, a crash of the browser can "
+    "undo the last minute of your work."
+)
 
 
 class QuietHandler(http.server.SimpleHTTPRequestHandler):
@@ -138,6 +142,11 @@ class Tab:
     def visit(self, address):
         self.send("Page.navigate", url=site_address() + address)
         eventually(lambda: self.each("#yard", "it => it.hasAttribute('width')"), [True])
+
+    def refuse_the_spare(self):
+        """No page that this tab visits from now on can open IndexedDB."""
+        self.send("Page.addScriptToEvaluateOnNewDocument",
+                  source="indexedDB.open = () => { throw new DOMException('', 'UnknownError') }")
 
     def each(self, selector, function):
         return self.run(f"[...document.querySelectorAll({json.dumps(selector)})].map({function})")

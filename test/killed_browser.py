@@ -3,7 +3,7 @@
 import random
 import time
 
-from chromium import FOUR_PATCHES, TRUE_ORDER, Tab, eventually, run, site_address
+from chromium import FOUR_PATCHES, SPARE_WARNING, TRUE_ORDER, Tab, eventually, run, site_address
 
 
 def kill_and_restart(browser):
@@ -122,21 +122,14 @@ def what_is_done_before_the_work_comes_back_is_kept_too(browser):
     assert tab.timeline()[0] == "Tom Hay"
 
 
-WARNING = (
-    "The spare copy of your saved game couldn’t be used. Without it, a crash of the browser can "
-    "undo the last minute of your work."
-)
-
-
 def a_spare_that_is_out_of_reach_is_reported_and_left_alone(browser):
     close_case_1(browser)
     kill_and_restart(browser)
     tab = Tab(browser)
-    tab.send("Page.addScriptToEvaluateOnNewDocument",
-             source="indexedDB.open = () => { throw new DOMException('', 'UnknownError') }")
+    tab.refuse_the_spare()
     tab.visit("/?case=2")
     tab.sweep(["A1"])
-    tab.expect("[role=alert]", [WARNING])
+    tab.expect("[role=alert]", [SPARE_WARNING])
     Tab(browser, "/?case=1").expect("#verdict", ["A flawless case"])
     Tab(browser, "/?case=2").expect(".spot.swept", ["A1"])
 
@@ -153,7 +146,7 @@ def damage_to_one_case_in_the_spare_is_reported_and_costs_no_other(browser):
     kill_and_restart(browser)
     tab = Tab(browser, "/?case=1")
     tab.expect("#verdict", ["A flawless case"])
-    tab.expect("[role=alert]", [WARNING])
+    tab.expect("[role=alert]", [SPARE_WARNING])
 
 
 # These mostly wait, so they run side by side, with the longest first.

@@ -105,6 +105,41 @@ test "a thirteenth patch stays covered" {
   expect owner(color_in_patch(tab, "D4")) == "nobody"
 }
 
+test "the caption counts down the sweeps, and asks for a name when they run out" {
+  set_time_limit(120s)
+  tab = open_game(address: "/?case=1")
+  expect tab.texts(css(".lens h2, .finding"))
+    == ["Greenhouse doorstep E", "Vane left the greenhouse here."]
+  sweep(tab, ["A1", "A2", "A3", "A4", "A5", "A6", "H1", "H2", "H3", "H4", "H5"])
+  caption = css(".sweeps [role=status], .question")
+  expect tab.texts(caption) == ["1 sweep left", "Who was the last to leave the greenhouse?"]
+  sweep(tab, ["H6"])
+  expect tab.texts(caption) == ["0 sweeps left", "The broom is worn out. It’s time to give a name."]
+}
+
+test "Tab stops once in the courtyard, at the spot where the arrow keys left off" {
+  set_time_limit(120s)
+  tab = open_game(address: "/?case=1")
+  tab.focus("How to play")
+  for (key, reached) in [
+    ("tab", "Sweep A1"),
+    ("up", "Greenhouse doorstep A"),
+    ("left", "A corner of the covered walk"),
+    ("left", "A corner of the covered walk"),
+    ("down", "Kitchen doorstep 1"),
+    ("right", "Sweep A1"),
+    ("alt+down", "Sweep A1"),
+    ("down", "Sweep A2"),
+    ("tab", "Move Mrs. Pott"),
+    ("shift+tab", "Sweep A2"),
+  ] {
+    tab.press(key)
+    expect tab.name_of(css(":focus")) == reached
+  }
+
+  expect tab.is_visible("12 sweeps left")
+}
+
 test "the arrow keys move as far as the wall, and Enter sweeps" {
   set_time_limit(120s)
   tab = open_game()
@@ -167,6 +202,22 @@ test "a closed case's map marks every patch that was swept, ringed or not" {
   expect patches.map(patch => tab.is_visible("Patch {patch}, swept"))
     == [true, true, true, false, false]
   expect tab.texts(css(".spot span")) == ["A1", "B1", "E1", "C3", "D4", "F6"]
+}
+
+test "the replay has its own caption and no labels, and the morning's caption counts the sweeps" {
+  set_time_limit(120s)
+  (patches, ending) = each(
+    (["D4", "A1"][..], "You swept 1 of them. Squares mark your sweeps."),
+    ([], "You swept 0 of them."),
+  )
+  tab = open_game(address: "/?case=1")
+  sweep(tab, patches)
+  accuse(tab, "Tom Hay")
+  expect tab.texts(css(".caption")) == ["Last night, in the courtyard…"]
+  expect tab.count(css(".spot span")) == 0
+  tab.click("Skip to morning")
+  expect tab.texts(css(".caption")) == ["The 4 ringed patches settle the night. {ending}"]
+  expect tab.count(css(".spot span")) == if patches.is_empty() { 4 } else { 5 }
 }
 
 test "the replay waits to be asked for by someone who wants less motion" {

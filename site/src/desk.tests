@@ -31,6 +31,17 @@ test "the next case starts afresh, even during a replay, and Back returns to the
   expect tab.is_visible("The wrong name") and tab.is_visible("Replay the night")
 }
 
+test "the next case after the last is the first that's still open" {
+  set_time_limit(120s)
+  tab = open_game(address: "/?case=1")
+  helpers.accuse(tab, "Tom Hay")
+  tab.visit("/?case=999999")
+  open_lineup(tab)
+  tab.click(css("dialog .primary"))
+  tab.click("Next case")
+  expect tab.address() == "/?case=2" and tab.is_visible("Case no. 2")
+}
+
 // Back then leads to case 2, where Miss Lake isn't a suspect.
 fn open_case_1_after_2() -> BrowserTab {
   tab = open_game(address: "/?case=2")

@@ -1,4 +1,4 @@
-import test_tabs { BrowserTab, css, role, wait }
+import test_tabs { BrowserTab, css, in_row, role, wait }
 import ./helpers { accuse, move_row, open_game, open_lineup, sweep }
 
 with test_tabs
@@ -157,4 +157,30 @@ test "a hard case's report and replay go through all nine events" {
   wait(3s)
   expect tab.is_visible("The 6 ringed patches settle the night. You swept 0 of them.")
   expect tab.is_visible("Patch D1, swept") and tab.is_visible("Patch B1, swept")
+}
+
+test "of a timeline's two faults, the lineup warns only of returning before going" {
+  set_time_limit(120s)
+  tab = open_game(address: "/?hard=7")
+  sweep(tab, ["H1"])
+  open_lineup(tab)
+  expect tab.texts(css(".doubt")) == ["Your timeline still goes against a clue that you’ve found."]
+  tab.click("Keep looking")
+  move_row(tab, "Tom Hay, returning", -1)
+  open_lineup(tab)
+  expect tab.texts(css(".doubt")) == ["Your timeline still has someone returning before going."]
+}
+
+test "a timeline that has someone returning before going is judged as it stands" {
+  set_time_limit(120s)
+  tab = open_game(address: "/?hard=7")
+  sweep(tab, ["H1"])
+  move_row(tab, "Tom Hay, returning", -1)
+  accuse(tab, "Tom Hay")
+  expect verdict(tab)[..3]
+    == ["Right, but not proved", "You named Tom Hay.", "Your clues didn’t rule out Pott or Moss."]
+  said = ["Tom Hay, going", "Tom Hay, returning", "Miss Lake"].flat_map(
+    title => tab.texts(in_row(title, css("em")))
+  )
+  expect said == ["you said eighth", "you said seventh", "you said last"]
 }
