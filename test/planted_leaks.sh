@@ -6,50 +6,79 @@ project=$PWD
 copy=$(mktemp -d)
 trap 'rm -rf "$copy"' EXIT
 
-# Adds $1 to the desk, and has the lineup mark whoever $2 gives. Stet has to report $3.
-expect_refused() {
+copy_afresh() {
   rm -rf "$copy/site"
   mkdir "$copy/site"
   (cd "$project" && cp -R package.stet saved "$copy" &&
     cp -R site/index.html site/style.css site/public site/src "$copy/site")
   cd "$copy"
-  printf '\n%s\n' "$1" >> site/src/desk.stet
-  sed "s|<b>{person.full_name}</b>|& if person == $2 { <small>\"looks nervous\"</small> }|" \
-    "$project/site/src/accusation.stet" > site/src/accusation.stet
+}
+
+# Adds $2 to the desk's module $1, and has the lineup mark whoever $3 gives. Stet has to report $4.
+expect_refused() {
+  copy_afresh
+  printf '\n%s\n' "$2" >> "site/src/desk/$1.stet"
+  lineup=$project/site/src/accusation.stet
+  {
+    grep -qx "import ./desk/$1" "$lineup" || echo "import ./desk/$1"
+    sed "s|<b>{person.full_name}</b>|& if person == $1.$3 { <small>\"looks nervous\"</small> }|" \
+      "$lineup"
+  } > site/src/accusation.stet
 
   if report=$(stet check 2>&1); then
-    echo "This leak got through: $1"
+    echo "This leak got through: $2"
     exit 1
   fi
 
   case $report in
-    *"$3"*) ;;
-    *) printf 'This leak should have been refused with "%s": %s\n%s\n' "$3" "$1" "$report"; exit 1 ;;
+    *"$4"*) ;;
+    *) printf 'This leak should have been refused with "%s": %s\n%s\n' "$4" "$2" "$report"; exit 1 ;;
   esac
 }
 
-expect_refused 'pub live hint = @mystery.answer.person' desk.hint 'pub live hint = @mystery.answer.person'
+# These are planted beside the sealed night.
+in_evidence() { expect_refused evidence "$@"; }
+
+in_evidence 'pub live hint = @mystery.answer.person' hint 'pub live hint = @mystery.answer.person'
 
 opened='claim never uses Envelope.open'
-expect_refused 'pub live hint = @mystery.open().answer.person' desk.hint "$opened"
-expect_refused 'pub var hint = @mystery.open().answer.person' desk.hint "$opened"
-expect_refused 'pub fn hint() -> Person { @mystery.open().answer.person }' 'desk.hint()' "$opened"
-expect_refused 'pub fn hint() -> Person { Envelope(@id).open().answer.person }' 'desk.hint()' "$opened"
-expect_refused 'pub live hint = @mystery' 'desk.hint.open().answer.person' "$opened"
-expect_refused 'pub var hint = Person.cook
-task peek { @hint = @mystery.open().answer.person }' desk.hint "$opened"
-expect_refused 'pub live hint = @mystery.mystery.answer.person' desk.hint private-field
-expect_refused 'pub live hint = dealer.deal(@id).answer.person' desk.hint 'claim never uses deal'
-expect_refused 'pub live hint = dealer.deal_hard(@id.number).answer.person' desk.hint private
+dealt='claim never uses deal'
+in_evidence 'pub live hint = @mystery.open().answer.person' hint "$opened"
+in_evidence 'pub var hint = @mystery.open().answer.person' hint "$opened"
+in_evidence 'pub fn hint() -> cast.Person { @mystery.open().answer.person }' 'hint()' "$opened"
+in_evidence 'pub fn hint() -> cast.Person { Envelope(current.id).open().answer.person }' 'hint()' \
+  "$opened"
+in_evidence 'pub live hint = @mystery' 'hint.open().answer.person' "$opened"
+in_evidence 'pub var hint = cast.Person.cook
+task peek { @hint = @mystery.open().answer.person }' hint "$opened"
+in_evidence 'pub live hint = @mystery.mystery.answer.person' hint private-field
+in_evidence 'pub live hint = dealer.deal(current.id).answer.person' hint "$dealt"
+in_evidence 'pub live hint = dealer.deal_hard(current.id.number).answer.person' hint private
 
-# The claims see only the functions that the page calls, so the desk may have no others.
-uncalled() { stet check --unused 2>&1 | grep '^site/src/desk.stet'; }
+# No other module of the desk, old or new, can reach that night or get one of its own.
+expect_refused glass 'pub live hint = evidence.mystery.open().answer.person' hint private
+expect_refused deeds 'pub live hint = dealer.deal(current.id).answer.person' hint "$dealt"
+expect_refused leak 'import ./current
+import ./envelope { Envelope }
 
-cp "$project/site/src/desk.stet" "$project/site/src/accusation.stet" site/src
+pub live hint = Envelope(current.id).open().answer.person' hint "$opened"
+
+# The claims see only the functions that the page calls, so no file of the page may have others.
+uncalled() { stet check --unused 2>&1 | grep '^site/src/[^:]*\.stet:'; }
+
+copy_afresh
 if uncalled; then
   echo "Call or remove that, so that the claims in app.stet can see whether it reads the night."
   exit 1
 fi
 
-printf '\n%s\n' 'pub fn hint() -> Person { @mystery.open().answer.person }' >> site/src/desk.stet
-uncalled > /dev/null || { echo "A leak that nothing calls yet got through."; exit 1; }
+for file in site/src/desk/*.stet; do printf '\n%s\n' 'pub fn hint() -> Int { 0 }' >> "$file"; done
+printf '\n%s\n' 'pub fn peek() -> cast.Person { @mystery.open().answer.person }' \
+  >> site/src/desk/evidence.stet
+found=$(uncalled || true)
+for expected in site/src/desk/*.stet peek; do
+  case $found in
+    *"$expected"*) ;;
+    *) echo "A function that nothing calls yet got through: $expected"; exit 1 ;;
+  esac
+done

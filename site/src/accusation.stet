@@ -1,6 +1,8 @@
 // Naming the last person to leave the greenhouse.
 import widgets/dialog
-import ./desk
+import ./desk/current
+import ./desk/deeds
+import ./desk/evidence
 import ./shoe { Shoe }
 
 pub view Accusation() {
@@ -13,14 +15,15 @@ pub view Accusation() {
 }
 
 view Lineup(on.close) {
-  live favorite = desk.inquiry.timeline.last_of(desk.suspects)?.person else panic("somebody left")
+  live favorite =
+    current.inquiry.timeline.last_of(evidence.suspects)?.person else panic("somebody left")
   var chosen = @favorite
 
   <dialog.Dialog aria-label="Name the last to leave" on.close={on.close()}>
-    <form on.submit={desk.accuse(@chosen)}>
+    <form on.submit={deeds.accuse(@chosen)}>
       <h2>"Who left the greenhouse last?"</h2>
       <div class="lineup">
-        for person in desk.suspects.map(it => it.person) {
+        for person in evidence.suspects.map(it => it.person) {
           <label>
             <input
               type="radio"
@@ -35,7 +38,7 @@ view Lineup(on.close) {
           </label>
         }
       </div>
-      if desk.clash_with(desk.inquiry.timeline) is some(clue) {
+      if evidence.clash_with(current.inquiry.timeline) is some(clue) {
         <p class="doubt">
           if clue.patch is none {
             "Your timeline still has someone returning before going."

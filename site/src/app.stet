@@ -1,8 +1,12 @@
 import icons { Icon }
 import ./accusation { Accusation }
 import ./courtyard { Courtyard }
-import ./desk
-import ./envelope { Envelope }
+import ./desk/address
+import ./desk/current
+import ./desk/envelope { Envelope }
+import ./desk/evidence
+import ./desk/playback
+import ./desk/save
 import ./help { Help }
 import ./lens { Lens }
 import ./losses { Losses, SpareWarning }
@@ -17,12 +21,17 @@ import ./wording
 
 // No view deals a case for itself, or has a made-up inquiry judged, to see what the desk keeps from
 // it.
-claim never uses dealer.deal except [Envelope.new, desk.verdict_on]
+claim never uses dealer.deal except [Envelope.new, evidence.verdict_on]
 
 // These are safe to read the night. Before you list another, give it a claim in secrecy.stet.
 claim never uses Envelope.open except [
-  desk.read_routes, desk.read_suspects, desk.read_clues, desk.read_footfalls, desk.read_outcome,
-  desk.read_solution, desk.look_at,
+  evidence.read_routes,
+  evidence.read_suspects,
+  evidence.read_clues,
+  evidence.read_footfalls,
+  evidence.read_outcome,
+  evidence.read_solution,
+  evidence.look_at,
 ]
 
 view Page() {
@@ -31,12 +40,12 @@ view Page() {
     <Losses/>
     <SpareWarning/>
     <div class="scene">
-      if desk.solution is some(mystery) { <Rings mystery={mystery}/> } else { <Sweeps/> }
-      <Courtyard key={desk.id}/>
+      if evidence.solution is some(mystery) { <Rings mystery={mystery}/> } else { <Sweeps/> }
+      <Courtyard key={current.id}/>
     </div>
     // The key drops whatever was half done here, such as a chosen name, when the case changes.
-    <aside key={desk.id} class="notebook light" aria-label="Notebook">
-      if desk.outcome is some(verdict) and desk.solution is some(mystery) {
+    <aside key={current.id} class="notebook light" aria-label="Notebook">
+      if evidence.outcome is some(verdict) and evidence.solution is some(mystery) {
         <Report verdict={verdict} mystery={mystery}/>
         <Afterword verdict={verdict}/>
       } else {
@@ -55,7 +64,7 @@ view Masthead() {
   <header>
     <h1 id="title" tabindex="-1">"Who Crossed the Courtyard Last"</h1>
     <button class="ghost" on.click={@shows_shelf = true}>
-      <Icon name={icons.book_open}/>{wording.case_title(desk.id)}
+      <Icon name={icons.book_open}/>{wording.case_title(current.id)}
     </button>
     <button class="ghost" on.click={@shows_help = true}>
       <Icon name={icons.footprints}/>"How to play"
@@ -66,7 +75,7 @@ view Masthead() {
 }
 
 view Sweeps() {
-  live left = desk.inquiry.sweeps_left()
+  live left = current.inquiry.sweeps_left()
 
   <p class="caption sweeps">
     <span class="tally">
@@ -87,14 +96,14 @@ view Sweeps() {
 
 view Rings(mystery: Mystery) {
   live patches = mystery.key_patches()
-  live found = @patches.count(patch => desk.inquiry.swept.has(patch))
+  live found = @patches.count(patch => current.inquiry.swept.has(patch))
 
   <p class="caption">
-    if desk.playing is none {
+    if playback.playing is none {
       <span>
         "The {@patches.size} ringed patches settle the night. You swept {@found} of them."
       </span>
-      if not desk.inquiry.swept.is_empty() { " Squares mark your sweeps." }
+      if not current.inquiry.swept.is_empty() { " Squares mark your sweeps." }
     } else {
       "Last night, in the courtyard…"
     }
@@ -105,16 +114,18 @@ view Afterword(verdict: Verdict) {
   <footer>
     <button
       on.click={
-        if desk.playing is none { desk.start_replay(from_nightfall) } else { desk.stop_replay() }
+        if playback.playing is none { playback.start(from_nightfall) } else { playback.stop() }
       }
     >
-      if desk.playing is none { "Replay the night" } else { "Skip to morning" }
+      if playback.playing is none { "Replay the night" } else { "Skip to morning" }
     </button>
-    <button class="primary" on.click={desk.open_case(desk.book.next_after(desk.id))}>
+    <button class="primary" on.click={address.open_case(save.book.next_after(current.id))}>
       "Next case"
     </button>
   </footer>
-  if desk.id.series == :ordinary and verdict.stars() == 3 {
-    <button on.click={desk.open_case(desk.book.first_open_hard_case())}>"Try a hard case"</button>
+  if current.id.series == :ordinary and verdict.stars() == 3 {
+    <button on.click={address.open_case(save.book.first_open_hard_case())}>
+      "Try a hard case"
+    </button>
   }
 }

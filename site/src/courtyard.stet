@@ -1,7 +1,11 @@
 // The courtyard is a canvas. A clear button lies over each spot, for the pointer, the keys and
 // screen readers.
 import browser
-import ./desk
+import ./desk/current
+import ./desk/deeds
+import ./desk/evidence
+import ./desk/glass
+import ./desk/playback
 import ./doors { Doors }
 import ./picture/pen { is_lost }
 import ./picture/plan { area_of }
@@ -15,12 +19,20 @@ fn sharp_width(canvas: HTMLCanvasElement) -> Int {
 }
 
 fn set_stage(canvases: Canvases, pixels_wide: Int) -> Stage {
-  Stage(canvases, pixels_wide, desk.routes, desk.id.number, desk.inquiry.swept, desk.footfalls)
+  Stage(
+    canvases, pixels_wide, evidence.routes, current.id.number, current.inquiry.swept,
+    evidence.footfalls,
+  )
 }
 
 fn current_scene() -> Scene {
-  mystery = desk.solution else return :searching(sight_lines(desk.look_at(desk.examined) else []))
-  if desk.playing is some(replay) { :replaying(mystery.night, replay) } else { :revealed(mystery) }
+  mystery =
+    evidence.solution else return :searching(sight_lines(evidence.look_at(glass.examined) else []))
+  if playback.playing is some(replay) {
+    :replaying(mystery.night, replay)
+  } else {
+    :revealed(mystery)
+  }
 }
 
 // Whether the browser has wiped any of the stage's canvases since it was set.
@@ -43,7 +55,7 @@ fn animate(canvas: HTMLCanvasElement) {
       stage = set_stage(canvases, sharp_width(canvas))
     }
 
-    stage.show_swept(desk.inquiry.swept, desk.footfalls, desk.allows_motion())
+    stage.show_swept(current.inquiry.swept, evidence.footfalls, playback.allows_motion())
     stage.show_scene(current_scene())
     stage.advance((now - last_frame) / 1000.0)
     last_frame = now
@@ -70,7 +82,7 @@ pub view Courtyard() {
     Window.focus("spot_{next.column.clamp(-1, columns)}_{next.row.clamp(-1, rows)}")
   }
 
-  <div class="grounds" class.hard={desk.id.series == :hard}>
+  <div class="grounds" class.hard={current.id.series == :hard}>
     <div class="courtyard" role="group" aria-label="The courtyard" on.keydown={move_cursor(event)}>
       <canvas id="yard" aria-hidden="true" on.mount={await animate(element)}></canvas>
       for row in -1..=rows {
@@ -86,13 +98,13 @@ pub view Courtyard() {
 
 // Once the case is closed, only the patches that are ringed or were swept need one.
 fn has_label(spot: Spot) -> Bool {
-  mystery = desk.solution else return spot.is_patch()
-  (mystery.key_patches().has(spot) or desk.inquiry.swept.has(spot)) and desk.playing is none
+  mystery = evidence.solution else return spot.is_patch()
+  (mystery.key_patches().has(spot) or current.inquiry.swept.has(spot)) and playback.playing is none
 }
 
 fn spoken_name(spot: Spot) -> Text {
-  if desk.inquiry.can_sweep(spot) { return "Sweep {spot.label()}" }
-  is_marked = not desk.inquiry.is_open() and desk.inquiry.swept.has(spot)
+  if current.inquiry.can_sweep(spot) { return "Sweep {spot.label()}" }
+  is_marked = not current.inquiry.is_open() and current.inquiry.swept.has(spot)
   if is_marked { "{wording.place(spot)}, swept" } else { wording.place(spot) }
 }
 
@@ -102,9 +114,9 @@ view SpotButton(spot: Spot, is_cursor: Bool, on.arrive) {
   <button
     id="spot_{spot.column}_{spot.row}"
     class="spot plain"
-    class.sweepable={desk.inquiry.can_sweep(spot)}
-    class.examined={desk.inquiry.is_open() and spot == desk.examined}
-    class.swept={desk.inquiry.swept.has(spot)}
+    class.sweepable={current.inquiry.can_sweep(spot)}
+    class.examined={current.inquiry.is_open() and spot == glass.examined}
+    class.swept={current.inquiry.swept.has(spot)}
     tabindex={if is_cursor { 0 } else { -1 }}
     aria-label={spoken_name(spot)}
     style.left="{100.0 * @area.left / plan.width}%"
@@ -113,10 +125,10 @@ view SpotButton(spot: Spot, is_cursor: Bool, on.arrive) {
     style.height="{100.0 * @area.height / plan.height}%"
     on.focus={
       on.arrive()
-      desk.examine(spot)
+      glass.examine(spot)
     }
-    on.pointerenter={desk.examine(spot)}
-    on.click={desk.sweep(spot)}
+    on.pointerenter={glass.examine(spot)}
+    on.click={deeds.sweep(spot)}
   >
     if has_label(spot) { <span>{spot.label()}</span> }
   </button>

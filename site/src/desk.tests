@@ -1,6 +1,7 @@
 import test_tabs { BrowserTab, css, open_blank_tab, role }
+import ./desk/address { address_of }
 import ./helpers { color_in_patch, move_row, open_game, open_lineup, owner }
-import ./rules/dealer { deal }
+import ./rules/dealer { deal, hard, ordinary }
 import ./wording
 
 with test_tabs

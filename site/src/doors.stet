@@ -1,6 +1,7 @@
 // The names on the buildings and their doors. They're text over the canvas, so that on a phone they
 // can be larger than the picture's walls.
-import ./desk
+import ./desk/evidence
+import ./desk/playback
 import ./picture/buildings { sign_spot }
 import ./picture/plan { door_of }
 import ./picture/soles { color_of }
@@ -9,10 +10,10 @@ import ./rules/yard { Building, Spot }
 
 // A screen reader has the same from the doorsteps and the glass.
 pub view Doors() {
-  <div class="doors" aria-hidden="true" class.dim={desk.playing is not none}>
+  <div class="doors" aria-hidden="true" class.dim={playback.playing is not none}>
     <div class="sign on-glass">"Greenhouse"</div>
     for building in [Building.stables, :house, :kitchen] { <Sign building={building}/> }
-    for route in desk.routes key route.crossing {
+    for route in evidence.routes key route.crossing {
       <Door crossing={route.crossing} doorstep={route.start} way="out"/>
       <Door crossing={route.crossing} doorstep={route.end} way="in"/>
     }
@@ -20,7 +21,7 @@ pub view Doors() {
 }
 
 view Sign(building: Building) {
-  live doorsteps = desk.routes.flat_map(route => [route.start, route.end])
+  live doorsteps = evidence.routes.flat_map(route => [route.start, route.end])
   live at = door_of(building, sign_spot(building, @doorsteps))
 
   <div

@@ -1,23 +1,25 @@
 // The magnifying glass, which shows one bare spot and puts it into words.
 import browser
-import ./desk
+import ./desk/current
+import ./desk/evidence
+import ./desk/glass
 import ./picture/magnify { magnify }
 import ./wording
 
 pub view Lens() {
-  live spot = desk.examined
+  live spot = glass.examined
 
-  prints = desk.look_at(@spot) else return
+  prints = evidence.look_at(@spot) else return
 
-  <section class="lens" class.long={desk.id.series == :hard} aria-label="Magnifying glass">
+  <section class="lens" class.long={current.id.series == :hard} aria-label="Magnifying glass">
     <div class="glass">
       <canvas
         id="glass"
-        key={(desk.id, @spot)}
+        key={(current.id, @spot)}
         width="400"
         height="400"
         aria-hidden="true"
-        on.mount={magnify(element, @spot, desk.footfalls)}
+        on.mount={magnify(element, @spot, evidence.footfalls)}
       ></canvas>
     </div>
     <div aria-live="polite">

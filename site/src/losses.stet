@@ -1,20 +1,28 @@
 // Tells the player what work a damaged save has lost, or a killed browser could.
-import ./desk
+import ./desk/save
+import ./desk/spare
 import ./wording
 
 pub view Losses() {
-  if desk.book.losses.is_empty() { return }
+  if save.book.losses.is_empty() { return }
 
   <div class="losses light">
-    <p role="alert">{wording.lost_work(desk.book.losses)}</p>
-    <button on.click={desk.dismiss_losses()}>"Dismiss"</button>
+    <p role="alert">{wording.lost_work(save.book.losses)}</p>
+    <button
+      on.click={
+        save.dismiss_losses()
+        if save.book.losses.is_empty() { Window.focus("title") }
+      }
+    >
+      "Dismiss"
+    </button>
   </div>
 }
 
 pub view SpareWarning() {
   var is_dismissed = false
 
-  if not desk.has_spare_failed or @is_dismissed { return }
+  if not spare.has_failed or @is_dismissed { return }
 
   <div class="losses light">
     <p role="alert">

@@ -1,6 +1,7 @@
 // The verdict on a closed case, and the chain of clues that settles it.
 import icons { Icon }
-import ./desk
+import ./desk/current
+import ./desk/playback
 import ./rules/mystery { Mystery }
 import ./rules/timeline { Event }
 import ./rules/verdict { Verdict }
@@ -49,7 +50,7 @@ pub view Report(verdict: Verdict, mystery: Mystery) {
       </Mark>
     </ul>
   </section>
-  <section class="truth" class.long={desk.id.series == :hard} aria-label="What really happened">
+  <section class="truth" class.long={current.id.series == :hard} aria-label="What really happened">
     <h2>"What really happened"</h2>
     <ol>
       for position, entry in mystery.night.order.events key position {
@@ -69,10 +70,10 @@ view Mark(is_earned: Bool, children: view()) {
 }
 
 view Happening(mystery: Mystery, position: Int, entry: Event) {
-  live guessed = desk.inquiry.timeline.position(entry)
+  live guessed = current.inquiry.timeline.position(entry)
 
   <li
-    aria-current={if desk.playing?.current() == position { "step" } else { none }}
+    aria-current={if playback.playing?.current() == position { "step" } else { none }}
     class.answer={entry == :crossing(mystery.answer)}
   >
     match entry {

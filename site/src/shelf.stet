@@ -2,7 +2,10 @@
 import icons { Icon }
 import widgets/dialog
 import widgets/tabs
-import ./desk
+import ./desk/address
+import ./desk/current
+import ./desk/evidence
+import ./desk/save
 import ./rules/dealer { CaseId, Series, last_case }
 
 const shelf_size = 12
@@ -14,12 +17,16 @@ table title_of(series: Series) -> Str {
 
 // A series opens at the case that's being played, or else at its start.
 fn first_shown(series: Series) -> Int {
-  if series == desk.id.series { (desk.id.number - 1) / shelf_size * shelf_size + 1 } else { 1 }
+  if series == current.id.series {
+    (current.id.number - 1) / shelf_size * shelf_size + 1
+  } else {
+    1
+  }
 }
 
 pub view Shelf(on.close) {
-  var series = desk.id.series
-  var first = first_shown(desk.id.series)
+  var series = current.id.series
+  var first = first_shown(current.id.series)
   live last = min(@first + shelf_size - 1, last_case)
 
   <dialog.Dialog class="light" aria-label="Casebook" on.close={on.close()}>
@@ -67,11 +74,11 @@ pub view Shelf(on.close) {
 }
 
 view CaseFile(id: CaseId, on.open) {
-  live inquiry = desk.book.inquiry_into(id)
+  live inquiry = save.book.inquiry_into(id)
 
-  <a href={desk.address_of(id)} class.current={id == desk.id} on.click={on.open()}>
+  <a href={address.address_of(id)} class.current={id == current.id} on.click={on.open()}>
     <b>"No. {id.number} "</b>
-    if desk.verdict_on(id) is some(verdict) {
+    if evidence.verdict_on(id) is some(verdict) {
       <span class="stars" role="img" aria-label={verdict.stars().with_noun("star", "stars")}>
         {"★".repeat(verdict.stars()) + "☆".repeat(3 - verdict.stars())}
       </span>

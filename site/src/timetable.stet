@@ -1,7 +1,9 @@
 // The timeline that the detective arranges, with what the mud has said about each crossing.
 import icons { Icon }
 import extra/sortable
-import ./desk
+import ./desk/current
+import ./desk/deeds
+import ./desk/evidence
 import ./rules/cast { Crossing }
 import ./rules/clues { notes_on }
 import ./rules/ticks { rows_in_place }
@@ -10,26 +12,26 @@ import ./shoe { Shoe }
 import ./wording
 
 fn timeline_after(move: sortable.Move<Event>) -> Timeline {
-  var events = copy desk.inquiry.timeline.events
+  var events = copy current.inquiry.timeline.events
   move.apply(edit events, it => it)
   Timeline.from_events(events) else panic("a move keeps every event")
 }
 
 pub view Timetable() {
   live board = sortable.board(
-    [desk.inquiry.timeline.events],
+    [current.inquiry.timeline.events],
     it => it,
     it => wording.title(it),
-    on.move: desk.arrange(timeline_after(value)),
+    on.move: deeds.arrange(timeline_after(value)),
   )
 
   // A row that's being carried pushes others along before it's dropped. All that's said of the
   // order goes by this, and never by the saved one.
-  live shown = @board.planned.map(move => timeline_after(move)) else desk.inquiry.timeline
-  live ticked = rows_in_place(@shown, desk.clues)
+  live shown = @board.planned.map(move => timeline_after(move)) else current.inquiry.timeline
+  live ticked = rows_in_place(@shown, evidence.clues)
   live row_count = @shown.events.size
 
-  <section class="timetable" class.long={desk.id.series == :hard} aria-label="Your timeline">
+  <section class="timetable" class.long={current.id.series == :hard} aria-label="Your timeline">
     <h2>
       "Your timeline "
       <small class="count" role="status">"{@ticked.size} of {@row_count} in place"</small>
@@ -53,7 +55,7 @@ pub view Timetable() {
 }
 
 view Entry(crossing: Crossing, order: Timeline) {
-  live route = desk.route_of(crossing)
+  live route = evidence.route_of(crossing)
 
   <div class="entry">
     <Shoe person={crossing.person}/>
@@ -62,7 +64,7 @@ view Entry(crossing: Crossing, order: Timeline) {
       <small class.leaver={@route.start.building() == :greenhouse}>{wording.route(@route)}</small>
     </div>
     <div class="notes">
-      for note in notes_on(crossing, desk.clues) key (note.earlier, note.later) {
+      for note in notes_on(crossing, evidence.clues) key (note.earlier, note.later) {
         <span class="note" class.rain={note.later == :shower} class.clash={not note.fits(order)}>
           {wording.note(note)}
         </span>
@@ -73,14 +75,14 @@ view Entry(crossing: Crossing, order: Timeline) {
 
 // This goes only by the clues that have been found, so it gives nothing away.
 view Objection(order: Timeline, is_all_ticked: Bool) {
-  live clash = desk.clash_with(order)
+  live clash = evidence.clash_with(order)
 
   <p class="objection" class.clashing={@clash is not none} role="status">
     if is_all_ticked {
       "Every row is in its place."
     } else if @clash is some(clue) {
       "This order can’t be right. {wording.explain(clue)}"
-    } else if desk.clues.all(clue => clue.patch is none) {
+    } else if evidence.clues.all(clue => clue.patch is none) {
       "No clues yet. Follow the shoes, and pick a patch of leaves where you think two trails cross."
     } else {
       "This order fits every clue you’ve found. Is it the only one that does?"

@@ -1,5 +1,6 @@
 import random
 import test_tabs { BoundingBox, BrowserTab, css, in_row, open_blank_tab, role, wait }
+import ./desk/address { address_of }
 import ./helpers { accuse, move_row, open_game, open_lineup, sweep, timeline }
 import ./rules/clues { Clue, clues_in, known_from_the_start }
 import ./rules/dealer { deal, hard, ordinary }
@@ -226,7 +227,7 @@ test "on a narrow phone, a tick covers no name or note" {
   set_time_limit(120s)
   id = each(ordinary(1), hard(29))
   mystery = deal(id)
-  tab = open_game(address: "/{desk.address_of(id)}")
+  tab = open_game(address: "/{address_of(id)}")
   tab.resize(360, 740)
   for patch in mystery.key_patches() { sweep(tab, [patch.label()]) }
   for place, event in mystery.night.order.events { put_row(tab, wording.title(event), place) }
@@ -466,7 +467,7 @@ test "the ticks, the count, the notes and the line are true of the screen all th
   (id, patches_left_out) = each((ordinary(1), 0), (ordinary(2), 1), (hard(7), 0))
   mystery = deal(id)
   events = mystery.night.order.events
-  tab = open_game(address: "/{desk.address_of(id)}")
+  tab = open_game(address: "/{address_of(id)}")
   patches = mystery.key_patches()[patches_left_out..].list()
   for patch in patches { sweep(tab, [patch.label()]) }
   found = known_from_the_start(mystery.night.order) + clues_in(mystery.night, patches)

@@ -1,7 +1,7 @@
 // A case that has been dealt and sealed. The compiler can list who may call a function, though not
-// who may read a live value, so the desk keeps its night in one of these.
-import ./rules/dealer { CaseId, deal }
-import ./rules/mystery { Mystery }
+// who may read a live value, so evidence.stet keeps its night in one of these.
+import ../rules/dealer { CaseId, deal }
+import ../rules/mystery { Mystery }
 
 pub type Envelope { mystery: Mystery }
 
