@@ -19,14 +19,46 @@
 //   Lady Vane, going      Kitchen to Stables     A1 B2 C3 D3 E3 F3 G3 H3
 //   Tom Hay, returning    Greenhouse to House    B1 C2 C3 C4 C5 C6
 //   Lady Vane, returning  Stables to Kitchen     H6 G6 F6 E6 D6 C6 B6 A6
-import test_tabs { BrowserTab, TestColor, css, open_tab, role }
+import test_tabs { BrowserTab, TestColor, css, open_blank_tab, role }
 
 with test_tabs
 
-// Painting is what makes these tests slow, so they have few frames.
-pub fn open_game(address: Str = "/") -> BrowserTab {
-  tab = open_tab(address)
+// These four settle case 1, and these six settle hard case 7.
+pub const key_patches_of_case_1: [Str] = ["D4", "B1", "E1", "F6"]
+pub const key_patches_of_hard_case_7: [Str] = ["H1", "F4", "D4", "B2", "C3", "C6"]
+
+pub const night_of_case_1: List<Text> = [
+  "Colonel Brandt",
+  "Tom Hay",
+  "Miss Lake",
+  "Lady Vane",
+  "The midnight shower",
+  "Old Moss",
+  "Mrs. Pott",
+]
+
+pub const night_of_hard_case_7: List<Text> = [
+  "Tom Hay, going", "Miss Lake", "Colonel Brandt", "Mrs. Pott", "The midnight shower", "Old Moss",
+  "Lady Vane, going", "Tom Hay, returning", "Lady Vane, returning",
+]
+
+// The save, the lack of room for another, and the screen are all there before the page loads.
+pub fn open_game(
+  address: Str = "/",
+  save: Str? = none,
+  is_full: Bool = false,
+  screen: (Int, Int)? = none,
+  has_touch: Bool = false,
+) -> BrowserTab {
+  tab = open_blank_tab()
+  if has_touch { tab.add_touch_screen() }
+  if screen is some((width, height)) { tab.resize(width, height) }
+  if save is not none { tab.store(:local, "casebook", save) }
+  if is_full { tab.set_storage_full(true) }
+
+  // Painting is what makes these tests slow, so they have few frames.
   tab.set_frame_rate(4)
+  tab.visit(address)
   tab
 }
 
@@ -34,14 +66,24 @@ pub fn sweep(tab: BrowserTab, patches: [Str]) {
   for patch in patches { tab.click("Sweep {patch}") }
 }
 
-// Moves a row of the timeline by the keys. A negative number of places is earlier.
-pub fn move_row(tab: BrowserTab, title: Str, places: Int) {
+// Lifts a row by the keys, and holds it this many places later, or earlier if that's negative.
+pub fn carry(tab: BrowserTab, title: Str, places: Int) {
   tab.press_in("Move {title}", "space")
   for _ in 0..places.abs() {
     tab.press(if places < 0 { "up" } else { "down" })
   }
+}
 
+pub fn move_row(tab: BrowserTab, title: Str, places: Int) {
+  carry(tab, title, places)
   tab.press("space")
+}
+
+pub fn arrange(tab: BrowserTab, titles: [Text]) {
+  for place, title in titles {
+    now = timeline(tab).find(title) else panic("there's no such row")
+    if now != place { move_row(tab, title, place - now) }
+  }
 }
 
 pub fn open_lineup(tab: BrowserTab) { tab.click("Name the last to leave the greenhouse") }

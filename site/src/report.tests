@@ -1,5 +1,8 @@
 import test_tabs { BrowserTab, css, in_row, role, wait }
-import ./helpers { accuse, move_row, open_game, open_lineup, sweep }
+import ./helpers {
+  accuse, arrange, key_patches_of_case_1, key_patches_of_hard_case_7, move_row, night_of_case_1,
+  night_of_hard_case_7, open_game, open_lineup, sweep,
+}
 
 with test_tabs
 
@@ -8,11 +11,8 @@ fn verdict(tab: BrowserTab) -> List<Text> { tab.texts(css(".verdict h2, .verdict
 test "four sweeps and the true order make a flawless case" {
   set_time_limit(120s)
   tab = open_game()
-  sweep(tab, ["D4", "B1", "E1", "F6"])
-  move_row(tab, "Mrs. Pott", 6)
-  move_row(tab, "Old Moss", 5)
-  move_row(tab, "The midnight shower", 3)
-  move_row(tab, "Lady Vane", 2)
+  sweep(tab, key_patches_of_case_1)
+  arrange(tab, night_of_case_1)
   open_lineup(tab)
   tab.click("Name Lady Vane")
   expect verdict(tab) == [
@@ -32,15 +32,7 @@ test "a proved name with a wrong timeline earns two stars, and the true order is
   accuse(tab, "Lady Vane")
   expect verdict(tab)[0] == "Case proved" and not tab.is_visible("Try a hard case")
   expect tab.texts(css(".earned")) == ["You named Lady Vane.", "The patches you swept prove it."]
-  expect tab.texts(css(".truth b")) == [
-    "Colonel Brandt",
-    "Tom Hay",
-    "Miss Lake",
-    "Lady Vane",
-    "The midnight shower",
-    "Old Moss",
-    "Mrs. Pott",
-  ]
+  expect tab.texts(css(".truth b")) == night_of_case_1
   expect tab.texts(css(".truth em"))
     == ["third", "sixth", "last", "fifth", "fourth", "second", "first"].map(it => "you said {it}")
   expect tab.texts(css(".truth small")) == [
@@ -110,12 +102,8 @@ test "a lucky guess wins two stars in a case whose starting timeline is the true
 test "six sweeps and the true order make a flawless hard case" {
   set_time_limit(120s)
   tab = open_game(address: "/?hard=7")
-  sweep(tab, ["H1", "F4", "D4", "B2", "C3", "C6"])
-  move_row(tab, "Tom Hay, going", -6)
-  move_row(tab, "Miss Lake", -7)
-  move_row(tab, "Colonel Brandt", -2)
-  move_row(tab, "Old Moss", 1)
-  move_row(tab, "Tom Hay, returning", -1)
+  sweep(tab, key_patches_of_hard_case_7)
+  arrange(tab, night_of_hard_case_7)
   open_lineup(tab)
   expect tab.texts(css(".lineup b")) == ["Mrs. Pott", "Old Moss", "Tom Hay"]
   tab.click("Name Tom Hay")
@@ -144,10 +132,7 @@ test "a hard case's report and replay go through all nine events" {
   accuse(tab, "Tom Hay")
   expect verdict(tab)[..3]
     == ["Right, but not proved", "You named Tom Hay.", "Your clues didn’t rule out Moss."]
-  expect tab.texts(css(".truth b")) == [
-    "Tom Hay, going", "Miss Lake", "Colonel Brandt", "Mrs. Pott", "The midnight shower", "Old Moss",
-    "Lady Vane, going", "Tom Hay, returning", "Lady Vane, returning",
-  ]
+  expect tab.texts(css(".truth b")) == night_of_hard_case_7
   expect tab.texts(css(".truth em"))
     == ["seventh", "last", "first", "fourth", "second", "fifth", "sixth"].map(it => "you said {it}")
 

@@ -1,7 +1,10 @@
 import random
-import test_tabs { BoundingBox, BrowserTab, css, in_row, open_blank_tab, role, wait }
+import test_tabs { BoundingBox, BrowserTab, css, in_row, role, wait }
 import ./desk/address { address_of }
-import ./helpers { accuse, move_row, open_game, open_lineup, sweep, timeline }
+import ./helpers {
+  accuse, arrange, carry, key_patches_of_case_1, key_patches_of_hard_case_7, move_row,
+  night_of_case_1, open_game, open_lineup, sweep, timeline,
+}
 import ./rules/clues { Clue, clues_in, known_from_the_start }
 import ./rules/dealer { deal, hard, ordinary }
 
@@ -52,8 +55,7 @@ test "a row can be dragged, and Escape puts a lifted one back" {
   tab.drag("Move Mrs. Pott", "Move Colonel Brandt")
   dragged = timeline(tab)
   expect dragged[..3] == ["Old Moss", "Colonel Brandt", "Mrs. Pott"]
-  tab.press_in("Move Old Moss", "space")
-  tab.press("down")
+  carry(tab, "Old Moss", 1)
   tab.press("escape")
   expect timeline(tab) == dragged
 }
@@ -106,30 +108,11 @@ fn ticked(tab: BrowserTab) -> List<Text> {
 
 fn tally(tab: BrowserTab) -> Text { tab.texts(css(".timetable .count"))[0] }
 
-fn put_row(tab: BrowserTab, title: Str, place: Int) {
-  now = timeline(tab).find_where(it => it == title) else panic("there's no such row")
-  if now != place { move_row(tab, title, place - now) }
-}
-
-fn arrange(tab: BrowserTab, titles: [Str]) {
-  for place, title in titles { put_row(tab, title, place) }
-}
-
-const night_of_case_1: [Str] = [
-  "Colonel Brandt",
-  "Tom Hay",
-  "Miss Lake",
-  "Lady Vane",
-  "The midnight shower",
-  "Old Moss",
-  "Mrs. Pott",
-]
-
 test "a row is ticked by its own position, whatever the others and its notes say" {
   set_time_limit(120s)
   tab = open_game()
   expect ticked(tab) == [] and tally(tab) == "0 of 7 in place"
-  sweep(tab, ["D4", "B1", "E1", "F6"])
+  sweep(tab, key_patches_of_case_1)
   expect ticked(tab) == [] and tally(tab) == "0 of 7 in place"
   move_row(tab, "Colonel Brandt", -2)
   expect ticked(tab) == ["Colonel Brandt"] and tally(tab) == "1 of 7 in place"
@@ -148,7 +131,7 @@ test "a row is ticked by its own position, whatever the others and its notes say
 test "the true order is all ticked, and a row that's moved or pushed along loses its tick" {
   set_time_limit(120s)
   tab = open_game()
-  sweep(tab, ["D4", "B1", "E1", "F6"])
+  sweep(tab, key_patches_of_case_1)
   arrange(tab, night_of_case_1)
   expect ticked(tab) == timeline(tab) and tally(tab) == "7 of 7 in place"
   expect objection(tab) == "Every row is in its place."
@@ -162,10 +145,9 @@ test "the true order is all ticked, and a row that's moved or pushed along loses
 test "the ticks follow the rows while one is being carried" {
   set_time_limit(120s)
   tab = open_game()
-  sweep(tab, ["D4", "B1", "E1", "F6"])
+  sweep(tab, key_patches_of_case_1)
   move_row(tab, "Colonel Brandt", -2)
-  tab.press_in("Move Mrs. Pott", "space")
-  tab.press("up")
+  carry(tab, "Mrs. Pott", -1)
   wait(1s)
   expect tab.bounding_box("Move Mrs. Pott").y < tab.bounding_box("Move Colonel Brandt").y
   expect ticked(tab) == [] and tally(tab) == "0 of 7 in place"
@@ -187,7 +169,8 @@ test "two rows that the clues leave open aren't ticked, whichever way round they
   set_time_limit(120s)
   tab = open_game()
   sweep(tab, ["D4", "B1", "E1", "H2", "G6"])
-  for last_two in [["Mrs. Pott", "Old Moss"], ["Old Moss", "Mrs. Pott"]] {
+  both_ways: List<List<Text>> = [["Mrs. Pott", "Old Moss"], ["Old Moss", "Mrs. Pott"]]
+  for last_two in both_ways {
     arrange(tab, night_of_case_1[..5] + last_two)
     expect ticked(tab) == timeline(tab)[..5] and tally(tab) == "5 of 7 in place"
     expect objection(tab)
@@ -211,7 +194,7 @@ test "with nothing swept, the true order gets no tick, and still earns its star"
 test "a hard case's ticks cost no sweeps, and keep up with a second tab" {
   set_time_limit(120s)
   first = open_game(address: "/?hard=7")
-  sweep(first, ["H1", "F4", "D4", "B2", "C3", "C6"])
+  sweep(first, key_patches_of_hard_case_7)
   expect ticked(first) == ["Colonel Brandt", "Tom Hay, returning"]
   expect tally(first) == "2 of 9 in place" and first.is_visible("6 sweeps left")
 
@@ -230,21 +213,12 @@ test "on a narrow phone, a tick covers no name or note" {
   tab = open_game(address: "/{address_of(id)}")
   tab.resize(360, 740)
   for patch in mystery.key_patches() { sweep(tab, [patch.label()]) }
-  for place, event in mystery.night.order.events { put_row(tab, wording.title(event), place) }
+  arrange(tab, mystery.night.order.events.map(wording.title))
   ticks = tab.bounding_boxes(css(".tick"))
   words = tab.bounding_boxes(css(".timetable b, .timetable small, .note"))
   expect ticks.size == mystery.night.order.events.size
   expect ticks.all(tick => tick.x >= 0.0 and not words.any(word => word.overlaps(tick)))
   expect not tab.overflows_horizontally(css("html"))
-}
-
-fn open_on_screen(address: Str, width: Int, height: Int, has_touch: Bool) -> BrowserTab {
-  tab = open_blank_tab()
-  if has_touch { tab.add_touch_screen() }
-  tab.set_frame_rate(4)
-  tab.resize(width, height)
-  tab.visit(address)
-  tab
 }
 
 fn scroll_to_bottom(tab: BrowserTab) {
@@ -260,7 +234,7 @@ fn is_near(a: F64, b: F64) -> Bool { (a - b).abs() <= 2.0 }
 
 test "on a phone that's scrolled to the bottom, a dragged row stays under the finger" {
   set_time_limit(120s)
-  tab = open_on_screen("/?case=1", 390, 844, has_touch: true)
+  tab = open_game(address: "/?case=1", screen: (390, 844), has_touch: true)
   scroll_to_bottom(tab)
   (start, list) = (row_box(tab, "Old Moss"), tab.bounding_box(css(".timetable ul")))
   tab.finger_down(css(".timetable ul"), 20.0, start.y - list.y + 20.0)
@@ -285,7 +259,7 @@ test "on a phone that's scrolled to the bottom, a dragged row stays under the fi
 
 test "on a scrolled page, a row that's lifted by a tap or the keys stays where it was" {
   set_time_limit(120s)
-  tab = open_on_screen("/?hard=7", 360, 740, has_touch: true)
+  tab = open_game(address: "/?hard=7", screen: (360, 740), has_touch: true)
   scroll_to_bottom(tab)
   if each(true, false) {
     tab.tap("Move Mrs. Pott")
@@ -301,7 +275,7 @@ test "on a scrolled page, a row that's lifted by a tap or the keys stays where i
 
 test "in a short window that's scrolled to the bottom, a dragged row stays under the mouse" {
   set_time_limit(120s)
-  tab = open_on_screen("/?hard=7", 1280, 600, has_touch: false)
+  tab = open_game(address: "/?hard=7", screen: (1280, 600))
   scroll_to_bottom(tab)
   start = row_box(tab, "Mrs. Pott")
   tab.point_at(css(".timetable ul"), 100.0, 10.0)
@@ -351,8 +325,8 @@ fn places_in_list(tab: BrowserTab, target: Str) -> List<(F64, F64)> {
 test "a row and all that's on it are drawn where it's held, however it's lifted or scrolled" {
   set_time_limit(240s)
   (width, height) = each((360, 740), (844, 390), (1280, 600))
-  tab = open_on_screen("/?hard=7", width, height, has_touch: width < 1000)
-  sweep(tab, ["H1", "F4", "D4", "B2", "C3", "C6"])
+  tab = open_game(address: "/?hard=7", screen: (width, height), has_touch: width < 1000)
+  sweep(tab, key_patches_of_hard_case_7)
   var rng = random.new(width)
   for grip in Grip.all {
     // The first has a tick. The top and bottom rows can start the page scrolling by themselves.
@@ -373,7 +347,7 @@ test "a row and all that's on it are drawn where it's held, however it's lifted 
 
 test "a row that's lifted by a tap or the keys keeps to its gap as the page is scrolled" {
   set_time_limit(120s)
-  tab = open_on_screen("/?hard=7", 360, 740, has_touch: true)
+  tab = open_game(address: "/?hard=7", screen: (360, 740), has_touch: true)
   scroll_to_bottom(tab)
   _ = lift(tab, "Old Moss", each(Grip.tap, Grip.keys))
   for distance in [-150.0, 60.0] {
@@ -383,18 +357,10 @@ test "a row that's lifted by a tap or the keys keeps to its gap as the page is s
   }
 }
 
-// Lifts a row by the keys, and holds it this many places further down.
-fn carry(tab: BrowserTab, title: Str, places: Int) {
-  tab.press_in("Move {title}", "space")
-  for _ in 0..places.abs() {
-    tab.press(if places < 0 { "up" } else { "down" })
-  }
-}
-
 test "the line and the red notes object to a carried row, and go back if it's called off" {
   set_time_limit(120s)
   tab = open_game()
-  sweep(tab, ["D4", "B1", "E1", "F6"])
+  sweep(tab, key_patches_of_case_1)
   arrange(tab, night_of_case_1)
   carry(tab, "Colonel Brandt", 5)
   expect tally(tab) == "1 of 7 in place" and ticked(tab) == ["Mrs. Pott"]
@@ -411,7 +377,7 @@ test "the line and the red notes object to a carried row, and go back if it's ca
 test "nothing is red while a row is carried into the true order, and only a drop is saved" {
   set_time_limit(120s)
   tab = open_game()
-  sweep(tab, ["D4", "B1", "E1", "F6"])
+  sweep(tab, key_patches_of_case_1)
   arrange(tab, night_of_case_1)
   move_row(tab, "Colonel Brandt", 1)
   expect tally(tab) == "5 of 7 in place"
@@ -471,7 +437,7 @@ test "the ticks, the count, the notes and the line are true of the screen all th
   patches = mystery.key_patches()[patches_left_out..].list()
   for patch in patches { sweep(tab, [patch.label()]) }
   found = known_from_the_start(mystery.night.order) + clues_in(mystery.night, patches)
-  for place, event in events { put_row(tab, wording.title(event), place) }
+  arrange(tab, events.map(wording.title))
 
   var rng = random.new(id.number)
   for is_dropped in [false, true] {
