@@ -7,6 +7,25 @@ fn labels(tab: BrowserTab, wall: Str) -> List<Text> {
   tab.texts(css(".door.{wall}")).map(text => text.words().list().join(" "))
 }
 
+fn is_within(inner: BoundingBox, outer: BoundingBox) -> Bool {
+  outer.x <= inner.x
+    and inner.x + inner.width <= outer.x + outer.width
+    and outer.y <= inner.y
+    and inner.y + inner.height <= outer.y + outer.height
+}
+
+// The prints lie inside the walls, which are 36 of the picture's 1028 units deep, or 82.
+fn ground(tab: BrowserTab) -> BoundingBox {
+  yard = tab.bounding_box(css("#yard"))
+  unit = yard.width / 1028.0
+  BoundingBox {
+    x: yard.x + 37.0 * unit,
+    y: yard.y + 83.0 * unit,
+    width: 954.0 * unit,
+    height: 754.0 * unit,
+  }
+}
+
 test "someone comes out of a trail's first door, and goes in at its last" {
   set_time_limit(120s)
   tab = open_game()
@@ -27,25 +46,6 @@ test "in a hard case, a door says which crossing it belongs to" {
   tab = open_game(address: "/?hard=7")
   expect labels(tab, "greenhouse") == ["Pott out", "Moss out", "Hay in going", "Hay out returning"]
   expect labels(tab, "kitchen") == ["Moss in", "Vane out going", "Vane in returning"]
-}
-
-fn is_within(inner: BoundingBox, outer: BoundingBox) -> Bool {
-  outer.x <= inner.x
-    and inner.x + inner.width <= outer.x + outer.width
-    and outer.y <= inner.y
-    and inner.y + inner.height <= outer.y + outer.height
-}
-
-// The prints lie inside the walls, which are 36 of the picture's 1028 units deep, or 82.
-fn ground(tab: BrowserTab) -> BoundingBox {
-  yard = tab.bounding_box(css("#yard"))
-  unit = yard.width / 1028.0
-  BoundingBox {
-    x: yard.x + 37.0 * unit,
-    y: yard.y + 83.0 * unit,
-    width: 954.0 * unit,
-    height: 754.0 * unit,
-  }
 }
 
 test "on a phone, the doors' lettering is 10 pixels high or more, and covers nothing" {
@@ -84,4 +84,16 @@ test "on a phone, each building's sign is lettered as high as the doors, and cov
       expect is_within(sign, BoundingBox { x: 0.0, y: 0.0, width: F64(width), height: 800.0 })
     }
   }
+}
+
+test "the kitchen has its sign even when all six of its doors are in use" {
+  set_time_limit(120s)
+  tab = open_game(address: "/?case=232605")
+
+  // The sign is on the kitchen's roof, here just past the last door.
+  (yard, sign) = (tab.bounding_box(css("#yard")), tab.bounding_box(css(".sign", text: "Kitchen")))
+  unit = yard.width / 1028.0
+  expect yard.x <= sign.x and sign.x + sign.width <= yard.x + 36.0 * unit
+  expect yard.y + 760.0 * unit <= sign.y <= yard.y + 780.0 * unit
+  expect yard.y + 820.0 * unit <= sign.y + sign.height <= yard.y + yard.height
 }

@@ -19,7 +19,7 @@
 //   Lady Vane, going      Kitchen to Stables     A1 B2 C3 D3 E3 F3 G3 H3
 //   Tom Hay, returning    Greenhouse to House    B1 C2 C3 C4 C5 C6
 //   Lady Vane, returning  Stables to Kitchen     H6 G6 F6 E6 D6 C6 B6 A6
-import test_tabs { BrowserTab, TestColor, css, open_blank_tab, role }
+import test_tabs { BrowserTab, TestColor, css, open_blank_tab, role, wait }
 
 with test_tabs
 
@@ -41,6 +41,22 @@ pub const night_of_hard_case_7: List<Text> = [
   "Tom Hay, going", "Miss Lake", "Colonel Brandt", "Mrs. Pott", "The midnight shower", "Old Moss",
   "Lady Vane, going", "Tom Hay, returning", "Lady Vane, returning",
 ]
+
+// The first version wrote this. Case 77 is closed, with three stars.
+pub const first_versions_save = `{"latest":77,"inquiries":[[77,{"swept":[{"column":1,"row":5},`
+  + `{"column":6,"row":1}],"timeline":{"events":[{"crossing":"colonel"},{"crossing":"painter"},`
+  + `{"crossing":"gardener"},{"crossing":"groom"},"shower",{"crossing":"heiress"},`
+  + `{"crossing":"cook"}]},"accused":"cook"}]]}`
+
+// The version before the spare copy wrote this. Case 1 has three stars, and hard case 7 two sweeps.
+pub const save_without_a_spare = `{"latest":-7,"inquiries":[[1,{"swept":[{"column":3,"row":3},`
+  + `{"column":1,"row":0},{"column":4,"row":0},{"column":5,"row":5}],"timeline":{"events":[`
+  + `{"crossing":"colonel"},{"crossing":"groom"},{"crossing":"painter"},{"crossing":"heiress"},`
+  + `"shower",{"crossing":"gardener"},{"crossing":"cook"}]},"accused":"heiress"}],[-7,{"swept":[`
+  + `{"column":7,"row":0},{"column":5,"row":3}],"timeline":{"events":[{"crossing":"cook"},`
+  + `{"crossing":"gardener"},{"crossing":"colonel"},"shower",{"going":"heiress"},`
+  + `{"returning":"heiress"},{"going":"groom"},{"returning":"groom"},{"crossing":"painter"}]}}]],`
+  + `"losses":[]}`
 
 // The save, the lack of room for another, and the screen are all there before the page loads.
 pub fn open_game(
@@ -81,9 +97,40 @@ pub fn move_row(tab: BrowserTab, title: Str, places: Int) {
 
 pub fn arrange(tab: BrowserTab, titles: [Text]) {
   for place, title in titles {
-    now = timeline(tab).find(title) else panic("there's no such row")
+    now = row_titles(tab).find(title) else panic("there's no such row")
     if now != place { move_row(tab, title, place - now) }
   }
+}
+
+pub type Grip = finger | mouse | tap | keys
+
+// A finger or the mouse also carries the row this far down. Returns how far it went.
+pub fn lift(tab: BrowserTab, title: Str, grip: Grip, distance: F64 = 8.0) -> F64 {
+  handle = "Move {title}"
+  match grip {
+    :finger => {
+      tab.finger_down(handle, 15.0, 10.0)
+      wait(1s)
+      tab.finger_move(handle, 15.0, 10.0 + distance)
+    }
+    :mouse => {
+      tab.point_at(handle, 15.0, 10.0)
+      tab.pointer_down()
+      tab.point_at(handle, 15.0, 10.0 + distance)
+    }
+    :tap => tab.tap(handle)
+    :keys => tab.press_in(handle, "space")
+  }
+
+  wait(1s)
+  expect tab.attribute(handle, "aria-pressed") == "true"
+  if grip is :finger | :mouse { distance } else { 0.0 }
+}
+
+pub fn call_off(tab: BrowserTab, grip: Grip) {
+  if grip == :finger { tab.cancel_touch() } else { tab.press("escape") }
+  if grip == :mouse { tab.pointer_up() }
+  wait(1s)
 }
 
 pub fn open_lineup(tab: BrowserTab) { tab.click("Name the last to leave the greenhouse") }
@@ -94,7 +141,32 @@ pub fn accuse(tab: BrowserTab, name: Str) {
   tab.click("Name {name}")
 }
 
-pub fn timeline(tab: BrowserTab) -> List<Text> { tab.texts(css(".timetable b")) }
+// This sweeps A1 in case 7, and then A1 and A2 in hard case 7.
+pub fn work_on_both_sevens() -> BrowserTab {
+  tab = open_game(address: "/?case=7")
+  sweep(tab, ["A1"])
+  tab.visit("/?hard=7")
+  expect tab.is_visible("Hard case no. 7") and tab.is_visible("12 sweeps left")
+  expect row_titles(tab).size == 9
+  sweep(tab, ["A1", "A2"])
+  tab
+}
+
+pub fn row_titles(tab: BrowserTab) -> List<Text> { tab.texts(css(".timetable b")) }
+
+// The rows that a screen reader says are in place.
+pub fn ticked(tab: BrowserTab) -> List<Text> {
+  rows = tab.texts(css(".timetable li:has(.tick) b"))
+  expect tab.count(role(:img, "in place")) == rows.size
+  rows
+}
+
+pub fn tally(tab: BrowserTab) -> Text { tab.texts(css(".timetable .count"))[0] }
+
+pub fn objection(tab: BrowserTab) -> Text { tab.texts(css(".objection"))[0] }
+
+// The messages about lost work and about the spare copy.
+pub fn message(tab: BrowserTab) -> List<Text> { tab.texts(css(".losses [role=alert]")) }
 
 // The color at a point of the picture, which is 1028 units wide.
 pub fn color_in_yard(tab: BrowserTab, x: F64, y: F64) -> TestColor {

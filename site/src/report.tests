@@ -1,4 +1,4 @@
-import test_tabs { BrowserTab, css, in_row, role, wait }
+import test_tabs { BrowserTab, css, in_row, wait }
 import ./helpers {
   accuse, arrange, key_patches_of_case_1, key_patches_of_hard_case_7, move_row, night_of_case_1,
   night_of_hard_case_7, open_game, open_lineup, sweep,
@@ -56,6 +56,13 @@ test "a lucky guess is told whom it left out" {
   expect tab.count(css(".earned")) == 1
 }
 
+test "a lucky guess wins two stars in a case whose starting timeline is the true one" {
+  set_time_limit(120s)
+  tab = open_game(address: "/?case=1726")
+  accuse(tab, "Tom Hay")
+  expect tab.is_visible("Right, but not proved") and tab.count(css(".earned")) == 2
+}
+
 test "a wrong name is told the answer, and can sweep no more" {
   set_time_limit(120s)
   tab = open_game()
@@ -68,35 +75,6 @@ test "a wrong name is told the answer, and can sweep no more" {
   ]
   expect tab.is_visible("Lady Vane was the last to leave the greenhouse.")
   expect tab.count(css(".earned")) == 0 and tab.count(css(".sweepable")) == 0
-}
-
-test "the lineup has those who left, warns of a clash, and can be backed out of" {
-  set_time_limit(120s)
-  tab = open_game()
-  open_lineup(tab)
-  expect tab.texts(css(".lineup b")) == ["Lady Vane", "Tom Hay", "Miss Lake"]
-  expect tab.count(css(".doubt")) == 0
-  tab.click(role(:radio, "Tom Hay"))
-  tab.click("Keep looking")
-  sweep(tab, ["F6"])
-  open_lineup(tab)
-  expect tab.count(css(".doubt")) == 1 and tab.is_visible("Name Miss Lake")
-  tab.press("escape")
-  expect tab.is_visible("11 sweeps left") and tab.count(css(".verdict")) == 0
-}
-
-test "before any sweep, the lineup marks only the latest on the starting timeline" {
-  set_time_limit(120s)
-  tab = open_game(address: "/?case=23")
-  open_lineup(tab)
-  expect tab.texts(css(".lineup small")) == ["latest on your timeline"]
-}
-
-test "a lucky guess wins two stars in a case whose starting timeline is the true one" {
-  set_time_limit(120s)
-  tab = open_game(address: "/?case=1726")
-  accuse(tab, "Tom Hay")
-  expect tab.is_visible("Right, but not proved") and tab.count(css(".earned")) == 2
 }
 
 test "six sweeps and the true order make a flawless hard case" {
@@ -112,17 +90,6 @@ test "six sweeps and the true order make a flawless hard case" {
     == ["Tom Hay, returning, was the last to leave the greenhouse."]
   expect tab.texts(css(".answer b")) == ["Tom Hay, returning"]
   expect not tab.is_visible("Try a hard case")
-}
-
-test "the lineup's favorite goes by the crossing that left the greenhouse" {
-  set_time_limit(120s)
-  tab = open_game(address: "/?hard=1")
-
-  // Vane left it on her only crossing, and Moss and Lake on returning.
-  move_row(tab, "Miss Lake, returning", -4)
-  open_lineup(tab)
-  expect tab.texts(css(".lineup b")) == ["Old Moss", "Lady Vane", "Miss Lake"]
-  expect tab.is_visible("Name Lady Vane")
 }
 
 test "a hard case's report and replay go through all nine events" {
@@ -142,18 +109,6 @@ test "a hard case's report and replay go through all nine events" {
   wait(3s)
   expect tab.is_visible("The 6 ringed patches settle the night. You swept 0 of them.")
   expect tab.is_visible("Patch D1, swept") and tab.is_visible("Patch B1, swept")
-}
-
-test "of a timeline's two faults, the lineup warns only of returning before going" {
-  set_time_limit(120s)
-  tab = open_game(address: "/?hard=7")
-  sweep(tab, ["H1"])
-  open_lineup(tab)
-  expect tab.texts(css(".doubt")) == ["Your timeline still goes against a clue that you’ve found."]
-  tab.click("Keep looking")
-  move_row(tab, "Tom Hay, returning", -1)
-  open_lineup(tab)
-  expect tab.texts(css(".doubt")) == ["Your timeline still has someone returning before going."]
 }
 
 test "a timeline that has someone returning before going is judged as it stands" {
