@@ -1,6 +1,6 @@
 import ./rules/dealer { CaseNumber, deal, ordinary }
-import ./rules/mystery { certify, hard_mystery }
-import ./rules/night { at }
+import ./rules/mystery { certify }
+import ./rules/samples { at, hard_mystery, swept_inquiry }
 import ./rules/timeline { Timeline }
 
 // This also shows that the proof is about something: such pairs of cases do exist.
@@ -27,8 +27,7 @@ test "a hard case looks just like one in another order, until the patch that tel
   order = Timeline.from_events(events) else panic("it has every event")
   other = certify(Night { ..one.night, order }) else panic("the same trails still cross")
 
-  var inquiry = Inquiry()
-  for label in ["B4", "A4", "B6", "E5", "C3"] { expect inquiry.sweep(at(label)) }
+  var inquiry = swept_inquiry(["B4", "A4", "B6", "E5", "C3"].map(at))
   expect painted(one, inquiry) == painted(other, inquiry)
   expect inquiry.clues(one.night) == inquiry.clues(other.night)
   expect inquiry.sweep(at("A5"))

@@ -1,6 +1,5 @@
 import ./rules/clues { known_from_the_start }
-import ./rules/mystery { hard_mystery }
-import ./rules/night { at, hard_night }
+import ./rules/samples { at, hard_mystery, hard_night }
 import ./rules/timeline { Timeline }
 
 fn glass(spot: Spot) -> List<Text> {

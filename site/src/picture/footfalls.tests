@@ -1,8 +1,7 @@
 import random
 import ../rules/cast { once }
 import ../rules/dealer { CaseId, Series, deal, ordinary }
-import ../rules/night { at, sample_night }
-import ../rules/trail { winding }
+import ../rules/samples { at, sample_night, swept_inquiry, trail_from }
 import ../rules/yard { Heading, all_patches }
 
 test "feet fall left and right in turn, except where they meet another trail" {
@@ -59,7 +58,7 @@ test "that holds in case 256, where two prints touch beside a crossing" {
 
 fn cooks_footfalls(turns: [Int]) -> List<Footfall> {
   footfalls_of(
-    Night { ..sample_night(), trails: [winding(:cook, 1, -1, :south, turns)] },
+    Night { ..sample_night(), trails: [trail_from(:cook, 1, -1, :south, turns: turns)] },
     once(:cook),
   )
 }
@@ -72,7 +71,7 @@ test "the foot that lands on the last doorstep doesn't tell where the trail bent
 
 test "on a straight stretch, feet fall left and right in turn whichever way it goes" {
   heading = each(Heading.all)
-  trail = winding(:cook, 3, 3, heading, [])
+  trail = trail_from(:cook, 3, 3, heading)
   start = middle_of(trail.first_step().spot)
   sways = footfalls_of(Night { ..sample_night(), trails: [trail] }, once(:cook)).map(it => {
     ((it.at.x - start.x) * it.angle.cos() + (it.at.y - start.y) * it.angle.sin()).round()
@@ -81,14 +80,8 @@ test "on a straight stretch, feet fall left and right in turn whichever way it g
   for index in 1..sways.size { expect sways[index] * sways[index - 1] == -81.0 }
 }
 
-pub fn after_sweeping(patches: [Spot]) -> Inquiry {
-  var inquiry = Inquiry()
-  for patch in patches { expect inquiry.sweep(patch) }
-  inquiry
-}
-
 fn is_pitted_at_the_edge(swept: [Spot]) -> Bool? {
-  footfalls = bare_footfalls(sample_night(), after_sweeping(swept))
+  footfalls = bare_footfalls(sample_night(), swept_inquiry(swept))
   footfalls.first_where(it => it.from.row == -1 and it.to == at("F1"))?.has_raindrops
 }
 
@@ -101,7 +94,7 @@ test "a print at the field's edge has no raindrops until its own patch is swept"
 test "a swept patch has the night's own footfalls, whatever else is swept" (id: CaseId, seed: u32) {
   var rng = random.new(seed)
   (night, swept) = (deal(id).night, rng.sample(all_patches(), rng.between(1, 12)))
-  (bare, all) = (bare_footfalls(night, after_sweeping(swept)), all_footfalls(night))
+  (bare, all) = (bare_footfalls(night, swept_inquiry(swept)), all_footfalls(night))
   for patch in swept {
     expected = all.filter(it => it.from == patch or it.to == patch)
     expect expected.all(it => bare.has(it))
@@ -111,10 +104,10 @@ test "a swept patch has the night's own footfalls, whatever else is swept" (id: 
 
 test "at a bend, each step lies on the one before it, whichever neighbor is swept" {
   // The cook goes north, and bears left in C4 for B3.
-  trail = winding(:cook, 2, 6, :north, [0, 0, -1])
+  trail = trail_from(:cook, 2, 6, :north, turns: [0, 0, -1])
   night = Night { ..sample_night(), trails: [trail] }
   swept = [at("C4"), at(each("B3", "C5"))]
-  near = bare_footfalls(night, after_sweeping(swept))
+  near = bare_footfalls(night, swept_inquiry(swept))
     .filter(it => { it.from == at("C4") or it.to == at("C4") })
 
   expect near.map(it => "{it.from.label()} {it.to.label()}") == ["C5 C4", "C4 C4", "C4 B3", "C4 B3"]

@@ -1,6 +1,7 @@
 import ../rules/dealer { CaseId, CaseNumber, deal }
+import ../rules/samples { swept_inquiry }
 import ../rules/yard { all_patches }
-import ./footfalls { Footfall, after_sweeping, all_footfalls, bare_footfalls }
+import ./footfalls { Footfall, all_footfalls, bare_footfalls }
 
 // The edge of a box that holds any of the soles, with its ridge of mud.
 fn box_round(footfall: Footfall) -> List<Point> {
@@ -22,7 +23,7 @@ test "a clearing shows what the night left in it, in order, whatever else is swe
 ) {
   var rng = random.new(seed)
   (night, swept) = (deal(id).night, rng.sample(all_patches(), rng.between(1, 12)))
-  (bare, all) = (bare_footfalls(night, after_sweeping(swept)), all_footfalls(night))
+  (bare, all) = (bare_footfalls(night, swept_inquiry(swept)), all_footfalls(night))
   for patch in swept {
     expect bare.filter(it => shows_in(it, patch)) == all.filter(it => shows_in(it, patch))
   }

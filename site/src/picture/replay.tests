@@ -1,4 +1,4 @@
-import ../rules/night { hard_night, sample_night }
+import ../rules/samples { hard_night, sample_night }
 import ./footfalls { all_footfalls }
 
 fn halfway_through(position: Int, event_count: Int = 7) -> Replay {

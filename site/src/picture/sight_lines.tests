@@ -1,5 +1,5 @@
 import ../rules/dealer { deal, ordinary }
-import ../rules/night { at }
+import ../rules/samples { at }
 
 test "at a turn, one line goes the new way and one goes back the old" {
   // In case 1, Hay comes south to B2, and leaves it to the southeast.

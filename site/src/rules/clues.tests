@@ -1,5 +1,5 @@
 import ./cast { going, once, returning }
-import ./night { at, sample_night }
+import ./samples { at, sample_night }
 
 fn read(spot: Spot) -> List<(Event, Event)> {
   clues_at(sample_night(), spot).map(clue => (clue.earlier, clue.later))

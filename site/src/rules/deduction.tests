@@ -1,7 +1,7 @@
 import random
 import ./cast { Person, once }
 import ./clues { clues_in }
-import ./night { at, sample_night }
+import ./samples { at, sample_night }
 import ./timeline { all_events }
 import ./yard { all_patches }
 

@@ -1,4 +1,4 @@
-import ./night { at, sample_night }
+import ./samples { at, sample_night }
 import ./yard { all_patches }
 
 test "twelve patches can be swept, and not a thirteenth" {

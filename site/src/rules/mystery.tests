@@ -1,29 +1,6 @@
 import ./cast { once }
-import ./night { hard_night, sample_night, walked }
-import ./trail { Step, Trail, straight, winding }
-
-// A case's trails have to bend. This takes a straight one over the same patches to the next door.
-fn bent_at_the_end(trail: Trail) -> Trail {
-  Step { spot, heading, .. } = trail.first_step()
-  winding(
-    trail.crossing.person,
-    spot.column,
-    spot.row,
-    heading,
-    List.filled(trail.steps.size - 3, 0) + [-1],
-  )
-}
-
-// The sample night's trails, in an order that they can prove: the groom, the heiress and the
-// painter before the shower, and then the cook, the gardener and the colonel.
-pub fn sample_mystery() -> Mystery {
-  order = Timeline.from_events([
-    :crossing(once(:groom)), :crossing(once(:heiress)), :crossing(once(:painter)), :shower,
-    :crossing(once(:cook)), :crossing(once(:gardener)), :crossing(once(:colonel)),
-  ]) else panic("that has every event")
-
-  trails = sample_night().trails.map(bent_at_the_end)
-  certify(Night { order, trails }) else panic("each trail crosses the next")
+import ./samples {
+  bent_at_the_end, hard_mystery, hard_night, sample_mystery, sample_night, trail_from, walked,
 }
 
 test "a fair night has its answer, and a chain that needs only four patches" {
@@ -46,7 +23,7 @@ fn is_dealt_with(colonels: Trail) -> Bool {
 }
 
 fn is_dealt_with_turns(turns: [Int]) -> Bool {
-  is_dealt_with(winding(:colonel, 3, -1, :south, turns))
+  is_dealt_with(trail_from(:colonel, 3, -1, :south, turns: turns))
 }
 
 test "a night is refused unless each trail bends once or twice, and gently" {
@@ -69,18 +46,14 @@ test "a night is refused if a trail has a gap, stops short, or has a shoe that p
 
 test "a night is refused if someone crosses twice" {
   var night = sample_mystery().night
-  night.trails.push(bent_at_the_end(straight(:colonel, 4, -1, :south)))
+  night.trails.push(bent_at_the_end(trail_from(:colonel, 4, -1, :south)))
   expect certify(night) is none
 }
 
 test "a night is refused if two trails cross at a slant" {
   // This goes southeast over the heiress's trail at E5.
-  slanting = winding(:colonel, 3, -1, :south, [0, 0, 0, -1])
+  slanting = trail_from(:colonel, 3, -1, :south, turns: [0, 0, 0, -1])
   expect slanting.is_fair() and not is_dealt_with(slanting)
-}
-
-pub fn hard_mystery() -> Mystery {
-  certify(hard_night()) else panic("each trail crosses the next")
 }
 
 test "a hard night has its answer, and a chain that needs six patches" {

@@ -2,7 +2,7 @@ import random
 import ./clues { clues_in, known_from_the_start }
 import ./dealer { CaseId, deal, hard, ordinary, starting_timeline }
 import ./deduction { fitting_timelines }
-import ./night { at }
+import ./samples { at }
 import ./yard { all_patches }
 
 // The ticks that the true order would have after these sweeps.

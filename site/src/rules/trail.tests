@@ -1,45 +1,24 @@
-import ./cast { Person, going, once, returning }
-import ./night { walked }
-
-// A trail that never turns, from this spot on the walk to wherever it meets the walk again.
-pub fn straight(person: Person, column: Int, row: Int, heading: Heading) -> Trail {
-  var spot = Spot { column, row }, steps: List<Step> = [Step { spot, heading }]
-  loop {
-    spot = spot.next(heading)
-    steps.push(Step { spot, heading })
-    if not spot.is_patch() { return Trail { crossing: once(person), steps } }
-  }
-}
-
-// The same, but turning by these amounts on its first few patches.
-pub fn winding(person: Person, column: Int, row: Int, heading: Heading, turns: [Int]) -> Trail {
-  var step = Step { spot: Spot { column, row }, heading }, steps: List<Step> = [step]
-  loop {
-    turn = turns.get(steps.size - 1) else 0
-    step = Step { spot: step.spot.next(step.onward()), heading: step.onward(), turn }
-    steps.push(step)
-    if not step.spot.is_patch() { return Trail { crossing: once(person), steps } }
-  }
-}
+import ./cast { going, once, returning }
+import ./samples { trail_from, walked }
 
 test "trails may cross squarely, but not at a slant, along each other or three at once" {
-  down = straight(:cook, 3, -1, :south)
-  across = straight(:groom, -1, 2, :east)
+  down = trail_from(:cook, 3, -1, :south)
+  across = trail_from(:groom, -1, 2, :east)
   expect down.is_legible_among([across])
-  expect not down.is_legible_among([straight(:groom, 0, -1, :southeast)])
-  expect not down.is_legible_among([straight(:groom, 3, 6, :north)])
-  expect not down.is_legible_among([across, straight(:painter, 8, 2, :west)])
+  expect not down.is_legible_among([trail_from(:groom, 0, -1, :southeast)])
+  expect not down.is_legible_among([trail_from(:groom, 3, 6, :north)])
+  expect not down.is_legible_among([across, trail_from(:painter, 8, 2, :west)])
 }
 
 test "diagonal trails may cross in a patch, but not between patches" {
-  slant = straight(:cook, 1, -1, :southeast)
-  expect slant.is_legible_among([straight(:groom, 5, -1, :southwest)])
-  expect not slant.is_legible_among([straight(:groom, 6, -1, :southwest)])
+  slant = trail_from(:cook, 1, -1, :southeast)
+  expect slant.is_legible_among([trail_from(:groom, 5, -1, :southwest)])
+  expect not slant.is_legible_among([trail_from(:groom, 6, -1, :southwest)])
 }
 
 test "two people never share a door" {
-  slant = straight(:cook, 3, -1, :southeast)
-  expect not slant.is_legible_among([straight(:groom, 3, -1, :southwest)])
+  slant = trail_from(:cook, 3, -1, :southeast)
+  expect not slant.is_legible_among([trail_from(:groom, 3, -1, :southwest)])
 }
 
 test "a trail joins two buildings, and each shoe points to the next" (seed: u32, from: Building) {
@@ -57,8 +36,8 @@ test "a trail joins two buildings, and each shoe points to the next" (seed: u32,
 }
 
 test "a trail back to the same building isn't fair" {
-  expect not winding(:cook, 1, -1, :southeast, [-1, -1]).is_fair()
-  expect winding(:cook, 1, -1, :southeast, [-1]).is_fair()
+  expect not trail_from(:cook, 1, -1, :southeast, turns: [-1, -1]).is_fair()
+  expect trail_from(:cook, 1, -1, :southeast, turns: [-1]).is_fair()
 }
 
 // Whether this is a fair way back for someone who went from the greenhouse to the stables.
