@@ -53,15 +53,23 @@ in_evidence 'pub var hint = cast.Person.cook
 task peek { @hint = @mystery.open().answer.person }' hint "$opened"
 in_evidence 'pub live hint = @mystery.mystery.answer.person' hint private-field
 in_evidence 'pub live hint = dealer.deal(current.id).answer.person' hint "$dealt"
-in_evidence 'pub live hint = dealer.deal_hard(current.id.number).answer.person' hint private
 
 # No other module of the desk, old or new, can reach that night or get one of its own.
-expect_refused glass 'pub live hint = evidence.mystery.open().answer.person' hint private
+expect_refused glass 'pub live hint = evidence.mystery.open().answer.person' hint not-public
 expect_refused deeds 'pub live hint = dealer.deal(current.id).answer.person' hint "$dealt"
 expect_refused leak 'import ./current
 import ./envelope { Envelope }
 
 pub live hint = Envelope(current.id).open().answer.person' hint "$opened"
+expect_refused leak 'import random
+import ../rules/cast { Person }
+import ../rules/dealer
+import ./current
+
+pub fn hint() -> Person {
+  var rng = random.new(current.id.number)
+  dealer.lay_trails(:ordinary, [], edit rng)?.first()?.crossing.person else :cook
+}' 'hint()' not-public
 
 # The claims see only the functions that the page calls, so no file of the page may have others.
 uncalled() { stet check --unused 2>&1 | grep '^site/src/[^:]*\.stet:'; }

@@ -10,6 +10,7 @@ import ./timeline { Event, Timeline }
 import ./trail { Trail, wander }
 import ./yard { Building, all_patches }
 
+part ordinary_dealer
 part hard_dealer
 
 // A case's number stays short enough to read out to a friend.
@@ -35,50 +36,68 @@ pub CaseId is StandIn {
   }
 }
 
-const tries_for_a_trail = 40
 const orders_for_a_layout = 12
 
 // A number always gives the same case. Saved games and shared links rely on that, so any change to
-// the random draws, here, in hard_dealer.stet or in `wander`, would spoil them.
+// the random draws, here, in this module's parts or in pathfinder.stet, would spoil them.
+//
+// That's also why the two series must differ wherever they do below. The ordinary cases came first,
+// and their ways of finding trails and an order are too slow for eight crossings.
 pub fn deal(id: CaseId) -> Mystery {
   // Stet promises the same results in every release only for draws such as `below` and `float`.
   claim never uses Rng.between
   claim never uses Rng.chance
   claim never uses Rng.choice
 
-  match id.series {
-    :ordinary => deal_ordinary(id.number)
-    :hard => deal_hard(id.number)
+  returners = returners_in(id)
+  var rng = match id.series {
+    :ordinary => random.new(id.number)
+    :hard => random.stream(id.number, 2)
   }
-}
 
-// This has the case's events, and tells no more than its doors do. It's quick, since it deals
-// nothing.
-pub fn starting_timeline(id: CaseId) -> Timeline {
-  match id.series {
-    :ordinary => Timeline()
-    :hard => Timeline(returners: returners_in(id.number))
-  }
-}
-
-fn deal_ordinary(number: CaseNumber) -> Mystery {
-  var rng = random.new(number)
   loop {
-    trails = lay_trails(edit rng) else continue
+    trails = lay_trails(id.series, returners, edit rng) else continue
     for _ in 0..orders_for_a_layout {
-      mystery = certify(Night { order: draw_order(edit rng), trails: copy trails }) else continue
+      order = match id.series {
+        :ordinary => shuffle_order(edit rng)
+        :hard => thread_order(trails, edit rng) else continue
+      }
+
+      mystery = certify(Night { order, trails: copy trails }) else continue
       if is_worth_solving(mystery) { return mystery }
     }
   }
 }
 
-// Three or four people leave the greenhouse. Returns none if the courtyard gets too crowded.
-fn lay_trails(edit rng: Rng) -> List<Trail>? {
-  leaver_count = 3 + rng.below(2)
+// This has the case's events, and tells no more than its doors do. It's quick, since it deals
+// nothing.
+pub fn starting_timeline(id: CaseId) -> Timeline { Timeline(returners: returners_in(id)) }
+
+// Those who cross twice. They have draws of their own, so that they're known without a deal.
+fn returners_in(id: CaseId) -> List<Person> {
+  if id.series == :ordinary { return [] }
+  var rng = random.stream(id.number, 1)
+  rng.sample(Person.all, 2)
+}
+
+// Three or four people leave the greenhouse, and in a hard case at least one of them crosses twice.
+// Returns none if the courtyard gets too crowded.
+fn lay_trails(series: Series, returners: [Person], edit rng: Rng) -> List<Trail>? {
   var trails = List<Trail>()
-  for index, person in rng.sample(Person.all, Person.all.size) {
-    from = draw_start(index < leaver_count, edit rng)
-    trails.push(try fit_trail(once(person), from, trails, edit rng))
+  for person in returners { trails += try fit_round_trip(person, trails, edit rng) }
+
+  have_left = trails.count(trail => trail.origin() == :greenhouse)
+  if series == :hard and have_left == 0 { return none }
+  leaver_count = 3 + rng.below(2)
+  others = Person.all.filter(person => not returners.has(person))
+  for index, person in rng.sample(others, others.size) {
+    from = draw_start(have_left + index < leaver_count, edit rng)
+    trail = match series {
+      :ordinary => fit_wandering_trail(once(person), from, trails, edit rng)
+      :hard => find_trail(Errand { crossing: once(person), from }, trails, edit rng)
+    }
+
+    trails.push(try trail)
   }
 
   trails
@@ -90,20 +109,9 @@ fn draw_start(is_leaver: Bool, edit rng: Rng) -> Building {
   elsewhere[rng.below(elsewhere.size)]
 }
 
-fn fit_trail(crossing: Crossing, from: Building, others: [Trail], edit rng: Rng) -> Trail? {
-  for _ in 0..tries_for_a_trail {
-    trail = wander(crossing, from, edit rng) else continue
-    if trail.is_legible_among(others) { return trail }
-  }
-
-  none
-}
-
-// At least two people cross on each side of the shower.
-fn draw_order(edit rng: Rng) -> Timeline {
-  var events = rng.sample(Person.all, Person.all.size).map(person => Event.crossing(once(person)))
-  events.insert(2 + rng.below(3), :shower)
-  Timeline.from_events(events) else panic("each event was drawn once")
+// At least two crossings come on each side of the shower.
+fn draw_count_before_shower(crossing_count: Int, edit rng: Rng) -> Int {
+  2 + rng.below(crossing_count - 3)
 }
 
 // A case is dull if the rain alone, or any one patch, gives its answer away.

@@ -102,7 +102,7 @@ test "each step going heads away from home, and each step returning toward it" (
   number: CaseNumber,
 ) {
   night = deal(hard(number)).night
-  for person in returners_in(number) {
+  for person in returners_in(hard(number)) {
     (out, back) = (night.trail_of(going(person)), night.trail_of(returning(person)))
     ways = ways_out(out.origin() else panic("it starts at a door"))
     expect out.steps.all(step => ways.has(step.heading.name))
