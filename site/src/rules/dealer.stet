@@ -5,9 +5,9 @@ import ./clues { clues_at, clues_in, known_from_the_start }
 import ./deduction { rivals }
 import ./mystery { Mystery, certify }
 import ./night { Night }
-import ./pathfinder { Errand, find_trail }
+import ./pathfinder { Errand, find_trail, wander }
 import ./timeline { Event, Timeline }
-import ./trail { Trail, wander }
+import ./trail { Trail }
 import ./yard { Building, all_patches }
 
 part ordinary_dealer

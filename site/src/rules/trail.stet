@@ -1,16 +1,13 @@
-// The way that one person took from door to door.
-import random { Rng }
+// The way that one person took from door to door, and the checks on it. pathfinder.stet makes them.
 import ./cast { Crossing }
 import ./promises {
   bends_once_or_twice, crosses_squarely, follows, is_round_trip, is_unbroken, joins_two_buildings,
   meets_one_at_a_time,
 }
-import ./yard { Building, Heading, Spot, walk_along }
+import ./yard { Building, Heading, Spot }
 
-// A trail is long enough to meet others, and bends just enough that its middle takes some guessing.
-pub const fewest_patches = 5
+// A trail bends just enough that its middle takes some guessing.
 pub const most_turns = 2
-pub const chance_of_turn = 0.3
 
 // Someone arrives at a spot with this heading, and turns there by so many eighths of a circle.
 pub data Step { spot: Spot, heading: Heading, turn: Int = 0 }
@@ -116,35 +113,4 @@ fn Trail.stride_middles(self) -> List<(Int, Int)> {
     (from, to) = (@steps[index].spot, @steps[index + 1].spot)
     (from.column + to.column, from.row + to.row)
   })
-}
-
-// Walks at random from a building. Returns none unless that makes a fair trail to another one.
-pub fn wander(crossing: Crossing, from: Building, edit rng: Rng) -> Trail? {
-  claim if result is some(trail) { trail.crossing == crossing and trail.origin() == from }
-  claim if result is some(trail) { joins_two_buildings(trail.steps) }
-  claim if result is some(trail) { is_unbroken(trail.steps) }
-  claim if result is some(trail) { bends_once_or_twice(trail.steps) }
-
-  var step = step_out(from, edit rng), steps: List<Step> = [step]
-  loop {
-    invariant steps.count(it => it.turn != 0) <= 2
-    invariant every it in steps { it.turn == 0 or (-1 <= it.turn <= 1 and it.spot.is_patch()) }
-
-    spot = step.spot.next(step.onward())
-    may_turn = spot.is_patch() and step.turn == 0 and steps.count(it => it.turn != 0) < most_turns
-    turn = if may_turn and rng.float() < chance_of_turn { 2 * rng.below(2) - 1 } else { 0 }
-    step = Step { spot, heading: step.onward(), turn }
-    steps.push(step)
-    if not spot.is_patch() { break }
-  }
-
-  to = try step.spot.building()
-  is_straight = steps.all(it => it.turn == 0)
-  if to == from or is_straight or steps.size < fewest_patches + 2 { return none }
-  Trail { crossing, steps }
-}
-
-fn step_out(building: Building, edit rng: Rng) -> Step {
-  doors = walk_along(building)
-  Step { spot: doors[rng.below(doors.size)], heading: building.outward.turned(rng.below(3) - 1) }
 }

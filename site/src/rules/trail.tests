@@ -1,4 +1,4 @@
-import ./cast { going, once, returning }
+import ./cast { going, returning }
 import ./samples { trail_from, walked }
 
 test "trails may cross squarely, but not at a slant, along each other or three at once" {
@@ -19,20 +19,6 @@ test "diagonal trails may cross in a patch, but not between patches" {
 test "two people never share a door" {
   slant = trail_from(:cook, 3, -1, :southeast)
   expect not slant.is_legible_among([trail_from(:groom, 3, -1, :southwest)])
-}
-
-test "a trail joins two buildings, and each shoe points to the next" (seed: u32, from: Building) {
-  var rng = random.new(seed)
-  for _ in 0..10 {
-    trail = wander(once(:cook), from, edit rng) else continue
-    expect trail.origin() == from
-    expect trail.destination() is some(to) and to != from
-    expect 1 <= trail.steps.count(step => step.turn != 0) <= 2
-    for index in 1..trail.steps.size {
-      previous = trail.steps[index - 1]
-      expect trail.steps[index].spot == previous.spot.next(previous.onward())
-    }
-  }
 }
 
 test "a trail back to the same building isn't fair" {
