@@ -18,7 +18,7 @@ table first_published(series: Series) -> Str {
 // These are the rules that `certify` doesn't check.
 fn has_the_right_counts(mystery: Mystery, id: CaseId) -> Bool {
   (order, departures) = (mystery.night.order, mystery.night.departures())
-  patches = Set.of(mystery.chain.map(link => link.patch)).size
+  patches = Set.of(mystery.chain.map(link => link.patch())).size
   order.has_events_of(starting_timeline(id))
     and 3 <= departures.size <= 4
     and 2 <= order.position(:shower) < order.events.size - 2

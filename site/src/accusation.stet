@@ -4,6 +4,7 @@ import ./desk/current
 import ./desk/deeds
 import ./desk/evidence
 import ./shoe { Shoe }
+import ./wording
 
 pub view Accusation() {
   var is_asking = false
@@ -39,13 +40,7 @@ view Lineup(on.close) {
         }
       </div>
       if evidence.clash_with(current.inquiry.timeline) is some(clue) {
-        <p class="doubt">
-          if clue.patch is none {
-            "Your timeline still has someone returning before going."
-          } else {
-            "Your timeline still goes against a clue that you’ve found."
-          }
-        </p>
+        <p class="doubt">{wording.doubt(clue)}</p>
       }
       <p>"This closes the case, and your timeline is judged as it stands."</p>
       <footer>

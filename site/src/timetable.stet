@@ -82,7 +82,7 @@ view Objection(order: Timeline, is_all_ticked: Bool) {
       "Every row is in its place."
     } else if @clash is some(clue) {
       "This order can’t be right. {wording.explain(clue)}"
-    } else if evidence.clues.all(clue => clue.patch is none) {
+    } else if evidence.found_clues.is_empty() {
       "No clues yet. Follow the shoes, and pick a patch of leaves where you think two trails cross."
     } else {
       "This order fits every clue you’ve found. Is it the only one that does?"

@@ -103,7 +103,7 @@ pub fn route(doors: Route) -> Text {
 
 // A clue in a word or two, for the row of the crossing whose print it's about.
 pub fn note(clue: Clue) -> Text {
-  if clue.patch is none { return "after going" }
+  if clue.source is :round_trip(_) { return "after going" }
   if clue.later == :shower { return "rain-pitted" }
   if clue.earlier == :shower { return "smooth" }
   "over {short_name(clue.earlier)}"
@@ -115,19 +115,29 @@ table pronoun(person: Person) -> Str {
 }
 
 pub fn explain(clue: Clue) -> Text {
-  if clue.patch?.label() is some(patch) {
-    match (clue.earlier, clue.later) {
-      (:crossing(it), :shower) =>
-        "{name_of(it)} came before the shower: {print_of(it)} at {patch} has raindrops in it."
-      (:shower, :crossing(it)) =>
-        "{name_of(it)} came after the shower: {print_of(it)} at {patch} is smooth."
-      (earlier, :crossing(it)) =>
-        "{name_of(it)} came after {short_name(earlier)}: {print_of(it)} is on top at {patch}."
-      else => panic("there's only one shower")
-    }
-  } else {
-    :crossing(Crossing { person, .. }) = clue.later else panic("only a return needs no patch")
-    "{person.surname} went before {pronoun(person)} returned."
+  match clue.source {
+    :patch(patch) => explain_prints(clue.earlier, clue.later, patch.label())
+    :round_trip(person) => "{person.surname} went before {pronoun(person)} returned."
+  }
+}
+
+fn explain_prints(earlier: Event, later: Event, patch: Str) -> Text {
+  match (earlier, later) {
+    (:crossing(it), :shower) =>
+      "{name_of(it)} came before the shower: {print_of(it)} at {patch} has raindrops in it."
+    (:shower, :crossing(it)) =>
+      "{name_of(it)} came after the shower: {print_of(it)} at {patch} is smooth."
+    (_, :crossing(it)) =>
+      "{name_of(it)} came after {short_name(earlier)}: {print_of(it)} is on top at {patch}."
+    else => panic("there's only one shower")
+  }
+}
+
+// The lineup's warning about a timeline that goes against this clue.
+pub fn doubt(clue: Clue) -> Str {
+  match clue.source {
+    :patch(_) => "Your timeline still goes against a clue that you’ve found."
+    :round_trip(_) => "Your timeline still has someone returning before going."
   }
 }
 

@@ -28,7 +28,8 @@ pub fn look_at(spot: Spot) -> List<Print>? { current.inquiry.look_at(@mystery.op
 
 pub live routes = read_routes()
 pub live suspects = read_suspects()
-pub live clues = known_from_the_start(current.inquiry.timeline) + read_clues()
+pub live found_clues = read_clues()
+pub live clues = known_from_the_start(current.inquiry.timeline) + @found_clues
 pub live footfalls = read_footfalls()
 pub live outcome = read_outcome()
 pub live solution = read_solution()

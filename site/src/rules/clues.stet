@@ -4,11 +4,18 @@ import ./timeline { Event, Timeline, crosses_once_or_twice, has_no_other_events 
 import ./yard { Spot }
 import ./cast { Crossing, Person, going, returning }
 
-// One event came before another. The patch shows it, or is none if it's known from the start.
-pub data Clue { earlier: Event, later: Event, patch: Spot? }
+// One event came before another.
+pub data Clue { earlier: Event, later: Event, source: Source }
+
+// A clue is read from the prints in a patch, or else follows from someone's going and returning.
+pub type Source = patch(Spot) | round_trip(Person)
+
+pub fn Clue.patch(self) -> Spot? {
+  if @source is :patch(patch) { patch } else { none }
+}
 
 pub fn Clue.is_overlap(self) -> Bool {
-  @patch is not none and @earlier != :shower and @later != :shower
+  @source is :patch(_) and @earlier != :shower and @later != :shower
 }
 
 pub fn Clue.fits(self, timeline: Timeline) -> Bool { timeline.is_before(@earlier, @later) }
@@ -44,7 +51,11 @@ pub fn known_from_the_start(timeline: Timeline) -> List<Clue> {
 }
 
 fn return_of(person: Person) -> Clue {
-  Clue { earlier: :crossing(going(person)), later: :crossing(returning(person)), patch: none }
+  Clue {
+    earlier: :crossing(going(person)),
+    later: :crossing(returning(person)),
+    source: :round_trip(person),
+  }
 }
 
 pub spec fn goes_before_returning(timeline: Timeline) -> Bool {
@@ -59,7 +70,7 @@ pub fn clues_at(night: Night, spot: Spot) -> List<Clue> {
   claim every clue in result { clue.fits(night.order) }
 
   // It only speaks of crossings whose prints are in this very patch.
-  claim every clue in result { clue.patch == spot and spot.is_patch() }
+  claim every clue in result { clue.source == :patch(spot) and spot.is_patch() }
   claim every clue in result {
     has_marked(night, clue.earlier, spot) and has_marked(night, clue.later, spot)
   }
@@ -94,14 +105,14 @@ spec fn has_marked(night: Night, event: Event, patch: Spot) -> Bool {
 
 pub spec fn rain_mark(crossing: Crossing, was_rained_on: Bool, patch: Spot) -> Clue {
   if was_rained_on {
-    Clue { earlier: :crossing(crossing), later: :shower, patch }
+    Clue { earlier: :crossing(crossing), later: :shower, source: :patch(patch) }
   } else {
-    Clue { earlier: :shower, later: :crossing(crossing), patch }
+    Clue { earlier: :shower, later: :crossing(crossing), source: :patch(patch) }
   }
 }
 
 pub spec fn overlap(lower: Crossing, upper: Crossing, patch: Spot) -> Clue {
-  Clue { earlier: :crossing(lower), later: :crossing(upper), patch }
+  Clue { earlier: :crossing(lower), later: :crossing(upper), source: :patch(patch) }
 }
 
 // Both trod here, and nobody else did in between.
@@ -119,7 +130,7 @@ pub spec fn lies_right_on(night: Night, upper: Crossing, lower: Crossing, patch:
 pub fn clues_in(night: Night, patches: [Spot]) -> List<Clue> {
   claim all_fit(result, night.order)
   claim every clue in result {
-    clue.patch is some(patch) and patch.is_patch() and clues_at(night, patch).has(clue)
+    clue.source is :patch(patch) and patch.is_patch() and clues_at(night, patch).has(clue)
   }
 
   claim every patch in patches {
@@ -147,17 +158,18 @@ fn read_prints(prints: [Print], patch: Spot) -> List<Clue> {
     }
   }
 
+  source = Source.patch(patch)
   var clues = List<Clue>()
   for height, print in prints {
     event = Event.crossing(print.crossing)
     if height > 0 {
-      clues.push(Clue { earlier: :crossing(prints[height - 1].crossing), later: event, patch })
+      clues.push(Clue { earlier: :crossing(prints[height - 1].crossing), later: event, source })
     }
 
     if print.has_raindrops {
-      clues.push(Clue { earlier: event, later: :shower, patch })
+      clues.push(Clue { earlier: event, later: :shower, source })
     } else {
-      clues.push(Clue { earlier: :shower, later: event, patch })
+      clues.push(Clue { earlier: :shower, later: event, source })
     }
   }
 

@@ -4,7 +4,7 @@ import ./deduction { fitting_timelines }
 
 test "the patches of a dealt case's chain allow only the true order" (id: CaseId) {
   mystery = deal(id)
-  seen = clues_in(mystery.night, mystery.chain.filter_map(link => link.patch))
+  seen = clues_in(mystery.night, mystery.chain.filter_map(link => link.patch()))
   expect fitting_timelines(seen, events: starting_timeline(id).events) == [mystery.night.order]
 }
 

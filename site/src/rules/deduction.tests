@@ -40,8 +40,12 @@ test "two people who never met are put in order by a third" {
 test "the longest chain is followed, in whichever order it was found" {
   events = each(all_events(), all_events(returners: [:cook, :groom]))
   last = events.size - 1
-  chain =
-    List.filled_by(last, i => Clue { earlier: events[i], later: events[i + 1], patch: at("A1") })
+  chain = List.filled_by(last, i => Clue {
+    earlier: events[i],
+    later: events[i + 1],
+    source: :patch(at("A1")),
+  })
+
   expect known_before(events[last], chain).size == last
   expect known_before(events[last], chain.reversed()).size == last
 }

@@ -80,7 +80,7 @@ pub fn Inquiry.bare_prints(self, night: Night) -> List<Print> {
 
 pub fn Inquiry.clues(self, night: Night) -> List<Clue> {
   claim all_fit(result, night.order)
-  claim every clue in result { clue.patch is some(patch) and @swept.has(patch) }
+  claim every clue in result { clue.source is :patch(patch) and @swept.has(patch) }
   claim every patch in @swept {
     every clue in clues_at(night, patch) { result.has(clue) }
   }

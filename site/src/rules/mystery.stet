@@ -34,7 +34,7 @@ pub type Mystery {
   claim every trail in @night.trails { meets_one_at_a_time(trail, @night.trails) }
   // Every link can be seen by clearing a patch, and there are sweeps enough for them all.
   claim every link in @chain {
-    link.patch is some(patch) and patch.is_patch() and clues_at(@night, patch).has(link)
+    link.source is :patch(patch) and patch.is_patch() and clues_at(@night, patch).has(link)
   }
   claim @chain.size <= sweep_limit
   // The true order is the only one that fits the chain.
@@ -44,7 +44,7 @@ pub type Mystery {
 
 // The patches where the chain's overlaps are.
 pub fn Mystery.key_patches(self) -> List<Spot> {
-  @chain.filter(link => link.is_overlap()).filter_map(link => link.patch)
+  @chain.filter(link => link.is_overlap()).filter_map(link => link.patch())
 }
 
 // These are in the cast's order, which says nothing about the night.

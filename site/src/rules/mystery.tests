@@ -6,7 +6,7 @@ import ./samples {
 test "a fair night has its answer, and a chain that needs only four patches" {
   mystery = sample_mystery()
   expect mystery.answer == once(:colonel)
-  expect mystery.chain.filter_map(link => link.patch?.label())
+  expect mystery.chain.filter_map(link => link.patch()?.label())
     == ["F5", "H5", "H5", "B2", "B2", "D2"]
 }
 
@@ -58,7 +58,7 @@ test "a night is refused if two trails cross at a slant" {
 
 test "a hard night has its answer, and a chain that needs six patches" {
   expect hard_mystery().answer == returning(:groom)
-  expect hard_mystery().chain.filter_map(link => link.patch?.label())
+  expect hard_mystery().chain.filter_map(link => link.patch()?.label())
     == ["A5", "A5", "E5", "E5", "F3", "C3", "C2", "H2"]
 }
 

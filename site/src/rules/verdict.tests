@@ -31,7 +31,7 @@ fn pairs_shown(night: Night, patches: [Spot]) -> List<Clue> {
     marks = through.map(trail => Event.crossing(trail.crossing)) + [Event.shower]
     events = night.order.events.filter(event => marks.has(event))
     for index, later in events {
-      for earlier in events[..index] { pairs.push(Clue { earlier, later, patch }) }
+      for earlier in events[..index] { pairs.push(Clue { earlier, later, source: :patch(patch) }) }
     }
   }
 
@@ -53,7 +53,7 @@ test "a wrong name earns nothing" {
 test "four sweeps can earn all three stars in any case, or six in a hard one" (id: CaseId) {
   mystery = deal(id)
   var inquiry = Inquiry()
-  for patch in mystery.chain.filter_map(link => link.patch) { _ = inquiry.sweep(patch) }
+  for patch in mystery.chain.filter_map(link => link.patch()) { _ = inquiry.sweep(patch) }
   inquiry.arrange(mystery.night.order)
   inquiry.accuse(mystery.answer.person)
   expect inquiry.swept.size == if id.series == :hard { 6 } else { 4 }
@@ -118,9 +118,11 @@ test "a hard case's stars agree with a search of every order" (number: CaseNumbe
   var rng = random.new(seed)
   trodden = all_patches().filter(patch => not night.prints_at(patch).is_empty())
   open = swept_inquiry(rng.sample(trodden, rng.between(3, 12)))
-  returns = night.crossings()
-    .filter(it => it.leg == :returning)
-    .map(it => Clue { earlier: :crossing(going(it.person)), later: :crossing(it), patch: none })
+  returns = night.crossings().filter(it => it.leg == :returning).map(it => Clue {
+    earlier: :crossing(going(it.person)),
+    later: :crossing(it),
+    source: :round_trip(it.person),
+  })
 
   leavings = night.trails.filter(it => it.steps[0].spot.row == -1).map(it => it.crossing)
   possible = fitting_timelines(pairs_shown(night, open.swept) + returns, events: night.order.events)
