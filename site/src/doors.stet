@@ -7,6 +7,7 @@ import ./picture/plan { door_of }
 import ./picture/soles { color_of }
 import ./rules/cast { Crossing }
 import ./rules/yard { Building, Spot }
+import ./wording
 
 // A screen reader has the same from the doorsteps and the glass.
 pub view Doors() {
@@ -45,6 +46,6 @@ view Door(crossing: Crossing, doorstep: Spot, way: Str) {
   >
     <b>"{crossing.person.surname} "</b>
     <span>{way}</span>
-    if crossing.leg != :only { <i class={crossing.leg.name}>" {crossing.leg.name}"</i> }
+    if wording.leg_word(crossing.leg) is some(word) { <i class={crossing.leg.name}>" {word}"</i> }
   </div>
 }

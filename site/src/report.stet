@@ -35,8 +35,7 @@ pub view Report(verdict: Verdict, mystery: Mystery) {
     </h2>
     <p>
       <b>{mystery.answer.person.full_name}</b>
-      if mystery.answer.leg != :only { ", {mystery.answer.leg.name}," }
-      " was the last to leave the greenhouse."
+      {wording.after_the_answer(mystery.answer)}
     </p>
     <ul>
       <Mark is_earned={verdict.is_right}>"You named {verdict.accused.full_name}."</Mark>

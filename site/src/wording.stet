@@ -1,12 +1,12 @@
 // The sentences that the page builds from the rules' values.
 import ./rules/casebook { Loss }
+import ./rules/cast { Crossing, Leg, Person }
 import ./rules/clues { Clue }
 import ./rules/dealer { CaseId, Series, hard, ordinary }
 import ./rules/night { Print }
 import ./rules/timeline { Event }
 import ./rules/trail { Route }
 import ./rules/yard { Spot, column_letter }
-import ./rules/cast { Crossing, Person }
 
 pub fn case_title(id: CaseId) -> Text {
   match id.series {
@@ -40,23 +40,41 @@ pub fn finding(prints: [Print], spot: Spot) -> Text {
 }
 
 fn covering(upper: Crossing, lower: Crossing) -> Text {
-  above = if upper.leg == :only { print_of(upper) } else { "The print of {name_of(upper)}" }
-  below = if lower.leg == :only { "{name_of(lower)}’s" } else { "that of {name_of(lower)}" }
-  "{above} covers {below}."
+  below = possessive(lower) else "that of {name_of(lower)}"
+  "{print_of(upper, article: "The")} covers {below}."
+}
+
+// The word that tells someone's two crossings apart. Whoever crosses only once needs none.
+pub table leg_word(leg: Leg) -> Str? {
+  :only      => none
+  :going     => "going"
+  :returning => "returning"
+}
+
+// That word with what goes on either side of it, or else nothing at all.
+fn leg_phrase(before: Str, crossing: Crossing, after: Str = "") -> Text {
+  word = leg_word(crossing.leg) else return ""
+  "{before}{word}{after}"
 }
 
 // Such as "Pott" or "Hay returning".
 pub fn name_of(crossing: Crossing) -> Text {
-  Crossing { person, leg } = crossing
-  if leg == :only { person.surname } else { "{person.surname} {leg.name}" }
+  "{crossing.person.surname}{leg_phrase(" ", crossing)}"
 }
 
-fn print_of(crossing: Crossing) -> Text {
-  if crossing.leg == :only {
-    "{name_of(crossing)}’s print"
-  } else {
-    "the print of {name_of(crossing)}"
-  }
+// Such as "Pott’s". A name such as "Hay returning" has none.
+fn possessive(crossing: Crossing) -> Text? {
+  if leg_word(crossing.leg) is none { "{name_of(crossing)}’s" } else { none }
+}
+
+fn print_of(crossing: Crossing, article: Str = "the") -> Text {
+  whose = possessive(crossing) else return "{article} print of {name_of(crossing)}"
+  "{whose} print"
+}
+
+// What follows the full name of the last to leave.
+pub fn after_the_answer(answer: Crossing) -> Text {
+  "{leg_phrase(", ", answer, after: ",")} was the last to leave the greenhouse."
 }
 
 pub fn describe(print: Print) -> Text {
@@ -75,15 +93,13 @@ pub fn describe(print: Print) -> Text {
     "turning from {step.heading.name} to {step.onward().name}"
   }
 
-  Crossing { person, leg } = print.crossing
-  which = if leg == :only { "" } else { " {leg.name}," }
-  "{person.surname}’s {person.shoe},{which} {surface}, {way}."
+  person = print.crossing.person
+  "{person.surname}’s {person.shoe}{leg_phrase(", ", print.crossing)}, {surface}, {way}."
 }
 
 pub fn title(event: Event) -> Text {
   match event {
-    :crossing(Crossing { person, leg: :only }) => person.full_name
-    :crossing(Crossing { person, leg }) => "{person.full_name}, {leg.name}"
+    :crossing(crossing) => "{crossing.person.full_name}{leg_phrase(", ", crossing)}"
     :shower => "The midnight shower"
   }
 }
