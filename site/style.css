@@ -5,6 +5,7 @@
 :root {
   --font-heading: "Iowan Old Style", "Palatino Linotype", Palatino, Georgia, serif;
   --paper: #f3e9d2;
+  --pale-paper: #fcf7ea;
   --ink: #2b2017;
   --faded-ink: #64533f;
   --rule: #d3c3a0;

@@ -11,7 +11,7 @@ label {
   padding: 0.45rem 0.8rem;
   border: 1px solid var(--rule);
   border-radius: 6px;
-  background: #fcf7ea;
+  background: var(--pale-paper);
   cursor: pointer;
 }
 

@@ -123,7 +123,7 @@ view Afterword(verdict: Verdict) {
       "Next case"
     </button>
   </footer>
-  if current.id.series == :ordinary and verdict.stars() == 3 {
+  if not current.is_hard and verdict.stars() == 3 {
     <button on.click={address.open_case(save.book.first_open_hard_case())}>
       "Try a hard case"
     </button>

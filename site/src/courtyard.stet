@@ -82,7 +82,7 @@ pub view Courtyard() {
     Window.focus("spot_{next.column.clamp(-1, columns)}_{next.row.clamp(-1, rows)}")
   }
 
-  <div class="grounds" class.hard={current.id.series == :hard}>
+  <div class="grounds" class.hard={current.is_hard}>
     <div class="courtyard" role="group" aria-label="The courtyard" on.keydown={move_cursor(event)}>
       <canvas id="yard" aria-hidden="true" on.mount={await animate(element)}></canvas>
       for row in -1..=rows {
@@ -109,7 +109,7 @@ fn spoken_name(spot: Spot) -> Text {
 }
 
 view SpotButton(spot: Spot, is_cursor: Bool, on.arrive) {
-  live area = area_of(spot)
+  live area = area_of(spot).in_percent()
 
   <button
     id="spot_{spot.column}_{spot.row}"
@@ -119,10 +119,10 @@ view SpotButton(spot: Spot, is_cursor: Bool, on.arrive) {
     class.swept={current.inquiry.swept.has(spot)}
     tabindex={if is_cursor { 0 } else { -1 }}
     aria-label={spoken_name(spot)}
-    style.left="{100.0 * @area.left / plan.width}%"
-    style.top="{100.0 * @area.top / plan.height}%"
-    style.width="{100.0 * @area.width / plan.width}%"
-    style.height="{100.0 * @area.height / plan.height}%"
+    style.left="{@area.left}%"
+    style.top="{@area.top}%"
+    style.width="{@area.width}%"
+    style.height="{@area.height}%"
     on.focus={
       on.arrive()
       glass.examine(spot)

@@ -23,25 +23,21 @@ pub view Doors() {
 
 view Sign(building: Building) {
   live doorsteps = evidence.routes.flat_map(route => [route.start, route.end])
-  live at = door_of(building, sign_spot(building, @doorsteps))
+  live at = door_of(building, sign_spot(building, @doorsteps)).in_percent()
 
-  <div
-    class="sign on-roof {building.name}"
-    style.left="{100.0 * @at.x / plan.width}%"
-    style.top="{100.0 * @at.y / plan.height}%"
-  >
+  <div class="sign on-roof {building.name}" style.left="{@at.x}%" style.top="{@at.y}%">
     <b>{building.title}</b>
   </div>
 }
 
 view Door(crossing: Crossing, doorstep: Spot, way: Str) {
   live building = doorstep.building() else panic("a door is on a wall")
-  live at = door_of(@building, doorstep)
+  live at = door_of(@building, doorstep).in_percent()
 
   <div
     class="door {@building.name}"
-    style.left="{100.0 * @at.x / plan.width}%"
-    style.top="{100.0 * @at.y / plan.height}%"
+    style.left="{@at.x}%"
+    style.top="{@at.y}%"
     style.background-color={color_of(crossing.person)}
   >
     <b>"{crossing.person.surname} "</b>

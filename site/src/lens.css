@@ -9,7 +9,7 @@
 }
 
 /* A hard case's captions are longer. */
-.long {
+.hard {
   grid-template-columns: 7.5rem 1fr;
   min-height: 11rem;
 }

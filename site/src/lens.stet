@@ -11,7 +11,7 @@ pub view Lens() {
 
   prints = evidence.look_at(@spot) else return
 
-  <section class="lens" class.long={current.id.series == :hard} aria-label="Magnifying glass">
+  <section class="lens" class.hard={current.is_hard} aria-label="Magnifying glass">
     <div class="glass">
       <canvas
         id="glass"

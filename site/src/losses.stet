@@ -6,17 +6,14 @@ import ./wording
 pub view Losses() {
   if save.book.losses.is_empty() { return }
 
-  <div class="losses light">
-    <p role="alert">{wording.lost_work(save.book.losses)}</p>
-    <button
-      on.click={
-        save.dismiss_losses()
-        if save.book.losses.is_empty() { Window.focus("title") }
-      }
-    >
-      "Dismiss"
-    </button>
-  </div>
+  <Message
+    on.dismiss={
+      save.dismiss_losses()
+      if save.book.losses.is_empty() { Window.focus("title") }
+    }
+  >
+    {wording.lost_work(save.book.losses)}
+  </Message>
 }
 
 pub view SpareWarning() {
@@ -24,18 +21,20 @@ pub view SpareWarning() {
 
   if not spare.has_failed or @is_dismissed { return }
 
+  <Message
+    on.dismiss={
+      @is_dismissed = true
+      Window.focus("title")
+    }
+  >
+    "The spare copy of your saved game couldn’t be used. Without it, a crash of the browser can "
+    "undo the last minute of your work."
+  </Message>
+}
+
+view Message(children: view(), on.dismiss) {
   <div class="losses light">
-    <p role="alert">
-      "The spare copy of your saved game couldn’t be used. Without it, a crash of the browser can "
-      "undo the last minute of your work."
-    </p>
-    <button
-      on.click={
-        @is_dismissed = true
-        Window.focus("title")
-      }
-    >
-      "Dismiss"
-    </button>
+    <p role="alert">children()</p>
+    <button on.click={on.dismiss()}>"Dismiss"</button>
   </div>
 }

@@ -75,13 +75,13 @@ em {
 }
 
 .answer {
-  background: #fcf7ea;
+  background: var(--pale-paper);
   box-shadow: inset 0 0 0 1px #c79a3a;
 }
 
 .truth [aria-current] { background: #f8d98a }
 
-.long li { min-height: 0 }
+.hard li { min-height: 0 }
 
 @media (forced-colors: active) {
   .answer { outline: 1px solid }

@@ -49,7 +49,7 @@ pub view Report(verdict: Verdict, mystery: Mystery) {
       </Mark>
     </ul>
   </section>
-  <section class="truth" class.long={current.id.series == :hard} aria-label="What really happened">
+  <section class="truth" class.hard={current.is_hard} aria-label="What really happened">
     <h2>"What really happened"</h2>
     <ol>
       for position, entry in mystery.night.order.events key position {

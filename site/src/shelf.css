@@ -11,7 +11,7 @@ a {
   min-height: 3.9rem;
   border: 1px solid var(--rule);
   border-radius: 6px;
-  background: #fcf7ea;
+  background: var(--pale-paper);
   color: inherit;
   text-align: center;
   text-decoration: none;

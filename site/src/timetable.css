@@ -33,7 +33,7 @@ small {
   padding: 3px 0.5rem 3px 0.15rem;
   border: 1px solid var(--rule);
   border-radius: 6px;
-  background: #fcf7ea;
+  background: var(--pale-paper);
 }
 
 .timetable :global(li:has(.shower)) {
@@ -119,14 +119,14 @@ b { font: 700 1rem / 1.2 var(--font-heading) }
 .clashing { color: var(--red-ink) }
 
 /* Nine rows have to fit where seven did. */
-.long :global(ul) { gap: 2px }
-.long :global(li) { padding-block: 1px }
-.long .who { min-height: 0 }
-.long b { font-size: 0.94rem }
-.long :global(.shoe) { height: 1.9rem }
+.hard :global(ul) { gap: 2px }
+.hard :global(li) { padding-block: 1px }
+.hard .who { min-height: 0 }
+.hard b { font-size: 0.94rem }
+.hard :global(.shoe) { height: 1.9rem }
 
 /* On a phone, a long note goes under a long name. */
-.long .entry {
+.hard .entry {
   flex-wrap: wrap;
   row-gap: 2px;
 }

@@ -31,7 +31,7 @@ pub view Timetable() {
   live ticked = rows_in_place(@shown, evidence.clues)
   live row_count = @shown.events.size
 
-  <section class="timetable" class.long={current.id.series == :hard} aria-label="Your timeline">
+  <section class="timetable" class.hard={current.is_hard} aria-label="Your timeline">
     <h2>
       "Your timeline "
       <small class="count" role="status">"{@ticked.size} of {@row_count} in place"</small>

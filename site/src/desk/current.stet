@@ -4,6 +4,7 @@ import ./save
 import ./spare
 
 pub live id = address.linked else save.book.latest
+pub live is_hard = @id.series == :hard
 pub live inquiry = save.book.inquiry_into(@id)
 
 // The address always names the case, so that it can be shared, and so that each tab keeps its own.

@@ -34,6 +34,15 @@ pub fn Point.toward(self, other: Point, share: F64) -> Point {
   Point { x: @x + (other.x - @x) * share, y: @y + (other.y - @y) * share }
 }
 
+// These are in hundredths of the picture's width and height, for what's laid over the canvas.
+pub fn Point.in_percent(self) -> Point { Point { x: 100.0 * @x / width, y: 100.0 * @y / height } }
+
+pub fn Area.in_percent(self) -> Area {
+  corner = Point { x: @left, y: @top }.in_percent()
+  size = Point { x: @width, y: @height }.in_percent()
+  Area { left: corner.x, top: corner.y, width: size.x, height: size.y }
+}
+
 pub fn angle_of(bearing: Int) -> F64 { F64(bearing) * tau / 16.0 }
 
 pub fn middle_of(spot: Spot) -> Point {

@@ -9,3 +9,8 @@ test "a doorstep takes in the door behind it" {
   expect area_of(Spot { column: 8, row: 5 })
     == Area { left: 914.0, top: 660.0, width: 114.0, height: 100.0 }
 }
+
+test "percentages go by the picture's width across, and by its height down" {
+  expect Area { left: 257.0, top: 437.0, width: 514.0, height: 218.5 }.in_percent()
+    == Area { left: 25.0, top: 50.0, width: 50.0, height: 25.0 }
+}
