@@ -7,22 +7,16 @@ import ./desk/evidence
 import ./desk/glass
 import ./desk/playback
 import ./doors { Doors }
-import ./picture/pen { is_lost }
+import ./picture/canvases { Canvases, are_stale, fresh_pens, next_usable_frame }
 import ./picture/plan { area_of }
 import ./picture/sight_lines { sight_lines }
-import ./picture/stage { Canvases, Scene, Stage }
+import ./picture/stage { Scene, Stage }
 import ./rules/yard { Heading, Spot, columns, rows }
 import ./wording
 
-fn sharp_width(canvas: HTMLCanvasElement) -> Int {
-  (F64(canvas.client_width) * window.device_pixel_ratio).to_int_clamped(200, 2400)
-}
-
-fn set_stage(canvases: Canvases, pixels_wide: Int) -> Stage {
-  Stage(
-    canvases, pixels_wide, evidence.routes, current.id.number, current.inquiry.swept,
-    evidence.footfalls,
-  )
+fn set_stage(canvases: Canvases) -> Stage {
+  pens = fresh_pens(canvases)
+  Stage(pens, evidence.routes, current.id.number, current.inquiry.swept, evidence.footfalls)
 }
 
 fn current_scene() -> Scene {
@@ -35,26 +29,15 @@ fn current_scene() -> Scene {
   }
 }
 
-// Whether the browser has wiped any of the stage's canvases since it was set.
-var is_wiped = false
-
 fn animate(canvas: HTMLCanvasElement) {
   canvases = Canvases(canvas)
-  for layer in canvases.all() { layer.on_contextrestored(_ => @is_wiped = true) }
-  var stage = set_stage(canvases, sharp_width(canvas))
+  var stage = set_stage(canvases)
   stage.show_scene(current_scene())
   stage.advance(0.0)
   var last_frame = await Window.next_frame()
   loop {
-    now = await Window.next_frame()
-
-    // With only some of its canvases, the stage could paint the prints without their leaves.
-    if canvases.all().any(is_lost) { continue }
-    if @is_wiped or sharp_width(canvas) != stage.pixels_wide {
-      @is_wiped = false
-      stage = set_stage(canvases, sharp_width(canvas))
-    }
-
+    now = await next_usable_frame(canvases)
+    if are_stale(canvases) { stage = set_stage(canvases) }
     stage.show_swept(current.inquiry.swept, evidence.footfalls, playback.allows_motion())
     stage.show_scene(current_scene())
     stage.advance((now - last_frame) / 1000.0)

@@ -14,13 +14,6 @@ pub fn pen_of(canvas: HTMLCanvasElement) -> Pen {
   canvas.get_context("2d") else panic("this canvas is only ever drawn in 2D")
 }
 
-// While its graphics restart, a browser can't draw on a canvas. It then gives the canvas back
-// wiped, with its pen reset, and sends it `contextrestored`. One that never does so may lack this
-// test.
-pub fn is_lost(canvas: HTMLCanvasElement) -> Bool {
-  pen_of(canvas).is_context_lost() catch _ { false }
-}
-
 pub fn between(edit rng: Rng, low: F64, high: F64) -> F64 { low + rng.float() * (high - low) }
 
 // Moves the origin to a point, and turns it. The caller has to `restore` the pen.

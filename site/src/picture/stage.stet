@@ -7,10 +7,11 @@ import ../rules/yard { Spot, all_patches }
 import ./after_dark { paint_after_dark }
 import ./broom { Stroke, flown }
 import ./buildings { paint_buildings }
+import ./canvases { Pens }
 import ./footfalls { Footfall, all_footfalls }
 import ./ground { paint_ground }
 import ./leaves { Leaf, paint_cover, paint_leaves, scatter }
-import ./pen { Pen, chalk, clip_to_square, pen_of, set_line, stroke_circle }
+import ./pen { Pen, chalk, clip_to_square, set_line, stroke_circle }
 import ./plan
 import ./prints { paint_footfall }
 import ./replay { Replay }
@@ -19,26 +20,8 @@ import ./sight_lines { SightLine, paint_sight_lines }
 // Only a closed case's scenes hold the night.
 pub type Scene = searching(List<SightLine>) | replaying(Night, Replay) | revealed(Mystery)
 
-// The canvas that's on the page, and the two hidden ones that it's painted from.
-pub type Canvases {
-  shown: HTMLCanvasElement,
-  backdrop: HTMLCanvasElement,
-  cover: HTMLCanvasElement,
-}
-
-pub fn Canvases.new(shown: HTMLCanvasElement) -> Canvases {
-  Canvases {
-    shown,
-    backdrop: document.create_element("canvas"),
-    cover: document.create_element("canvas"),
-  }
-}
-
-pub fn Canvases.all(self) -> List<HTMLCanvasElement> { [@shown, @backdrop, @cover] }
-
 // One case, painted at one size.
 pub type Stage {
-  pub readonly pixels_wide: Int,
   pen: Pen,
   backdrop: Pen,
   cover: Pen,
@@ -51,18 +34,16 @@ pub type Stage {
 }
 
 pub fn Stage.new(
-  canvases: Canvases,
-  pixels_wide: Int,
+  pens: Pens,
   routes: [Route],
   seed: Int,
   swept: [Spot],
   bare_footfalls: [Footfall],
 ) -> Stage {
   stage = Stage {
-    pixels_wide,
-    pen: sized_pen(canvases.shown, pixels_wide),
-    backdrop: sized_pen(canvases.backdrop, pixels_wide),
-    cover: sized_pen(canvases.cover, pixels_wide),
+    pen: pens.shown,
+    backdrop: pens.backdrop,
+    cover: pens.cover,
     leaves: scatter(seed),
     swept,
     bare_footfalls,
@@ -72,15 +53,6 @@ pub fn Stage.new(
   paint_buildings(stage.backdrop, routes)
   paint_cover(stage.cover, stage.leaves, swept)
   stage
-}
-
-// Wipes a canvas, and gives a pen that draws on it in the plan's units.
-fn sized_pen(canvas: HTMLCanvasElement, pixels_wide: Int) -> Pen {
-  canvas.width = pixels_wide
-  canvas.height = (F64(pixels_wide) * plan.height / plan.width).ceil()
-  pen = pen_of(canvas)
-  pen.scale(F64(canvas.width) / plan.width, F64(canvas.height) / plan.height)
-  pen
 }
 
 pub fn Stage.show_swept(edit self, swept: [Spot], bare_footfalls: [Footfall], with_broom: Bool) {
