@@ -2,8 +2,7 @@
 // can be larger than the picture's walls.
 import ./desk/evidence
 import ./desk/playback
-import ./picture/buildings { sign_spot }
-import ./picture/plan { door_of }
+import ./picture/plan { door_of, sign_spot }
 import ./picture/soles { color_of }
 import ./rules/cast { Crossing }
 import ./rules/yard { Building, Spot }

@@ -3,7 +3,7 @@ import browser
 import math { tau }
 import random
 import ../rules/trail { Route }
-import ../rules/yard { Building, Spot, walk_along }
+import ../rules/yard { Building, Spot }
 import ./pen { Pen, between, draw_line, enter, fill_area, fill_circle, ink, set_line }
 import ./plan { Area, Point, door_of, greenhouse_depth, wall_depth }
 
@@ -98,12 +98,4 @@ fn paint_door(pen: Pen, spot: Spot) {
   fill_area(pen, Area { left: -32.0, top: -20.0, width: 64.0, height: 40.0 }, "#b9ad98")
   fill_area(pen, Area { left: -27.0, top: -20.0, width: 54.0, height: 40.0 }, ink)
   pen.restore()
-}
-
-// The doors can fill a wall, and then the sign goes in the corner beyond them.
-pub fn sign_spot(building: Building, doors: [Spot]) -> Spot {
-  walk = walk_along(building)
-  doorless = walk.filter(spot => not doors.has(spot))
-  doorless.get(doorless.size / 2)
-    else walk[walk.size - 1].next(if building == :house { :east } else { :south })
 }

@@ -46,7 +46,9 @@ fn is_lost(canvas: HTMLCanvasElement) -> Bool {
 }
 
 // Whether what's been painted is gone, or is the wrong size for the page.
-pub fn are_stale(canvases: Canvases) -> Bool { @is_wiped or sharp_width(canvases.shown) != canvases.shown.width }
+pub fn are_stale(canvases: Canvases) -> Bool {
+  @is_wiped or sharp_width(canvases.shown) != canvases.shown.width
+}
 
 // Blanks the canvases, and sizes them for the page.
 pub fn fresh_pens(canvases: Canvases) -> Pens {

@@ -1,6 +1,6 @@
 // Where things are in the picture. Its units are the same at any size of canvas.
 import math { tau }
-import ../rules/yard { Building, Spot, columns, rows }
+import ../rules/yard { Building, Spot, columns, rows, walk_along }
 
 pub const patch_size = 100.0
 pub const walk_width = 78.0
@@ -62,6 +62,14 @@ pub fn door_of(building: Building, spot: Spot) -> Point {
     :house => Point { x, y: height - inset }
     :kitchen => Point { x: inset, y }
   }
+}
+
+// Where a building's sign goes. The doors can fill a wall, and then it's in the corner beyond them.
+pub fn sign_spot(building: Building, doors: [Spot]) -> Spot {
+  walk = walk_along(building)
+  doorless = walk.filter(spot => not doors.has(spot))
+  doorless.get(doorless.size / 2)
+    else walk[walk.size - 1].next(if building == :house { :east } else { :south })
 }
 
 // A spot on the walk takes in the wall behind it, where its door is.

@@ -14,3 +14,12 @@ test "percentages go by the picture's width across, and by its height down" {
   expect Area { left: 257.0, top: 437.0, width: 514.0, height: 218.5 }.in_percent()
     == Area { left: 25.0, top: 50.0, width: 50.0, height: 25.0 }
 }
+
+test "a building has a place for its sign, however many of its doors are in use" {
+  building = each(Building.stables, Building.house, Building.kitchen)
+  for count in 0..=walk_along(building).size {
+    doors = walk_along(building)[..count]
+    sign = door_of(building, sign_spot(building, doors))
+    expect doors.all(door => door_of(building, door).distance_to(sign) >= 100.0)
+  }
+}

@@ -44,7 +44,7 @@ test "a night is refused if a trail has a gap, stops short, or has a shoe that p
   expect not is_dealt_with(Trail { ..whole, steps: astray })
 }
 
-test "a night is refused if someone crosses twice" {
+test "a night is refused if one crossing has two trails" {
   var night = sample_mystery().night
   night.trails.push(bent_at_the_end(trail_from(:colonel, 4, -1, :south)))
   expect certify(night) is none

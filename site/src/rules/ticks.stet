@@ -16,7 +16,7 @@ pub fn rows_in_place(timeline: Timeline, clues: [Clue]) -> List<Event> {
 
   // If any order fits the clues, a row is ticked just when all that do have it where it is.
   claim every fitting: Timeline {
-    if is_possible(fitting, timeline, clues) {
+    if is_fitting(fitting, timeline, clues) {
       every event in timeline.events {
         result.has(event) == is_nowhere_else(event, timeline, clues)
       }
@@ -30,13 +30,13 @@ pub fn rows_in_place(timeline: Timeline, clues: [Clue]) -> List<Event> {
 fn is_in_place(event: Event, timeline: Timeline, clues: [Clue]) -> Bool {
   require timeline.has(event)
   claim every fitting: Timeline {
-    if is_possible(fitting, timeline, clues) { result == is_nowhere_else(event, timeline, clues) }
+    if is_fitting(fitting, timeline, clues) { result == is_nowhere_else(event, timeline, clues) }
   }
 
   earlier = known_before(event, clues)
   for at, other in timeline.events {
     invariant every order: Timeline {
-      if is_possible(order, timeline, clues) {
+      if is_fitting(order, timeline, clues) {
         every index in 0..at {
           order.is_before(timeline.events[index], event) == earlier.has(timeline.events[index])
         }
@@ -47,7 +47,7 @@ fn is_in_place(event: Event, timeline: Timeline, clues: [Clue]) -> Bool {
     before_other = known_before(other, clues)
     if not before_other.has(event) {
       prove every fitting: Timeline {
-        if is_possible(fitting, timeline, clues) { not is_nowhere_else(event, timeline, clues) }
+        if is_fitting(fitting, timeline, clues) { not is_nowhere_else(event, timeline, clues) }
       } by {
         has_two_places(event, earlier, other, before_other, timeline, clues, fitting)
       }
@@ -57,7 +57,7 @@ fn is_in_place(event: Event, timeline: Timeline, clues: [Clue]) -> Bool {
   }
 
   prove every order: Timeline {
-    if is_possible(order, timeline, clues) {
+    if is_fitting(order, timeline, clues) {
       order.position(event) == timeline.events.count(other => earlier.has(other))
     }
   } by {
@@ -67,13 +67,15 @@ fn is_in_place(event: Event, timeline: Timeline, clues: [Clue]) -> Bool {
   timeline.position(event) == timeline.events.count(other => earlier.has(other))
 }
 
-spec fn is_possible(order: Timeline, timeline: Timeline, clues: [Clue]) -> Bool {
+// It's an order for the timeline's events that fits these clues. That going comes before returning
+// counts only if it's among them.
+spec fn is_fitting(order: Timeline, timeline: Timeline, clues: [Clue]) -> Bool {
   order.has_events_of(timeline) and clues.all(clue => clue.fits(order))
 }
 
 spec fn is_nowhere_else(event: Event, timeline: Timeline, clues: [Clue]) -> Bool {
   every order: Timeline {
-    if is_possible(order, timeline, clues) {
+    if is_fitting(order, timeline, clues) {
       order.events.find(event) == timeline.events.find(event)
     }
   }

@@ -28,7 +28,7 @@ proof fn has_two_places(
   clues: [Clue],
   fitting: Timeline,
 ) {
-  require timeline.has(event) and timeline.has(other) and is_possible(fitting, timeline, clues)
+  require timeline.has(event) and timeline.has(other) and is_fitting(fitting, timeline, clues)
   require are_forerunners(earlier, event, clues) and is_closed(before_other, other, clues)
   require other != event and not earlier.has(other) and not before_other.has(event)
   claim not is_nowhere_else(event, timeline, clues)
@@ -54,7 +54,7 @@ proof fn has_two_places(
   }
 }
 
-// The order is possible, and has nothing before the event but some of these.
+// The order fits, and has nothing before the event but some of these.
 spec fn comes_first(
   event: Event,
   earlier: [Event],
@@ -62,7 +62,7 @@ spec fn comes_first(
   timeline: Timeline,
   clues: [Clue],
 ) -> Bool {
-  is_possible(order, timeline, clues) and every it in timeline.events {
+  is_fitting(order, timeline, clues) and every it in timeline.events {
     if order.is_before(it, event) { earlier.has(it) }
   }
 }
@@ -74,7 +74,7 @@ proof fn can_come_first(
   clues: [Clue],
   fitting: Timeline,
 ) {
-  require timeline.has(event) and is_possible(fitting, timeline, clues)
+  require timeline.has(event) and is_fitting(fitting, timeline, clues)
   require is_closed(earlier, event, clues)
   claim any order: Timeline { comes_first(event, earlier, order, timeline, clues) }
 
