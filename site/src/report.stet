@@ -35,7 +35,8 @@ pub view Report(verdict: Verdict, mystery: Mystery) {
     </h2>
     <p>
       <b>{mystery.answer.person.full_name}</b>
-      {wording.after_the_answer(mystery.answer)}
+      {wording.leg_phrase(", ", mystery.answer, after: ",")}
+      " was the last to leave the greenhouse."
     </p>
     <ul>
       <Mark is_earned={verdict.is_right}>"You named {verdict.accused.full_name}."</Mark>

@@ -52,7 +52,7 @@ pub table leg_word(leg: Leg) -> Str? {
 }
 
 // That word with what goes on either side of it, or else nothing at all.
-fn leg_phrase(before: Str, crossing: Crossing, after: Str = "") -> Text {
+pub fn leg_phrase(before: Str, crossing: Crossing, after: Str = "") -> Text {
   word = leg_word(crossing.leg) else return ""
   "{before}{word}{after}"
 }
@@ -70,11 +70,6 @@ fn possessive(crossing: Crossing) -> Text? {
 fn print_of(crossing: Crossing, article: Str = "the") -> Text {
   whose = possessive(crossing) else return "{article} print of {name_of(crossing)}"
   "{whose} print"
-}
-
-// What follows the full name of the last to leave.
-pub fn after_the_answer(answer: Crossing) -> Text {
-  "{leg_phrase(", ", answer, after: ",")} was the last to leave the greenhouse."
 }
 
 pub fn describe(print: Print) -> Text {
