@@ -1,8 +1,25 @@
 // The page as a whole, and its caption.
 import test_tabs { css, wait }
-import ./helpers { color_in_patch, open_game, owner, sweep }
+import ./helpers { arrange, color_in_patch, night_of_case_1, open_game, owner, sweep }
 
 with test_tabs
+
+test "the example in README.md plays as it's shown" {
+  set_time_limit(120s)
+  tab = open_game(address: "/?case=1")
+  sweep(tab, ["D4"])
+  expect tab.texts(css(".finding")) == ["Hay’s print covers Brandt’s."]
+  expect tab.texts(css(".note.rain")) == ["rain-pitted", "rain-pitted"]
+  sweep(tab, ["B1", "E1", "F6"])
+  expect tab.count(css(".clash")) > 0
+  arrange(tab, night_of_case_1)
+  expect tab.count(css(".clash")) == 0 and tab.is_visible("7 of 7 in place")
+  tab.click("Name the last to leave the greenhouse")
+  tab.click("Name Lady Vane")
+  expect tab.is_visible("A flawless case") and tab.count(css(".earned")) == 3
+  tab.click("Next case")
+  expect tab.is_visible("Case no. 2")
+}
 
 test "the caption counts down the sweeps, and asks for a name when they run out" {
   set_time_limit(120s)
