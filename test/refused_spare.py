@@ -1,6 +1,7 @@
 #!/usr/bin/env python3
-"""Opens a damaged save in a browser that has room to save, but refuses to open the spare copy."""
+"""Plays in a browser that has room to save, but refuses to open the spare copy."""
 import json
+import time
 
 from chromium import SPARE_WARNING, Tab, run
 
@@ -50,4 +51,30 @@ def each_message_is_dismissed_by_itself_and_only_the_loss_for_good(browser):
     tab.expect("[role=alert]", [SPARE_WARNING])
 
 
-run(each_message_is_dismissed_by_itself_and_only_the_loss_for_good)
+# A kill takes the save and its note of the spare's number, and leaves the spare.
+LOSE_THE_SAVE = """{
+  localStorage.clear()
+  window.open_database = indexedDB.open
+}"""
+
+
+def a_spare_that_comes_within_reach_is_read_at_the_next_change(browser):
+    tab = Tab(browser, "/?case=1")
+    tab.sweep(["D4"])
+    time.sleep(5)
+    tab.send("Page.addScriptToEvaluateOnNewDocument", source=LOSE_THE_SAVE)
+    tab.refuse_the_spare()
+    tab.visit("/?case=1")
+    tab.expect("[role=alert]", [SPARE_WARNING])
+    assert tab.texts(".spot.swept") == []
+
+    tab.run("indexedDB.open = open_database")
+    tab.sweep(["B1"])
+    tab.expect(".spot.swept", ["B1", "D4"])
+    assert tab.texts("[role=alert]") == [SPARE_WARNING]
+
+
+run(
+    each_message_is_dismissed_by_itself_and_only_the_loss_for_good,
+    a_spare_that_comes_within_reach_is_read_at_the_next_change,
+)
